@@ -1,0 +1,3 @@
+# Machining Program Spool
+
+A TCP server that feeds long cutting programs to mills line by line. SPEC.md describes it.

@@ -1,0 +1,59 @@
+// An operator's connection: one request at a time, each answered once its change is on disk.
+import server/listener
+import ./name { Name }
+import ./program { Draft, Program }
+import ./rejection { Rejection }
+import ./state { change }
+
+const max_line_size = 1_024
+
+pub fn serve(edit connection: listener.Connection) {
+  loop {
+    connection.mark_idle()  // A shutdown doesn't wait for a connection that is between requests.
+    line = connection.read_line(max_line_size).utf8_lossy()
+    reply = respond(edit connection, line) catch Rejection(reason) {
+      connection.send(reason.reply())
+
+      // The client may be speaking another protocol, so its later lines mustn't run as commands.
+      if reason is :unknown { return }
+      continue
+    }
+
+    connection.send("{reply}\n")
+  }
+}
+
+fn respond(edit connection: listener.Connection, line: Str) -> Text {
+  match line.words().list() {
+    ["UPLOAD", name] => upload(edit connection, parse_name(name))
+    ["UPLOAD", ..] => fail Rejection.bad
+    else => fail Rejection.unknown
+  }
+}
+
+fn parse_name(word: Str) -> Name { Name.of(word) else fail Rejection.bad }
+
+fn upload(edit connection: listener.Connection, name: Name) -> Text {
+  uploaded = read_program(edit connection)
+  change(state => state.add_program(name, uploaded))
+  "OK {uploaded.lines.size}"
+}
+
+// Reads through END even if it fails, so that the rest of a program isn't taken for commands.
+fn read_program(edit connection: listener.Connection) -> Program {
+  var draft = Draft()
+  while read_program_line(edit connection) is some(line) {
+    draft.add(line) catch reason {
+      while read_program_line(edit connection) is not none {}
+      fail reason
+    }
+  }
+
+  draft.finish()
+}
+
+// Returns none at END.
+fn read_program_line(edit connection: listener.Connection) -> Text? {
+  line = connection.read_line(max_line_size).utf8_lossy()
+  if line.trim() == "END" { none } else { line }
+}
