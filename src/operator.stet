@@ -7,7 +7,10 @@ import ./state { change }
 
 const max_line_size = 1_024
 
-pub fn serve(edit connection: listener.Connection) {
+pub fn serve(edit connection: listener.Connection, operator: Str) {
+  connection.idle_timeout = 15m  // A person may be typing.
+  connection.read_timeout = 60s
+  connection.send("OK {operator}\n")
   loop {
     connection.mark_idle()  // A shutdown doesn't wait for a connection that is between requests.
     line = connection.read_line(max_line_size).utf8_lossy()

@@ -6,6 +6,10 @@ pub table Rejection | explanation: Str {
   too_big           | "the program is too big"
   full              | "there's no room for another"
   down              | "the change may not have been saved"
+  sign_in           | "the first line has to say who is calling"
+  denied            | "that token isn't accepted"
+  busy              | "try again later"
+  too_long          | "the line is too long"
 }
 
 pub fn Rejection.reply(self) -> Text { "ERR {@name} {@explanation}\n" }

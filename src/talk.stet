@@ -1,8 +1,13 @@
-// Handles one connection.
+// Handles one connection, whose first line says who is calling.
 import net
 import tasks
+import server/auth_throttle
+import server/config
 import server/listener
 import ./operator
+import ./rejection { Rejection }
+
+const max_greeting_size = 512
 
 pub const options: listener.Options = listener.Options {
   shutdown_timeout: 4s,
@@ -10,12 +15,31 @@ pub const options: listener.Options = listener.Options {
   limits: tasks.Limits { cpu: :per_slice(10s), memory: 512 << 20 },
 }
 
-pub fn handle_connection(edit connection: listener.Connection) { operator.serve(edit connection) }
+pub fn handle_connection(edit connection: listener.Connection, operators: config.Tokens) {
+  connection.mark_idle()
+  greeting = connection.read_line(max_greeting_size).utf8_lossy()
+  {
+    match greeting.words().list() {
+      ["OPERATOR", token] => operator.serve(edit connection, owner(connection, token, operators))
+      else => fail Rejection.sign_in
+    }
+  } catch Rejection(reason) {
+    connection.send(reason.reply())
+  }
+}
+
+fn owner(connection: listener.Connection, token: Str, tokens: config.Tokens) -> Text {
+  match auth_throttle.verify_token_text(connection.socket, token, tokens) {
+    :valid(name) => name
+    :invalid => fail Rejection.denied
+    :try_later => fail Rejection.busy
+  }
+}
 
 pub fn send_goodbye(socket: net.Conn, reason: listener.EndReason) {
   match reason {
-    :full => _ = Net.write(socket, "ERR busy the server is full\n")
-    :too_long => _ = Net.write(socket, "ERR too_long the line is too long\n")
+    :full => _ = Net.write(socket, Rejection.busy.reply())
+    :too_long => _ = Net.write(socket, Rejection.too_long.reply())
     :draining | :idle | :stopped(_) | :closed | :aborted => {}
   }
 }
