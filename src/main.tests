@@ -59,3 +59,11 @@ test "an upload that can't be saved is refused, and works later" {
     expect send("ann", "UPLOAD slot\nM30\nEND") == "OK 1"
   })
 }
+
+test "a program with a bad line isn't saved, and its other lines aren't taken for commands" {
+  with_server(() => {
+    expect send("ann", "UPLOAD slot\nG21\nG81 Z-1\nG82\nM30\nEND")
+      == "ERR gcode line 2 has a code that the spool doesn't know"
+    expect send("ann", "UPLOAD slot\nM30\nEND") == "OK 1"
+  })
+}

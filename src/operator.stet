@@ -1,7 +1,7 @@
 // An operator's connection: one request at a time, each answered once its change is on disk.
 import server/listener
 import ./name { Name }
-import ./program { Draft, Program }
+import ./program { Draft, Flaw, Program }
 import ./rejection { Rejection }
 import ./state { change }
 
@@ -37,7 +37,10 @@ fn respond(edit connection: listener.Connection, line: Str) -> Text {
 fn parse_name(word: Str) -> Name { Name.of(word) else fail Rejection.bad }
 
 fn upload(edit connection: listener.Connection, name: Name) -> Text {
-  uploaded = read_program(edit connection)
+  uploaded = read_program(edit connection) catch Flaw(flaw) {
+    return "ERR gcode line {flaw.line} {flaw.explanation}"
+  }
+
   change(state => state.add_program(name, uploaded))
   "OK {uploaded.lines.size}"
 }
@@ -46,9 +49,9 @@ fn upload(edit connection: listener.Connection, name: Name) -> Text {
 fn read_program(edit connection: listener.Connection) -> Program {
   var draft = Draft()
   while read_program_line(edit connection) is some(line) {
-    draft.add(line) catch reason {
+    draft.add(line) catch flaw {
       while read_program_line(edit connection) is not none {}
-      fail reason
+      fail flaw
     }
   }
 
@@ -56,7 +59,7 @@ fn read_program(edit connection: listener.Connection) -> Program {
 }
 
 // Returns none at END.
-fn read_program_line(edit connection: listener.Connection) -> Text? {
-  line = connection.read_line(max_line_size).utf8_lossy()
+fn read_program_line(edit connection: listener.Connection) -> List<u8>? {
+  line = connection.read_line(max_line_size)
   if line.trim() == "END" { none } else { line }
 }

@@ -3,7 +3,6 @@ pub table Rejection | explanation: Str {
   unknown           | "there's no such command"
   bad               | "an argument is missing, malformed or out of range"
   exists            | "a program already has that name"
-  too_big           | "the program is too big"
   full              | "there's no room for another"
   down              | "the change may not have been saved"
   sign_in           | "the first line has to say who is calling"

@@ -1,0 +1,239 @@
+// The subset of G-code that the spool knows: how a line is read, and how it's written for a mill.
+// What a line does is in settings.stet.
+must only panic explicitly
+
+pub type Number = Decimal(4)
+pub type Length = Number where -9_999.9999 <= it <= 9_999.9999  // in the units in force
+pub type FeedRate = Number where 0 <= it <= 99_999.9999         // in those units per minute
+pub type Speed = Int where 0 <= it <= 99_999                    // in turns per minute
+pub type Slot = Int where 0 <= it <= 9_999                      // a tool or a length offset
+pub type Label = Int where 0 <= it <= 999_999_999
+
+pub table Motion   | code: Str {
+  rapid            | "G0"
+  straight         | "G1"
+  clockwise        | "G2"
+  counterclockwise | "G3"
+}
+
+pub table Units | code: Str {
+  inches        | "G20"
+  millimeters   | "G21"
+}
+
+pub table Distance | code: Str {
+  absolute         | "G90"
+  incremental      | "G91"
+}
+
+// for the tool's length
+pub table Compensation | code: Str {
+  on                   | "G43"
+  off                  | "G49"
+}
+
+pub table Spindle | code: Str {
+  forward         | "M3"
+  backward        | "M4"
+  stopped         | "M5"
+}
+
+pub table Coolant | code: Str {
+  on              | "M8"
+  off             | "M9"
+}
+
+pub table Ending | code: Str {
+  end            | "M2"
+  rewind         | "M30"
+}
+
+pub table WorkOffset | code: Str {
+  g54                | "G54"
+  g55                | "G55"
+  g56                | "G56"
+  g57                | "G57"
+  g58                | "G58"
+  g59                | "G59"
+}
+
+// What one line says. A line with nothing but comments is `Block {}`.
+pub data Block {
+  label: Label? = none,  // N
+  motion: Motion? = none,
+  units: Units? = none,
+  distance: Distance? = none,
+  work_offset: WorkOffset? = none,
+  compensation: Compensation? = none,
+  goes_home: Bool = false,         // G28
+  // These four modes are always in force, since the subset has no code that leaves them.
+  xy_plane: Bool = false,          // G17
+  no_cutter_offset: Bool = false,  // G40
+  no_canned_cycle: Bool = false,   // G80
+  feed_per_minute: Bool = false,   // G94
+  x: Length? = none,
+  y: Length? = none,
+  z: Length? = none,
+  i: Length? = none,
+  j: Length? = none,
+  r: Length? = none,
+  length_offset: Slot? = none,  // H
+  feed: FeedRate? = none,       // F
+  speed: Speed? = none,         // S
+  tool: Slot? = none,           // T
+  changes_tool: Bool = false,   // M6
+  spindle: Spindle? = none,
+  coolant: Coolant? = none,
+  ending: Ending? = none,
+}
+
+// Why a line can't be read.
+pub table Unreadable | explanation: Str {
+  character          | "has a character that isn't G-code"
+  comment            | "has a comment that isn't closed"
+  number             | "has a number that's missing, out of range or finer than 0.0001"
+  code               | "has a code that the spool doesn't know"
+  repeat             | "says the same kind of thing twice"
+}
+
+// ## Reading
+
+const number_characters = ascii_set("+-.0123456789")
+
+pub fn parse(line: [u8]) -> Block {
+  var block = Block {}, rest = line.trim()
+  if rest == "%" { return block }  // This marks either end of a tape.
+
+  while rest.first() is some(first) and first != ';' {
+    if first == '(' {
+      rest = rest.cut(')').1 else fail Unreadable.comment
+    } else if first.is_letter() {
+      rest = rest[1..].trim_start()
+      size = rest.skip(0, number_characters)
+      block.add_word(first.lower_ascii(), rest[..size])
+      rest = rest[size..]
+    } else {
+      fail Unreadable.character
+    }
+
+    rest = rest.trim_start()
+  }
+
+  block
+}
+
+fn Block.add_word(edit self, letter: u8, number: [u8]) {
+  match letter {
+    'g' => @add_g_code(whole(number))
+    'm' => @add_m_code(whole(number))
+    'x' => set_once(edit @x, Length.of(decimal(number)))
+    'y' => set_once(edit @y, Length.of(decimal(number)))
+    'z' => set_once(edit @z, Length.of(decimal(number)))
+    'i' => set_once(edit @i, Length.of(decimal(number)))
+    'j' => set_once(edit @j, Length.of(decimal(number)))
+    'r' => set_once(edit @r, Length.of(decimal(number)))
+    'f' => set_once(edit @feed, FeedRate.of(decimal(number)))
+    's' => set_once(edit @speed, Speed.of(whole(number)))
+    't' => set_once(edit @tool, Slot.of(whole(number)))
+    'h' => set_once(edit @length_offset, Slot.of(whole(number)))
+    'n' => set_once(edit @label, Label.of(whole(number)))
+    'o' => _ = whole(number)  // A program's number means nothing to a mill that doesn't store it.
+    else => fail Unreadable.code
+  }
+}
+
+fn Block.add_g_code(edit self, code: Int) {
+  match code {
+    0..=3 => set_once(edit @motion, Motion.all[code])
+    17 => @xy_plane = true
+    20 => set_once(edit @units, Units.inches)
+    21 => set_once(edit @units, Units.millimeters)
+    28 => @goes_home = true
+    40 => @no_cutter_offset = true
+    43 => set_once(edit @compensation, Compensation.on)
+    49 => set_once(edit @compensation, Compensation.off)
+    54..=59 => set_once(edit @work_offset, WorkOffset.all[code - 54])
+    80 => @no_canned_cycle = true
+    90 => set_once(edit @distance, Distance.absolute)
+    91 => set_once(edit @distance, Distance.incremental)
+    94 => @feed_per_minute = true
+    else => fail Unreadable.code
+  }
+}
+
+fn Block.add_m_code(edit self, code: Int) {
+  match code {
+    2 => set_once(edit @ending, Ending.end)
+    3 => set_once(edit @spindle, Spindle.forward)
+    4 => set_once(edit @spindle, Spindle.backward)
+    5 => set_once(edit @spindle, Spindle.stopped)
+    6 => @changes_tool = true
+    8 => set_once(edit @coolant, Coolant.on)
+    9 => set_once(edit @coolant, Coolant.off)
+    30 => set_once(edit @ending, Ending.rewind)
+    else => fail Unreadable.code
+  }
+}
+
+// `value` is none for a number that's out of range.
+fn set_once<T: Copy>(edit field: T?, take value: T?) {
+  if value is none { fail Unreadable.number }
+  if field is not none { fail Unreadable.repeat }
+  field = value
+}
+
+fn decimal(number: [u8]) -> Number {
+  text = number.utf8() else fail Unreadable.number
+  Number.read(text) else fail Unreadable.number
+}
+
+// Some programs write a whole number with a point, as in "S1200.".
+fn whole(number: [u8]) -> Int {
+  (digits, fraction) = number.cut('.')
+  if fraction is some(places) and places.any(digit => digit != '0') { fail Unreadable.number }
+  digits.parse_digits(10) else fail Unreadable.number
+}
+
+// ## Writing
+
+// Returns the line as a mill is sent it, in capitals and without comments.
+pub fn Block.text(self) -> Text {
+  var line = ""
+  if @label is some(label) { add(edit line, "N{label}") }
+  if @motion is some(motion) { add(edit line, motion.code) }
+  if @xy_plane { add(edit line, "G17") }
+  if @units is some(units) { add(edit line, units.code) }
+  if @no_cutter_offset { add(edit line, "G40") }
+  if @compensation is some(compensation) { add(edit line, compensation.code) }
+  if @work_offset is some(offset) { add(edit line, offset.code) }
+  if @no_canned_cycle { add(edit line, "G80") }
+  if @distance is some(distance) { add(edit line, distance.code) }
+  if @feed_per_minute { add(edit line, "G94") }
+  if @goes_home { add(edit line, "G28") }
+  if @x is some(x) { add(edit line, "X{with_point(x)}") }
+  if @y is some(y) { add(edit line, "Y{with_point(y)}") }
+  if @z is some(z) { add(edit line, "Z{with_point(z)}") }
+  if @i is some(i) { add(edit line, "I{with_point(i)}") }
+  if @j is some(j) { add(edit line, "J{with_point(j)}") }
+  if @r is some(r) { add(edit line, "R{with_point(r)}") }
+  if @length_offset is some(slot) { add(edit line, "H{slot}") }
+  if @feed is some(feed) { add(edit line, "F{with_point(feed)}") }
+  if @speed is some(speed) { add(edit line, "S{speed}") }
+  if @tool is some(tool) { add(edit line, "T{tool}") }
+  if @changes_tool { add(edit line, "M6") }
+  if @spindle is some(spindle) { add(edit line, spindle.code) }
+  if @coolant is some(coolant) { add(edit line, coolant.code) }
+  if @ending is some(ending) { add(edit line, ending.code) }
+  line
+}
+
+fn add(edit line: Text, word: Str) {
+  if not line.is_empty() { line.push(' ') }
+  line.add(word)
+}
+
+// Many older mills read "X10" as ten of their smallest steps, but all read "X10." as ten units.
+fn with_point(number: Number) -> Text {
+  text = number.text().without_trailing_zeros()
+  if text.has('.') { text } else { "{text}." }
+}

@@ -1,0 +1,63 @@
+test "a line is sent in capitals, without comments, and with a point in each length" {
+  for (line, sent) in [
+    ("g01x10y-.5 f100 (rough) ; pass 1", "G1 X10. Y-0.5 F100."),
+    ("N0010 G90 G00 G21 G17 G40 G49 G80 G94 G55", "N10 G0 G17 G21 G40 G49 G55 G80 G90 G94"),
+    ("\tG02 X +1.25000 Y0 I-0.0001 J9999.9999 ", "G2 X1.25 Y0. I-0.0001 J9999.9999"),
+    ("G3 X100 R-0", "G3 X100. R0."),
+    ("M06 T01", "T1 M6"),
+    ("G43 H2 Z.2 S1200. M03 M08", "G43 Z0.2 H2 S1200 M3 M8"),
+    ("G28 G91 Z0", "G91 G28 Z0."),
+    ("(a; b) G20 M4 (é)", "G20 M4"),
+    ("M5 M9 M30", "M5 M9 M30"),
+    ("M2", "M2"),
+    ("O1001 (bracket)", ""),
+    ("%", ""),
+    ("", ""),
+  ] {
+    expect parse(line).text() == sent
+  }
+}
+
+test "a line outside the subset is refused" {
+  for (line, reason) in [
+    ("G81 X1 Z-1", Unreadable.code),
+    ("G18", :code),
+    ("M98", :code),
+    ("A90", :code),
+    ("X1e2", :code),
+    ("G54.1", :number),
+    ("G", :number),
+    ("X.", :number),
+    ("X1.2.3", :number),
+    ("X1-", :number),
+    ("X0.00001", :number),
+    ("X10000", :number),
+    ("X99999999999999999999999", :number),
+    ("F-1", :number),
+    ("T-1", :number),
+    ("S100000", :number),
+    ("X1 X2", :repeat),
+    ("G0 G1", :repeat),
+    ("G20 G21", :repeat),
+    ("G0 (to the start", :comment),
+    ("/G0 X1", :character),
+    ("X1 0", :character),
+    ("#1=5", :character),
+  ] {
+    refused: Unreadable? = {
+      _ = parse(line)
+      none
+    } catch e {
+      e
+    }
+
+    expect refused == reason
+  }
+}
+
+test "what's written reads back the same" (block: Block) { expect parse(block.text()) == block }
+
+test "any bytes are either refused, or read as something that can be written" (line: List<u8>) {
+  block = parse(line) catch _ { return }
+  expect parse(block.text()) == block
+}
