@@ -16,6 +16,8 @@ pub table Motion   | code: Str {
   counterclockwise | "G3"
 }
 
+pub fn Motion.is_arc(self) -> Bool { self is :clockwise | :counterclockwise }
+
 pub table Units | code: Str {
   inches        | "G20"
   millimeters   | "G21"
