@@ -1,7 +1,7 @@
 // An operator's connection: one request at a time, each answered once its change is on disk.
 import server/listener
 import ./name { Name }
-import ./program { Draft, Flaw, Program }
+import ./program { Draft, Flaw, Height, Program }
 import ./rejection { Rejection }
 import ./state { change }
 
@@ -28,7 +28,8 @@ pub fn serve(edit connection: listener.Connection, operator: Str) {
 
 fn respond(edit connection: listener.Connection, line: Str) -> Text {
   match line.words().list() {
-    ["UPLOAD", name] => upload(edit connection, parse_name(name))
+    ["UPLOAD", name, clearance] =>
+      upload(edit connection, parse_name(name), parse_height(clearance))
     ["UPLOAD", ..] => fail Rejection.bad
     else => fail Rejection.unknown
   }
@@ -36,8 +37,10 @@ fn respond(edit connection: listener.Connection, line: Str) -> Text {
 
 fn parse_name(word: Str) -> Name { Name.of(word) else fail Rejection.bad }
 
-fn upload(edit connection: listener.Connection, name: Name) -> Text {
-  uploaded = read_program(edit connection) catch Flaw(flaw) {
+fn parse_height(word: Str) -> Height { Height.read(word) else fail Rejection.bad }
+
+fn upload(edit connection: listener.Connection, name: Name, clearance: Height) -> Text {
+  uploaded = read_program(edit connection, clearance) catch Flaw(flaw) {
     return "ERR gcode line {flaw.line} {flaw.explanation}"
   }
 
@@ -46,7 +49,7 @@ fn upload(edit connection: listener.Connection, name: Name) -> Text {
 }
 
 // Reads through END even if it fails, so that the rest of a program isn't taken for commands.
-fn read_program(edit connection: listener.Connection) -> Program {
+fn read_program(edit connection: listener.Connection, clearance: Height) -> Program {
   var draft = Draft()
   while read_program_line(edit connection) is some(line) {
     draft.add(line) catch flaw {
@@ -55,7 +58,7 @@ fn read_program(edit connection: listener.Connection) -> Program {
     }
   }
 
-  draft.finish()
+  draft.finish(clearance)
 }
 
 // Returns none at END.

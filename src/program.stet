@@ -1,13 +1,36 @@
 // A cutting program, and how one is put together from an upload.
-import ./gcode
+import ./gcode { Length, Units }
 import ./settings { Settings }
 
 const max_lines = 1_000_000
 const max_bytes = 48 << 20
 
+pub data Height { amount: Length, units: Units }
+
+// Reads a height such as "5mm" or "0.2in".
+pub fn Height.read(text: Str) -> Height? {
+  units: Units = if text.ends_with("in") { :inches } else { :millimeters }
+  number = try text.strip_suffix(suffix(units))
+  Height { amount: try Length.of(try gcode.Number.read(number)), units }
+}
+
+pub fn Height.text(self) -> Text { "{@amount.text().without_trailing_zeros()}{suffix(@units)}" }
+
+table suffix(units: Units) -> Str {
+  :inches      => "in"
+  :millimeters => "mm"
+}
+
+// A ten-thousandth of either unit is a whole number of nanometers.
+pub fn Height.nanometers(self) -> Int {
+  @amount.units * if @units is :inches { 2_540 } else { 100 }
+}
+
+// The tool counts as raised when its Z is at least `clearance`, in any work offset.
+//
 // Each line is as a mill is sent it. One that had only comments is kept as an empty line, so that
 // lines have the numbers that they have in the operator's file.
-pub data Program { lines: Frozen<List<Text>> }
+pub data Program { clearance: Height, lines: Frozen<List<Text>> }
 
 // Why a program is refused.
 pub data Flaw { line: Int, explanation: Text }
@@ -46,8 +69,8 @@ pub fn Draft.add(edit self, source: [u8]) {
 // Returns a flaw in the line that comes next.
 fn Draft.flaw(self, explanation: Str) -> Flaw { Flaw { line: @lines.size + 1, explanation } }
 
-pub fn Draft.finish(take self) -> Program {
+pub fn Draft.finish(take self, clearance: Height) -> Program {
   // The file may have been cut short, which would leave the tool spinning in the part.
   if not @has_ended { fail @flaw("should be M2 or M30, to end the program") }
-  Program { lines: Frozen.of(@lines) }
+  Program { clearance, lines: Frozen.of(@lines) }
 }

@@ -1,8 +1,4 @@
-fn read(source: Str) -> Program {
-  var draft = Draft()
-  for line in source.lines() { draft.add(line) }
-  draft.finish()
-}
+import ./samples { read }
 
 test "lines keep their numbers, and nothing is kept after the end" {
   expect read("%\n(slot)\ng21\nM30\n\n%").lines.value == ["", "", "G21", "M30"]
@@ -13,4 +9,11 @@ test "a flaw names its line" {
   expect read("G21\nT1 M6") fails Flaw { line: 3, .. }
   expect read("G21\n\nG0 X1\nM30") fails Flaw { line: 3, .. }
   expect read("G21\nM30\n\nG20") fails Flaw { line: 2, .. }
+}
+
+test "a height needs its units" {
+  for text in ["5mm", "0.25in", "-12.5mm"] { expect Height.read(text)?.text() == text }
+  for text in ["5", "mm", "5cm", "5mmin", "10000mm", "0.00001in"] {
+    expect Height.read(text) is none
+  }
 }

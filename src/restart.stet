@@ -1,0 +1,77 @@
+// Finds where an interrupted program can begin again.
+import ./gcode { Block, Length, Units }
+import ./program { Height, Program }
+import ./settings { Settings }
+
+// A line to begin at, counted from 1, and the settings in force just before it.
+pub data Point { line: Int, settings: Settings } where line >= 1
+
+pub const beginning = Point { line: 1, settings: Settings {} }
+
+// Returns the last point that's no later than the line `latest`. The beginning always is one.
+pub fn find(program: Program, latest: Int) -> Point {
+  require 1 <= latest <= program.lines.size
+
+  claim result.line <= latest
+  claim result.settings == settings_after(program.lines[..result.line - 1])
+  claim result.line == 1 or can_restart(result.settings, program.clearance)
+
+  // No more is cut again than has to be.
+  claim every done in result.line..latest {
+    not can_restart(settings_after(program.lines[..done]), program.clearance)
+  }
+
+  var point = beginning, settings = Settings {}
+  for done in 1..latest {
+    invariant settings == settings_after(program.lines[..done - 1])
+    invariant point.line <= done
+    invariant point.settings == settings_after(program.lines[..point.line - 1])
+    invariant point.line == 1 or can_restart(point.settings, program.clearance)
+    invariant every earlier in point.line..done {
+      not can_restart(settings_after(program.lines[..earlier]), program.clearance)
+    }
+
+    settings = after_line(settings, program.lines[done - 1])
+    if can_restart(settings, program.clearance) { point = Point { line: done + 1, settings } }
+  }
+
+  point
+}
+
+spec fn settings_after(lines: [Text]) -> Settings {
+  last = lines.last() else return Settings {}
+  after_line(settings_after(lines[..lines.size - 1]), last)
+}
+
+fn after_line(settings: Settings, line: Str) -> Settings {
+  settings.after(gcode.parse(line) catch _ { panic("a saved line was read when it was uploaded") })
+}
+
+fn can_restart(settings: Settings, clearance: Height) -> Bool {
+  claim result == (is_restorable(settings) and is_raised(settings, clearance))
+
+  if not is_restorable(settings) { return false }
+  z = settings.z else return false
+  units = settings.units else return false
+  Height { amount: z, units }.nanometers() >= clearance.nanometers()
+}
+
+// An inch is 25.4 mm.
+spec fn is_raised(settings: Settings, clearance: Height) -> Bool {
+  z = settings.z else return false
+  match (settings.units, clearance.units) {
+    (none, _) => false
+    (some(:inches), :millimeters) => z.units * 254 >= clearance.amount.units * 10
+    (some(:millimeters), :inches) => z.units * 10 >= clearance.amount.units * 254
+    else => z >= clearance.amount
+  }
+}
+
+// Most mills refuse G2 or G3 without a move, so a preamble can't leave one of those in force.
+fn is_restorable(settings: Settings) -> Bool {
+  settings.knows_position()
+    and settings.units is not none
+    and settings.tool is not none
+    and settings.next_tool is not none
+    and not settings.motion.is_arc()
+}

@@ -1,0 +1,32 @@
+// Programs that the tests share.
+import ./program { Draft, Height, Program }
+
+// Two slots and a hole, with a clearance of 5 mm. It can restart at lines 6, 9, 10, 18 and 20.
+pub const bracket = """
+  (bracket)
+  G21 G90 G55
+  T1 M6
+  S1200 M3 T2
+  G0 G43 H1 X0 Y0 Z5 M8
+  G1 Z-1 F100
+  X40 F250
+  G0 Z5
+  X0 Y20
+  G1 Z-1 F100
+  G91 X20
+  G2 X10 Y10 R10
+  G90 G0 Z4.9
+  M6
+  G20 S3000 M3
+  X1 Y1
+  G43 H2 Z0.2
+  G1 Z-0.5 F4
+  G0 Z1
+  M30
+  """
+
+pub fn read(source: Str, clearance: Str = "5mm") -> Program {
+  var draft = Draft()
+  for line in source.lines() { draft.add(line) }
+  draft.finish(Height.read(clearance) else panic("that's not a height"))
+}
