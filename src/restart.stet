@@ -4,7 +4,8 @@ import ./program { Height, Program }
 import ./settings { Settings }
 
 // A line to begin at, counted from 1, and the settings in force just before it.
-pub data Point { line: Int, settings: Settings } where line >= 1
+pub data Point { line: Int, settings: Settings }
+  where (line == 1 and settings == Settings {}) or (line > 1 and is_restorable(settings))
 
 pub const beginning = Point { line: 1, settings: Settings {} }
 
@@ -68,7 +69,7 @@ spec fn is_raised(settings: Settings, clearance: Height) -> Bool {
 }
 
 // Most mills refuse G2 or G3 without a move, so a preamble can't leave one of those in force.
-fn is_restorable(settings: Settings) -> Bool {
+pub fn is_restorable(settings: Settings) -> Bool {
   settings.knows_position()
     and settings.units is not none
     and settings.tool is not none
