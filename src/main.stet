@@ -1,13 +1,13 @@
-// OPERATORS=NAME:TOKEN,... spool --listen HOST:PORT [--data DIR]
+// OPERATORS=NAME:TOKEN,... MACHINES=NAME:TOKEN,... spool --listen HOST:PORT [--data DIR]
 //
 // Feeds cutting programs to mills, and restarts interrupted jobs. README.md has the protocol.
 import cli
 import net
 import system
 import tasks
-import server/config
 import server/listener
 import server/saved_state
+import ./callers { Callers }
 import ./state { database }
 import ./talk
 
@@ -16,13 +16,13 @@ data Options is cli.Cli {
   data: cli.File?,      // the folder that holds the programs and jobs (data by default)
 }
 
-fn run_listener(address: net.Address, operators: config.Tokens) {
+fn run_listener(address: net.Address, known: Callers) {
   has_listened = listener.serve(
     address.host,
     address.port,
     talk.options,
     port => Console.line("listening on {address.line_with_port(port)}"),
-    connection => talk.handle_connection(edit connection, operators),
+    connection => talk.handle_connection(edit connection, known),
     talk.send_goodbye,
   )
   if not has_listened { tasks.quit(1) }
@@ -33,9 +33,9 @@ fn run_listener(address: net.Address, operators: config.Tokens) {
 fn main() {
   system.private_file_modes()  // so that this machine's other users can't read what it saves
   options = cli.read<Options>("spool")
-  operators = config.tokens_from_env("OPERATORS")
+  known = callers.from_env()
   data: Path = options.data?.path() else "data"
   with saved_state.Store = database.open_in(data, saved_state.Options {}) {
-    database.upkeep().run(() => run_listener(options.listen, operators))
+    database.upkeep().run(() => run_listener(options.listen, known))
   }
 }

@@ -1,4 +1,5 @@
 // These tests run the real main on a simulated network, disk and clock.
+import tasks
 import server/scenarios { power_loss, set_disk_fault, start, write_bytes }
 import ./shop { send, shop_settings, sign_in }
 
@@ -65,5 +66,64 @@ test "a program with a bad line isn't saved, and its other lines aren't taken fo
     expect send("ann", "UPLOAD slot 5mm\nG21\nG81 Z-1\nG82\nM30\nEND")
       == "ERR gcode line 2 has a code that the spool doesn't know"
     expect send("ann", "UPLOAD slot 5mm\nM30\nEND") == "OK 1"
+  })
+}
+
+test "a program can be deleted once no job needs it" {
+  with_server(() => {
+    expect send("ann", "UPLOAD slot 0.25in\nM30\nEND\nQUEUE slot mill") == "OK 1\nOK 1"
+    expect send("ann", "PROGRAMS") == "OK 1\nslot lines=1 clearance=0.25in"
+    expect send("ann", "DELETE slot").starts_with("ERR in_use")
+    expect send("ann", "CANCEL 1\nDELETE slot\nPROGRAMS") == "OK\nOK\nOK 0"
+  })
+}
+
+// ## Queues
+
+test "each machine has its own queue, in the order that its jobs were added" {
+  with_server(() => {
+    expect send("ann", "UPLOAD slot 5mm\nM30\nEND") == "OK 1"
+    for id, machine in ["mill", "bridgeport", "mill", "mill"] {
+      expect send("ann", "QUEUE slot {machine}") == "OK {id + 1}"
+    }
+
+    expect send("ann", "CANCEL 3") == "OK"
+    expect send("ann", "JOBS mill").lines().map(line => line.cut_text(" machine").0)
+      == ["OK 2", "1 queued", "4 queued"]
+    expect send("ann", "STATUS 3").starts_with("OK 3 canceled machine=mill program=slot lines=1")
+  })
+}
+
+test "a refused request is told why" {
+  with_server(() => {
+    expect send("ann", "UPLOAD slot 5mm\nM30\nEND\nQUEUE slot mill\nCANCEL 1") == "OK 1\nOK 1\nOK"
+    for (request, word) in [
+      ("UPLOAD slot", "bad"),
+      ("UPLOAD a/b 5mm", "bad"),
+      ("UPLOAD hole 5", "bad"),
+      ("DELETE hole", "missing"),
+      ("QUEUE hole mill", "missing"),
+      ("QUEUE slot lathe", "missing"),
+      ("JOBS lathe", "missing"),
+      ("STATUS -1", "bad"),
+      ("STATUS 99999999999999999999", "bad"),
+      ("STATUS 2", "missing"),
+      ("CANCEL 2", "missing"),
+      ("CANCEL 1", "over"),
+    ] {
+      expect send("ann", request).starts_with("ERR {word} ")
+    }
+  })
+}
+
+test "a job is never left without its program, when one operator queues what another deletes" {
+  with_server(() => {
+    sign_in("bo")
+    expect send("ann", "UPLOAD slot 5mm\nM30\nEND") == "OK 1"
+    (queued, deleted) = simulate(only: [], () => {
+      tasks.all(() => send("ann", "QUEUE slot mill"), () => send("bo", "DELETE slot"))
+    })
+
+    expect (queued == "OK 1") != (deleted == "OK")
   })
 }

@@ -9,6 +9,9 @@ pub table Rejection | explanation: Str {
   denied            | "that token isn't accepted"
   busy              | "try again later"
   too_long          | "the line is too long"
+  missing           | "there's no such program, machine or job"
+  in_use            | "an unfinished job needs that program"
+  over              | "the job is over"
 }
 
 pub fn Rejection.reply(self) -> Text { "ERR {@name} {@explanation}\n" }

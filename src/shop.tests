@@ -5,6 +5,7 @@ pub const shop_settings: List<Text> = [
   "--listen",
   "127.0.0.1:8090",
   "OPERATORS=ann:ann-0123456789abcdef",
+  "MACHINES=mill:mill-0123456789abcdef,bridgeport:bridgeport-0123456789abcdef",
 ]
 
 // Sends lines on the named connection, which stays open, and returns what arrives.

@@ -4,6 +4,7 @@ import tasks
 import server/auth_throttle
 import server/config
 import server/listener
+import ./callers { Callers }
 import ./operator
 import ./rejection { Rejection }
 
@@ -15,12 +16,13 @@ pub const options: listener.Options = listener.Options {
   limits: tasks.Limits { cpu: :per_slice(10s), memory: 512 << 20 },
 }
 
-pub fn handle_connection(edit connection: listener.Connection, operators: config.Tokens) {
+pub fn handle_connection(edit connection: listener.Connection, known: Callers) {
   connection.mark_idle()
   greeting = connection.read_line(max_greeting_size).utf8_lossy()
   {
     match greeting.words().list() {
-      ["OPERATOR", token] => operator.serve(edit connection, owner(connection, token, operators))
+      ["OPERATOR", token] =>
+        operator.serve(edit connection, owner(connection, token, known.operators), known.machines)
       else => fail Rejection.sign_in
     }
   } catch Rejection(reason) {
