@@ -1,0 +1,67 @@
+// The lines of one run of a job: a preamble, and then the program from a restart point on.
+import ./preamble
+import ./program { Program }
+import ./restart { Point }
+
+pub type Script {
+  pub readonly preamble: List<Text>,
+  pub readonly program: Frozen<List<Text>>,
+  pub readonly skipped: Int,  // how many of the program's lines come before the restart point
+} where 0 <= skipped < program.size
+
+pub spec fn Script.lines(self) -> [Text] { @preamble + @program[@skipped..] }
+
+pub fn Script.new(program: Program, from: Point) -> Script {
+  require from.line <= program.lines.size
+
+  claim result.lines() == preamble.lines(from) + program.lines[from.line - 1..]
+  claim result.skipped == from.line - 1
+
+  Script { preamble: preamble.lines(from), program: program.lines, skipped: from.line - 1 }
+}
+
+pub fn Script.size(self) -> Int {
+  claim result == @lines().size
+
+  @preamble.size + @program.size - @skipped
+}
+
+pub fn Script.line(self, index: Int) -> Str {
+  require 0 <= index < @size()
+
+  claim result == @lines()[index]
+
+  if index < @preamble.size {
+    @preamble[index]
+  } else {
+    @program[@skipped + index - @preamble.size]
+  }
+}
+
+// Returns the number of the program's last line that's behind the mill, once it has got through
+// `count` of this run's.
+pub fn Script.program_line(self, count: Int) -> Int {
+  require 0 <= count <= @size()
+
+  claim @skipped <= result <= @program.size
+  claim if count <= @preamble.size { result == @skipped }
+  claim if count > @preamble.size { @lines()[..count] == @preamble + @program[@skipped..result] }
+
+  @skipped + max(count - @preamble.size, 0)
+}
+
+// Returns the room that a line takes in a mill's buffer, which includes a byte to end it.
+pub fn room_for(line: Str) -> Int { line.size + 1 }
+
+pub fn Script.longest_line(self) -> Int {
+  claim every line in @lines() { line.size + 1 <= result }
+
+  var longest = 0
+  for index in 0..@size() {
+    invariant every earlier in 0..index { @lines()[earlier].size + 1 <= longest }
+
+    longest = max(longest, room_for(@line(index)))
+  }
+
+  longest
+}
