@@ -1,4 +1,5 @@
 // Decides when each line of a run may be sent, from what the mill has reported.
+import ./job { Progress }
 import ./rejection { Rejection }
 import ./script { room_for, Script }
 
@@ -93,6 +94,17 @@ pub fn Feed.note_space(edit self, free: Int) {
 
   if not (0 <= free <= @buffer_size) { fail Rejection.bad }
   @granted = @received.bytes + free
+}
+
+pub fn Feed.is_finished(self) -> Bool { @executed.lines == @script.size() }
+
+pub fn Feed.progress(self) -> Progress {
+  claim result.executed == @script.program_line(@executed.lines)
+
+  Progress {
+    received: @script.program_line(@received.lines),
+    executed: @script.program_line(@executed.lines),
+  }
 }
 
 fn advanced(script: Script, from: Mark, to: Int) -> Mark {

@@ -8,7 +8,7 @@ import tasks
 import server/listener
 import server/saved_state
 import ./callers { Callers }
-import ./state { database }
+import ./state { change, database }
 import ./talk
 
 data Options is cli.Cli {
@@ -36,6 +36,8 @@ fn main() {
   known = callers.from_env()
   data: Path = options.data?.path() else "data"
   with saved_state.Store = database.open_in(data, saved_state.Options {}) {
+    // If this can't be saved, each mill's next sign-in does it.
+    change(state => state.interrupt_all()) catch _ {}
     database.upkeep().run(() => run_listener(options.listen, known))
   }
 }

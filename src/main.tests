@@ -1,7 +1,10 @@
 // These tests run the real main on a simulated network, disk and clock.
 import tasks
-import server/scenarios { power_loss, set_disk_fault, start, write_bytes }
-import ./shop { send, shop_settings, sign_in }
+import server/scenarios {
+  close, power_loss, send_sigterm, set_disk_fault, start, wait, write_bytes,
+}
+import ./samples { bracket }
+import ./shop { connect_mill, receive, send, shop_settings, sign_in }
 
 with scenarios
 
@@ -125,5 +128,154 @@ test "a job is never left without its program, when one operator queues what ano
     })
 
     expect (queued == "OK 1") != (deleted == "OK")
+  })
+}
+
+// ## Feeding
+
+// Starts the server with the sample program queued twice for "mill", as jobs 1 and 2.
+fn with_jobs(scenario: fn()) {
+  with_server(() => {
+    expect send("ann", "UPLOAD bracket 5mm\n{bracket}\nEND") == "OK 20"
+    expect send("ann", "QUEUE bracket mill\nQUEUE bracket mill") == "OK 1\nOK 2"
+    scenario()
+  })
+}
+
+// Begins job 1 on the connection "mill", and confirms its 6 lines of preamble and 12 more.
+fn cut_to_line_12() {
+  connect_mill("mill")
+  expect send("mill", "READY").starts_with("JOB 1 bracket from=1 preamble=6 lines=26\n")
+  expect send("mill", "RECEIVED 26\nEXECUTED 18") == ""
+}
+
+// Returns a job's status and progress, on a new connection.
+fn status(id: Int) -> Text {
+  sign_in("asking")
+  words = send("asking", "STATUS {id}").words().list()
+  close("asking")
+  "{words[2]} {words[7]} {words[8]}"
+}
+
+test "a mill is fed as it reports space, and the next job waits for it to be ready again" {
+  with_jobs(() => {
+    connect_mill("mill", 34)
+    expect receive("mill") == ""
+    expect send("mill", "READY").lines() == [
+      "JOB 1 bracket from=1 preamble=6 lines=26",
+      "LINE 1 G17 G40 G80 G94",
+      "LINE 2 G91 G28 Z0.",
+      "LINE 3 M5",
+      "LINE 4 M9",
+    ]
+    expect send("mill", "RECEIVED 4\nEXECUTED 1") == ""
+    expect send("mill", "SPACE 16") == "LINE 5 G0 G49 G54 G90"
+    expect status(1) == "running received=0 executed=0"
+
+    var sent = 5
+    while sent < 26 {
+      lines = send("mill", "RECEIVED {sent}\nEXECUTED {sent}\nSPACE 34").lines()
+      expect lines[0].starts_with("LINE {sent + 1}")
+      sent += lines.size
+    }
+
+    expect send("mill", "RECEIVED 26\nEXECUTED 26\nSPACE 34") == "DONE 1"
+    expect status(1) == "done received=20 executed=20"
+    expect status(2) == "queued received=0 executed=0"
+    expect send("mill", "READY").starts_with("JOB 2 ")
+  })
+}
+
+test "a mill that's ready gets a job as soon as one is queued for it" {
+  with_jobs(() => {
+    expect send("other", "MACHINE bridgeport-0123456789abcdef 100\nREADY") == "OK bridgeport"
+    wait(2h)
+    sign_in("bo")
+    expect send("bo", "QUEUE bracket bridgeport") == "OK 3"
+    expect receive("other").starts_with("JOB 3 ")
+  })
+}
+
+test "a job isn't begun on a buffer that one of its lines wouldn't fit" {
+  with_jobs(() => {
+    connect_mill("mill", 24)
+    expect send("mill", "READY").starts_with("ERR small_buffer")
+    expect status(1) == "queued received=0 executed=0"
+  })
+}
+
+test "a token only works for its own kind of caller" {
+  with_jobs(() => {
+    expect send("a", "OPERATOR mill-0123456789abcdef").starts_with("ERR denied")
+    expect send("b", "MACHINE ann-0123456789abcdef 100").starts_with("ERR denied")
+    expect send("c", "MACHINE mill-0123456789abcdef 0").starts_with("ERR bad")
+    connect_mill("mill")
+    expect send("mill", "CANCEL 1").starts_with("ERR unknown")
+  })
+}
+
+test "a full disk doesn't stall a cut" {
+  with_jobs(() => {
+    connect_mill("mill", 100)
+    expect send("mill", "READY").ends_with("LINE 10 S1200 T2 M3")
+    set_disk_fault(:full)
+    expect send("mill", "RECEIVED 10\nEXECUTED 8\nSPACE 40").starts_with("LINE 11 ")
+    expect send("mill", "RECEIVED 11\nEXECUTED 11\nSPACE 80").starts_with("LINE ")
+  })
+}
+
+// ## Interruptions
+
+type Interruption = stop | hang_up | false_report | nonsense | reconnect | shutdown | power_cut
+
+test "however a run ends early, its job is held, and holds up the queue" {
+  with_jobs(() => {
+    cut_to_line_12()
+    expect send("ann", "CANCEL 1").starts_with("ERR running")
+    match each(Interruption.all) {
+      :stop => expect send("mill", "STOP") == "STOPPED"
+      :hang_up => close("mill")
+      :false_report => expect send("mill", "EXECUTED 27").starts_with("ERR order")
+      :nonsense => expect send("mill", "EXECUTED all").starts_with("ERR bad")
+      :reconnect => {
+        connect_mill("second")
+        expect receive("mill").starts_with("ERR replaced")
+      }
+      :shutdown => {
+        send_sigterm()
+        start([])
+      }
+      :power_cut => {
+        power_loss()
+        start([])
+      }
+    }
+
+    expect status(1) == "interrupted received=20 executed=12"
+    connect_mill("again")
+    expect send("again", "READY") == "WAIT 1"
+    wait(1h)
+    expect receive("again") == ""
+  })
+}
+
+test "canceling the job that a mill waits for doesn't begin the next one on the same part" {
+  with_jobs(() => {
+    cut_to_line_12()
+    connect_mill("again")
+    expect send("again", "READY") == "WAIT 1"
+    expect send("ann", "CANCEL 1") == "OK"
+    expect receive("again") == "CANCELED 1"
+    expect send("again", "READY").starts_with("JOB 2 ")
+  })
+}
+
+test "when two connections claim to be the same mill, a job is begun at most once" {
+  with_jobs(() => {
+    greeting = "MACHINE mill-0123456789abcdef 1000\nREADY"
+    replies = simulate(only: [], () => tasks.map(["a", "b", "c"], name => send(name, greeting)))
+    expect replies.count(reply => reply.contains("JOB ")) <= 1
+    expect replies.count(reply => reply.contains("ERR replaced")) == 2
+    expect send("ann", "STATUS 1").contains(" runs=1 ")
   })
 }

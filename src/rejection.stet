@@ -12,8 +12,10 @@ pub table Rejection | explanation: Str {
   missing           | "there's no such program, machine or job"
   in_use            | "an unfinished job needs that program"
   over              | "the job is over"
-  order             | "that acknowledgment is out of order"
+  order             | "that report is out of order"
   small_buffer      | "the job has a line that's longer than the buffer"
+  running           | "the job is running, so stop it at the mill first"
+  replaced          | "this machine has signed in on another connection"
 }
 
 pub fn Rejection.reply(self) -> Text { "ERR {@name} {@explanation}\n" }

@@ -18,6 +18,7 @@ pub fn status(state: State, id: JobId) -> Text { "OK {describe(id, state.job(id)
 
 fn describe(id: JobId, job: Job) -> Text {
   "{id} {job.status.name} machine={job.machine} program={job.program} lines={job.line_count}"
+    + " runs={job.runs} received={job.progress.received} executed={job.progress.executed}"
 }
 
 fn listing(lines: [Text]) -> Text {

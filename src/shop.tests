@@ -16,3 +16,12 @@ pub fn send(connection: Str, lines: Str) -> Text {
 pub fn sign_in(connection: Str) {
   expect send(connection, "OPERATOR ann-0123456789abcdef") == "OK ann"
 }
+
+// Returns what arrives on the named connection.
+pub fn receive(connection: Str) -> Text {
+  write_bytes(connection, "", 1s).bytes().utf8_lossy().trim_end()
+}
+
+pub fn connect_mill(connection: Str, buffer_size: Int = 1_000) {
+  expect send(connection, "MACHINE mill-0123456789abcdef {buffer_size}") == "OK mill"
+}

@@ -3,10 +3,12 @@ import error
 import server/rules
 import server/saved_state
 import server/store
-import ./job { Job, JobId }
+import ./feed { BufferSize, Feed }
+import ./job { Job, JobId, Progress }
 import ./name { Name }
 import ./program { Program }
 import ./rejection { Rejection }
+import ./script { Script }
 
 const max_programs = 10_000
 const max_queue_size = 1_000
@@ -25,7 +27,8 @@ pub JobIndexes is store.Indexes<JobId, Job> {
 pub type State {
   pub readonly programs: store.Table<Name, Program> = store.Table(max_rows: max_programs),
   // A job is kept after it's over, so its id is never used again.
-  jobs: store.Table<JobId, Job, store.InMemory, JobIndexes> = store.Table(),
+  pub readonly jobs: store.Table<JobId, Job, store.InMemory, JobIndexes> = store.Table(),
+  latest_sessions: store.Table<Name, Int> = store.Table(),
 }
 
 pub State is store.Tables
@@ -81,4 +84,62 @@ pub fn State.add_job(edit self, program_name: Name, machine: Name) -> JobId {
 
 pub fn State.cancel(edit self, id: JobId) {
   if not @jobs.update(id, job => job.cancel()) { fail Rejection.missing }
+}
+
+// ## Mills
+
+// One connection of a mill. Only the latest counts, since an earlier one may be dead without the
+// server knowing, as it is after the mill loses power.
+pub type Session { pub readonly machine: Name, number: Int }
+
+pub fn State.sign_in(edit self, machine: Name) -> Session {
+  @interrupt(machine)
+  number = (@latest_sessions.get(machine) else 0) + 1
+  @latest_sessions.put(machine, number)
+  Session { machine, number }
+}
+
+pub fn State.sign_out(edit self, session: Session) {
+  if @is_current(session) { @interrupt(session.machine) }
+}
+
+// Nothing is being fed when the server starts.
+pub fn State.interrupt_all(edit self) {
+  for machine in @latest_sessions.all().keys() { @interrupt(machine) }
+}
+
+pub fn State.is_current(self, session: Session) -> Bool {
+  @latest_sessions.get(session.machine) == session.number
+}
+
+pub fn State.check_session(self, session: Session) {
+  if not @is_current(session) { fail Rejection.replaced }
+}
+
+// An interrupted job holds up the rest, since its part is still on the table.
+pub fn State.next_job(self, machine: Name) -> JobId? {
+  @jobs.all_with_key(it => it.machine, machine).limit(1).keys().first()
+}
+
+fn State.interrupt(edit self, machine: Name) {
+  id = @next_job(machine) else return
+  if @jobs.get(id) is some(job) and job.status is :running {
+    _ = @jobs.update(id, running => running.interrupt())
+  }
+}
+
+pub fn State.begin(edit self, session: Session, id: JobId, buffer_size: BufferSize) -> Feed {
+  @check_session(session)
+  var job = @job(id)
+  if job.is_over() { fail Rejection.over }
+  point = job.begin()
+  @jobs.put(id, job)
+  Feed(Script(@program(job.program), point), buffer_size)
+}
+
+pub fn State.record(edit self, session: Session, id: JobId, progress: Progress) {
+  @check_session(session)
+  var job = @job(id)
+  job.record(progress)
+  @jobs.put(id, job)
 }

@@ -5,7 +5,10 @@ import server/auth_throttle
 import server/config
 import server/listener
 import ./callers { Callers }
+import ./mill
+import ./name { Name }
 import ./operator
+import ./protocol { Greeting }
 import ./rejection { Rejection }
 
 const max_greeting_size = 512
@@ -19,14 +22,22 @@ pub const options: listener.Options = listener.Options {
 pub fn handle_connection(edit connection: listener.Connection, known: Callers) {
   connection.mark_idle()
   greeting = connection.read_line(max_greeting_size).utf8_lossy()
-  {
-    match greeting.words().list() {
-      ["OPERATOR", token] =>
-        operator.serve(edit connection, owner(connection, token, known.operators), known.machines)
-      else => fail Rejection.sign_in
-    }
-  } catch Rejection(reason) {
+  serve(edit connection, protocol.parse_greeting(greeting), known) catch Rejection(reason) {
     connection.send(reason.reply())
+  }
+}
+
+fn serve(edit connection: listener.Connection, greeting: Greeting, known: Callers) {
+  match greeting {
+    :operator(token) => {
+      name = owner(connection, token, known.operators)
+      operator.serve(edit connection, name, known.machines)
+    }
+    :machine(token, buffer_size) => {
+      name = Name.of(owner(connection, token, known.machines))
+        else panic("the machines' names were checked at startup")
+      mill.serve(edit connection, name, buffer_size)
+    }
   }
 }
 
