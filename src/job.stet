@@ -7,7 +7,7 @@ import ./restart { Point }
 
 pub type JobId = distinct Int  // These count from 1.
 
-pub type Status = queued | running | interrupted | done | canceled
+pub type Status = queued | running | interrupted | approved(Point) | done | canceled
 
 // The last of the program's lines that the mill has confirmed, in each of the two ways.
 pub data Progress { received: Int = 0, executed: Int = 0 } where 0 <= executed <= received
@@ -22,7 +22,8 @@ pub type Job {
 }
   where progress.received <= line_count
     and (status is :done) == (progress.executed == line_count)
-    and (status is not :queued or runs == 0)
+    and (status is not :queued or (runs == 0 and progress.executed == 0))
+    and if status is :approved(point) { point.line - 1 <= progress.executed } else { true }
 
 pub Job is store.Row
 pub Job is Equal
@@ -35,14 +36,20 @@ pub fn Job.new(machine: Name, program: Name, line_count: Int) -> Job {
 
 pub fn Job.is_over(self) -> Bool { @status is :done | :canceled }
 
-pub fn Job.may_begin(self) -> Bool { @status is :queued }
-
 // Returns where the run begins.
 pub fn Job.begin(edit self) -> Point {
-  require @may_begin()
+  require @status is :queued | :approved(_)
 
-  self = Job { ..self, status: :running, runs: @runs + 1, progress: Progress {} }
-  restart.beginning
+  // Every line that's skipped was confirmed as executed.
+  claim result.line - 1 <= old @progress.executed
+  claim if old @status is :approved(point) { result == point } else { result.line == 1 }
+
+  point = if @status is :approved(approved) { approved } else { restart.beginning }
+
+  // The lines from there on are cut again, so they count only when they're confirmed again.
+  progress = Progress { received: point.line - 1, executed: point.line - 1 }
+  self = Job { ..self, status: :running, runs: @runs + 1, progress }
+  point
 }
 
 pub fn Job.record(edit self, progress: Progress) {
@@ -59,6 +66,27 @@ pub fn Job.interrupt(edit self) {
   require @status is :running
 
   @status = :interrupted
+}
+
+// Returns the latest line that a restart may begin at.
+pub fn Job.first_unconfirmed_line(self) -> Int {
+  if @status is not :interrupted | :approved(_) { fail Rejection.not_held }
+  @progress.executed + 1
+}
+
+// `run` is the one that the operator saw interrupted, so that a late or repeated approval can't
+// apply to a later interruption.
+pub fn Job.approve(edit self, run: Int, point: Point) {
+  claim succeeds
+    == (old @status is :interrupted | :approved(_)
+      and run == @runs
+      and point.line - 1 <= @progress.executed)
+  claim @status == if succeeds { :approved(point) } else { old @status }
+
+  latest = @first_unconfirmed_line()
+  if run != @runs { fail Rejection.stale }
+  if point.line > latest { fail Rejection.skips }
+  @status = :approved(point)
 }
 
 pub fn Job.cancel(edit self) {

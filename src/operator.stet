@@ -1,11 +1,14 @@
 // An operator's connection: one request at a time, each answered once its change is on disk.
+import cores
 import server/config
 import server/listener
+import ./job { JobId }
 import ./name { Name }
 import ./program { Draft, Flaw, Height, Program }
-import ./protocol { Request }
+import ./protocol { LineNumber, Request }
 import ./rejection { Rejection }
 import ./reports
+import ./restart { Point }
 import ./state { change, database }
 
 const max_line_size = 1_024
@@ -20,6 +23,7 @@ pub fn serve(edit connection: listener.Connection, operator: Str, machines: conf
     reply = respond(
       edit connection,
       protocol.parse_request(line),
+      operator,
       machines,
     ) catch Rejection(reason) {
       connection.send(reason.reply())
@@ -36,6 +40,7 @@ pub fn serve(edit connection: listener.Connection, operator: Str, machines: conf
 fn respond(
   edit connection: listener.Connection,
   request: Request,
+  operator: Str,
   machines: config.Tokens,
 ) -> Text {
   match request {
@@ -58,8 +63,41 @@ fn respond(
       reports.queue(database.state(), machine)
     }
     :status(id) => reports.status(database.state(), id)
+    :offer(id, latest_line) => offer(id, latest_line)
+    :approve(id, run, line) => {
+      approve(id, run, line)
+      Log.line("{operator} approved restarting job {id} at line {line}, after run {run}")
+      "OK"
+    }
   }
 }
+
+// ## Restarts
+
+// An operator asks for an earlier line if the tool broke some time before the mill stopped.
+fn offer(id: JobId, latest_line: LineNumber?) -> Text {
+  state = database.state()
+  job = state.job(id)
+  unconfirmed = job.first_unconfirmed_line()
+  program = state.program(job.program)
+  reports.offer(job, find_point(program, min(latest_line else unconfirmed, unconfirmed)))
+}
+
+fn approve(id: JobId, run: Int, line: LineNumber) {
+  saved = database.state()
+  job = saved.job(id)
+  if line > job.first_unconfirmed_line() { fail Rejection.skips }
+  point = find_point(saved.program(job.program), line)
+  if point.line != line { fail Rejection.not_raised }
+  change(state => state.approve(id, run, point))
+}
+
+// This reads the program from its top, so it runs on another core while the mills are fed.
+fn find_point(program: Program, latest: Int) -> Point {
+  cores.compute(() => restart.find(program, latest)) else fail Rejection.busy
+}
+
+// ## Uploads
 
 fn upload(edit connection: listener.Connection, name: Name, clearance: Height) -> Text {
   uploaded = read_program(edit connection, clearance) catch Flaw(flaw) {

@@ -33,6 +33,6 @@ test "as text, a preamble restores the settings too" (left: Settings, given: Set
   }
 
   var mill = left
-  for line in lines(Point { line: 2, settings: wanted }) { mill = mill.after(gcode.parse(line)) }
+  for block in blocks(wanted) { mill = mill.after(gcode.parse(block.text())) }
   expect mill == wanted
 }

@@ -17,6 +17,8 @@ pub fn parse_greeting(line: Str) -> Greeting {
   }
 }
 
+pub type LineNumber = Int where it >= 1
+
 // What an operator sends.
 pub type Request =
   | upload(program: Name, clearance: Height)
@@ -26,9 +28,11 @@ pub type Request =
   | cancel(JobId)
   | jobs(machine: Name)
   | status(JobId)
+  | offer(job: JobId, latest_line: LineNumber?)
+  | approve(job: JobId, run: Int, line: LineNumber)
 
-pub fn parse_request(line: Str) -> Request {
-  match line.words().list() {
+pub fn parse_request(request: Str) -> Request {
+  match request.words().list() {
     ["UPLOAD", program, clearance] => :upload(parse_name(program), parse_height(clearance))
     ["DELETE", program] => :delete(parse_name(program))
     ["PROGRAMS"] => :programs
@@ -36,8 +40,14 @@ pub fn parse_request(line: Str) -> Request {
     ["CANCEL", id] => :cancel(parse_id(id))
     ["JOBS", machine] => :jobs(parse_name(machine))
     ["STATUS", id] => :status(parse_id(id))
-    ["UPLOAD" | "DELETE" | "PROGRAMS" | "QUEUE" | "CANCEL" | "JOBS" | "STATUS", ..] =>
-      fail Rejection.bad
+    ["OFFER", id] => :offer(parse_id(id), none)
+    ["OFFER", id, line] => :offer(parse_id(id), parse_line_number(line))
+    ["APPROVE", id, run, line] => :approve(parse_id(id), parse_number(run), parse_line_number(line))
+    [
+      "UPLOAD" | "DELETE" | "PROGRAMS" | "QUEUE" | "CANCEL" | "JOBS" | "STATUS" | "OFFER"
+        | "APPROVE",
+      ..,
+    ] => fail Rejection.bad
     else => fail Rejection.unknown
   }
 }
@@ -61,3 +71,7 @@ fn parse_number(word: Str) -> Int { word.parse_digits(10) else fail Rejection.ba
 fn parse_id(word: Str) -> JobId { JobId(parse_number(word)) }
 fn parse_name(word: Str) -> Name { Name.of(word) else fail Rejection.bad }
 fn parse_height(word: Str) -> Height { Height.read(word) else fail Rejection.bad }
+
+fn parse_line_number(word: Str) -> LineNumber {
+  LineNumber.of(parse_number(word)) else fail Rejection.bad
+}

@@ -1,6 +1,8 @@
 // The replies to an operator's questions.
-import ./job { Job, JobId }
+import ./job { Job, JobId, Status }
 import ./name { Name }
+import ./preamble
+import ./restart { Point }
 import ./state { State }
 
 pub fn programs(state: State) -> Text {
@@ -16,13 +18,29 @@ pub fn queue(state: State, machine: Name) -> Text {
 
 pub fn status(state: State, id: JobId) -> Text { "OK {describe(id, state.job(id))}" }
 
+pub fn offer(job: Job, point: Point) -> Text {
+  listing(
+    preamble.lines(point),
+    " run={job.runs} line={point.line} executed={job.progress.executed}",
+  )
+}
+
 fn describe(id: JobId, job: Job) -> Text {
-  "{id} {job.status.name} machine={job.machine} program={job.program} lines={job.line_count}"
+  "{id} {status_word(job.status)} machine={job.machine} program={job.program} lines={job.line_count}"
     + " runs={job.runs} received={job.progress.received} executed={job.progress.executed}"
 }
 
-fn listing(lines: [Text]) -> Text {
-  var reply = "OK {lines.size}"
+table status_word(status: Status) -> Str {
+  :queued      => "queued"
+  :running     => "running"
+  :interrupted => "interrupted"
+  :approved(_) => "approved"
+  :done        => "done"
+  :canceled    => "canceled"
+}
+
+fn listing(lines: [Text], heading: Str = "") -> Text {
+  var reply = "OK {lines.size}{heading}"
   for line in lines { reply.add("\n{line}") }
   reply
 }

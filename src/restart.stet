@@ -1,11 +1,15 @@
 // Finds where an interrupted program can begin again.
+import bytes { Bytes }
+import json { Json }
 import ./gcode { Block, Length, Units }
 import ./program { Height, Program }
 import ./settings { Settings }
 
 // A line to begin at, counted from 1, and the settings in force just before it.
-pub data Point { line: Int, settings: Settings }
+pub type Point { pub readonly line: Int, pub readonly settings: Settings }
   where (line == 1 and settings == Settings {}) or (line > 1 and is_restorable(settings))
+
+pub Point is Bytes, Json, Equal
 
 pub const beginning = Point { line: 1, settings: Settings {} }
 

@@ -8,6 +8,7 @@ import ./job { Job, JobId, Progress }
 import ./name { Name }
 import ./program { Program }
 import ./rejection { Rejection }
+import ./restart { Point }
 import ./script { Script }
 
 const max_programs = 10_000
@@ -84,6 +85,10 @@ pub fn State.add_job(edit self, program_name: Name, machine: Name) -> JobId {
 
 pub fn State.cancel(edit self, id: JobId) {
   if not @jobs.update(id, job => job.cancel()) { fail Rejection.missing }
+}
+
+pub fn State.approve(edit self, id: JobId, run: Int, point: Point) {
+  if not @jobs.update(id, job => job.approve(run, point)) { fail Rejection.missing }
 }
 
 // ## Mills
