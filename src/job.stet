@@ -24,6 +24,10 @@ pub type Job {
     and (status is :done) == (progress.executed == line_count)
     and (status is not :queued or (runs == 0 and progress.executed == 0))
     and if status is :approved(point) { point.line - 1 <= progress.executed } else { true }
+  // Only `approve` leaves a job approved.
+  claim every method except [approve] {
+    if @status is :approved(_) { @status == old @status }
+  }
 
 pub Job is store.Row
 pub Job is Equal

@@ -18,6 +18,9 @@ data Stopped {}
 
 // However the connection ends, a job that it was running is then interrupted.
 pub fn serve(edit connection: listener.Connection, machine: Name, buffer_size: BufferSize) {
+  // Nothing that a mill sends can approve a restart.
+  claim never uses job.Job.approve
+
   session = change(state => state.sign_in(machine))
 
   // One line may take an hour to cut. TCP keepalive finds a mill that has gone.

@@ -35,7 +35,38 @@ pub type State {
 pub State is store.Tables
 
 pub State is saved_state.Stored {
-  fn rules(_before: State, _after: State, edit _tx: saved_state.Tx) {}
+  // This runs after every change, and nothing is saved if a rule is broken.
+  fn rules(before: State, after: State, edit tx: saved_state.Tx) {
+    waits = after.jobs.all_changes(before.jobs, (_, was, now) => waits_for_approval(was, now))
+    kept_waits = tx.keeps_rule("a job only runs again once it's approved", waits)
+    proved require kept_waits
+
+    skips_nothing = after.jobs.all_changes(before.jobs, (_, was, now) => skips_no_line(was, now))
+    kept_skips_nothing = tx.keeps_rule("a job only gets further while it runs", skips_nothing)
+    proved require kept_skips_nothing
+
+    programs_stay = after.programs.all_changes(before.programs, (name, was, _) => {
+      was is none or after.jobs.count_by(it => it.program, name) == 0
+    })
+
+    tx.guard_rule("the program of an unfinished job never changes", programs_stay)
+  }
+}
+
+fn waits_for_approval(was: Job?, now: Job?) -> Bool {
+  new_job = now else return false
+  old_job = was else return new_job.status is :queued
+  match new_job.status {
+    :queued => old_job.status is :queued
+    :running if old_job.status is :running => new_job.runs == old_job.runs
+    :running => old_job.status is :queued | :approved(_)
+    else => true
+  }
+}
+
+fn skips_no_line(was: Job?, now: Job?) -> Bool {
+  was?.status is some(:running)
+    or (now?.progress.executed else 0) <= (was?.progress.executed else 0)
 }
 
 pub const database = saved_state.Database<State>.new()
