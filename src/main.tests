@@ -377,3 +377,58 @@ test "when operators approve and cancel at once, the mill only does what got an 
       or (late == "OK" and told.starts_with("JOB 1 bracket from=10 "))
   })
 }
+
+// ## Crashes and bad disks
+
+// Each of these runs many times, with a different fault inside `simulate`: a crash, a power cut, a
+// full disk or a failed sync, at each write and sync in turn.
+
+test "whatever fails, a program or a job that got an OK is kept" {
+  with_server(() => {
+    replies = simulate(() => send("ann", "UPLOAD slot 5mm\nG21\nM30\nEND\nQUEUE slot mill"))
+    power_loss()
+    start([])
+    sign_in("after")
+    programs = send("after", "PROGRAMS")
+    expect programs == "OK 1\nslot lines=2 clearance=5mm"
+      or (programs == "OK 0" and not replies.contains("OK 2"))
+    if replies.contains("OK 1") { expect status(1) == "queued received=0 executed=0" }
+  })
+}
+
+test "whatever fails, a job that a mill has begun needs approval, and skips nothing unconfirmed" {
+  with_jobs(() => {
+    connect_mill("mill")
+    fed = simulate(() => {
+      lines = send("mill", "READY")
+      _ = send("mill", "RECEIVED 26\nEXECUTED 15")
+      lines
+    })
+
+    connect_mill("again")
+    resumed = send("again", "READY")
+    if resumed != "WAIT 1" {
+      expect not fed.contains("LINE") and resumed.starts_with("JOB 1 bracket from=1 ")
+      return
+    }
+
+    // The report was either saved or lost.
+    sign_in("after")
+    expect send("after", "OFFER 1").lines()[0] is "OK 10 run=1 line=10 executed=9"
+      | "OK 6 run=1 line=1 executed=0"
+  })
+}
+
+test "whatever fails, an approval is kept until it's used, and is used once" {
+  with_held_job(() => {
+    (reply, fed) = simulate(() => (send("ann", "APPROVE 1 1 10"), receive("again")))
+
+    connect_mill("third")
+    resumed = send("third", "READY")
+    expect resumed == "WAIT 1"
+      or (resumed.starts_with("JOB 1 bracket from=10 ") and not fed.contains("LINE"))
+
+    sign_in("after")
+    if reply == "OK" { expect send("after", "STATUS 1").contains(" runs=2 ") }
+  })
+}

@@ -1,0 +1,95 @@
+import random
+import ./model_mill { ModelMill, top }
+import ./program { Draft, Height }
+import ./samples { bracket, read }
+
+fn run_lines(edit mill: ModelMill, run: Script, count: Int) {
+  for index in 0..count { mill.run(run.line(index)) }
+}
+
+// Interrupts the program after `confirmed` lines, when the mill has really done `overrun` more, and
+// expects the restart to finish the part just as an unbroken run would.
+fn expect_same_part(sample: Program, confirmed: Int, overrun: Int) {
+  whole = Script(sample, restart.beginning)
+  var unbroken = ModelMill {}, broken = ModelMill {}
+  run_lines(edit unbroken, whole, whole.size())
+  run_lines(edit broken, whole, min(whole.preamble.size + confirmed + overrun, whole.size()))
+
+  var trusted = ModelMill {}
+  run_lines(edit trusted, whole, whole.preamble.size + confirmed)
+
+  again = Script(sample, restart.find(sample, confirmed + 1))
+  broken.cuts = []
+  for line in again.preamble {
+    from = broken.at
+    broken.run(line)
+    if from[..2] != broken.at[..2] { expect from[2] == top and broken.at[2] == top }
+  }
+
+  expect broken.cuts == []
+  for index in again.preamble.size..again.size() { broken.run(again.line(index)) }
+  expect broken.cuts == unbroken.cuts.last_items(broken.cuts.size)
+  expect trusted.cuts.size + broken.cuts.size >= unbroken.cuts.size
+}
+
+test "wherever the sample is interrupted, a restart cuts the same part" {
+  sample = read(bracket)
+  for confirmed in 0..sample.lines.size {
+    for overrun in 0..=sample.lines.size - confirmed {
+      expect_same_part(sample, confirmed, overrun)
+    }
+  }
+}
+
+const repertoire: List<Text> = [
+  "G20 G90 G0 X1 Y2 Z0.3 F9",
+  "G21 G90 G0 X7 Y8 Z6 F300",
+  "G90 G0 X3.5 Y-4 Z5",
+  "G90 G0 Z9",
+  "G90 G1 Z-0.25",
+  "G90 G1 Z7",
+  "G0 X2",
+  "G1 X1.0001 Y3",
+  "G91 G1 Z6",
+  "Y-1",
+  "G2 X4 Y4 R9",
+  "G3 X1 Z8 I2",
+  "G91",
+  "G90",
+  "G20",
+  "G21",
+  "G54",
+  "G57",
+  "G43 H1",
+  "G90 G0 G43 H2 Z5",
+  "G49",
+  "G91 G28 Z0",
+  "G91 G28 X0 Y0",
+  "F55.5",
+  "S700 M3",
+  "S950",
+  "M4",
+  "M5",
+  "M8",
+  "M9",
+  "T2",
+  "T3 M6",
+  "M6",
+  "(a comment)",
+]
+
+test "wherever any program is interrupted, a restart cuts the same part" (seed: u64) {
+  var rng = random.new(seed), draft = Draft()
+  for line in ["G21", "T1 M6"] { draft.add(line) }
+
+  // A line that the spool refuses is left out.
+  for _ in 0..60 {
+    draft.add(repertoire[rng.below(repertoire.size)]) catch _ {}
+  }
+
+  draft.add("M30")
+  sample = draft.finish(Height { amount: 5, units: :millimeters })
+  for _ in 0..4 {
+    expect_same_part(sample, rng.below(sample.lines.size), rng.below(20))
+  }
+}
