@@ -72,6 +72,17 @@ test "a program with a bad line isn't saved, and its other lines aren't taken fo
   })
 }
 
+test "an upload that's cut off, or has too long a line, saves nothing" {
+  with_server(() => {
+    for name in ["bo", "cy"] { sign_in(name) }
+    expect send("bo", "UPLOAD slot 5mm\nM30") == ""
+    close("bo")
+    expect send("cy", "UPLOAD slot 5mm\n({"a".repeat(1_023)})\nM30\nEND")
+      .starts_with("ERR too_long")
+    expect send("ann", "PROGRAMS") == "OK 0"
+  })
+}
+
 test "a program can be deleted once no job needs it" {
   with_server(() => {
     expect send("ann", "UPLOAD slot 0.25in\nM30\nEND\nQUEUE slot mill") == "OK 1\nOK 1"

@@ -1,0 +1,142 @@
+#!/usr/bin/env python3
+"""Runs the built server: with bad settings, with the largest program, and with several mills."""
+import os
+import socket
+import subprocess
+import time
+from concurrent.futures import ThreadPoolExecutor
+
+PORT = int(os.environ["PORT"])
+MAX_LINES = 1_000_000
+MILLS = [f"mill{number}" for number in range(8)]
+
+
+def token(name):
+    return f"{name}-0123456789abcdef"
+
+
+def start_server():
+    settings = {
+        "OPERATORS": f"ann:{token('ann')}",
+        "MACHINES": ",".join(f"{name}:{token(name)}" for name in MILLS),
+    }
+    server = subprocess.Popen(
+        [os.environ["PROGRAM"], "--listen", f"127.0.0.1:{PORT}"],
+        env={**os.environ, **settings},
+        stdout=subprocess.PIPE,
+    )
+    assert server.stdout.readline().startswith(b"listening")
+    return server
+
+
+class Client:
+    def __init__(self, greeting):
+        self.socket = socket.create_connection(("127.0.0.1", PORT), timeout=120)
+        self.socket.setsockopt(socket.IPPROTO_TCP, socket.TCP_NODELAY, 1)
+        self.input = self.socket.makefile()
+        assert self.ask(greeting).startswith("OK ")
+
+    def send(self, text):
+        self.socket.sendall(text.encode() + b"\n")
+
+    def read(self):
+        return self.input.readline().removesuffix("\n")
+
+    def ask(self, text):
+        self.send(text)
+        return self.read()
+
+    def upload(self, name, lines):
+        return self.ask("\n".join([f"UPLOAD {name} 5mm", *lines, "END"]))
+
+    def read_run(self, first, count):
+        for number in range(first, first + count):
+            word, found, line = self.read().split(" ", 2)
+            assert (word, found) == ("LINE", str(number))
+            yield line
+
+
+def make_program(size):
+    """Each line is as the server would write it. The tool is raised before each 100th line."""
+    lines = ["G21", "T1 M6", "G0 X0. Y0. Z5. F200. S900 M3"]
+    for number in range(4, size):
+        cut = f"N{number} G1 X-{number % 9000}.1234 Y-1234.5678 Z-10.0625"
+        lines.append("G0 Z5." if number % 100 == 99 else cut)
+    return lines + ["M30"]
+
+
+def timed(label, work):
+    began = time.monotonic()
+    result = work()
+    print(f"{label}: {time.monotonic() - began:.2f} s")
+    return result
+
+
+def cut_with_small_buffer(name, lines):
+    """Executes a line only when the next one can't fit, so the buffer is always full."""
+    size = 256
+    mill = Client(f"MACHINE {token(name)} {size}")
+    assert mill.ask("READY").endswith(f" from=1 preamble=6 lines={len(lines) + 6}")
+    buffer = list(mill.read_run(1, 6))
+    for received, expected in enumerate(lines, 6):
+        while sum(len(line) + 1 for line in buffer + [expected]) > size:
+            buffer.pop(0)
+            free = size - sum(len(line) + 1 for line in buffer)
+            mill.send(f"RECEIVED {received}\nEXECUTED {received - len(buffer)}\nSPACE {free}")
+        buffer += mill.read_run(received + 1, 1)
+        assert buffer[-1] == expected
+    assert mill.ask(f"RECEIVED {len(lines) + 6}\nEXECUTED {len(lines) + 6}").startswith("DONE ")
+
+
+def cut_most_of(lines):
+    """Takes the whole program into one buffer, and confirms all but 150 lines, one by one."""
+    mill = Client(f"MACHINE {token('mill0')} {1 << 30}")
+    assert mill.ask("READY") == f"JOB 1 large from=1 preamble=6 lines={len(lines) + 6}"
+    assert list(mill.read_run(1, len(lines) + 6))[6:] == lines
+    reports = [f"RECEIVED {n}\nEXECUTED {n}" for n in range(1, len(lines) + 6 - 149)]
+    assert mill.ask("\n".join(reports + ["STOP"])) == "STOPPED"
+
+
+def exit_code_with(machines):
+    settings = {**os.environ, "OPERATORS": f"ann:{token('ann')}", "MACHINES": machines}
+    command = [os.environ["PROGRAM"], "--listen", f"127.0.0.1:{PORT}"]
+    return subprocess.run(command, env=settings, timeout=30).returncode
+
+
+assert exit_code_with(f"mill:{token('ann')}") == 2
+assert exit_code_with(f"old mill:{token('mill')}") == 2
+
+server = start_server()
+try:
+    large, small = make_program(MAX_LINES), make_program(1_000)
+    ann = Client(f"OPERATOR {token('ann')}")
+    assert ann.upload("over", [""] + large) == "ERR gcode line 1000001 makes the program too big"
+    wide = large[:3] + ["N999999999 G1 X-9999.9999 Y-9999.9999 Z-9999.9999 F99999.9999"] * 900_000
+    assert ann.upload("wide", wide).endswith(" makes the program too big")
+    assert timed("upload", lambda: ann.upload("large", large)) == f"OK {MAX_LINES}"
+    assert ann.ask("QUEUE large mill0") == "OK 1"
+    timed("feed", lambda: cut_most_of(large))
+
+    server.kill()
+    server.wait()
+    server = timed("start", start_server)
+    ann = Client(f"OPERATOR {token('ann')}")
+    assert timed("offer", lambda: ann.ask("OFFER 1")) == "OK 10 run=1 line=999800 executed=999850"
+    preamble = [ann.read() for _ in range(10)]
+    assert timed("approve", lambda: ann.ask("APPROVE 1 1 999800")) == "OK"
+    mill = Client(f"MACHINE {token('mill0')} {1 << 20}")
+    assert mill.ask("READY") == "JOB 1 large from=999800 preamble=10 lines=211"
+    assert list(mill.read_run(1, 211)) == preamble + large[999_799:]
+    assert mill.ask("RECEIVED 211\nEXECUTED 211") == "DONE 1"
+    assert ann.ask("DELETE large") == "OK"
+
+    assert ann.upload("small", small) == "OK 1000"
+    for name in MILLS:
+        assert ann.ask(f"QUEUE small {name}").startswith("OK ")
+    with ThreadPoolExecutor(len(MILLS)) as pool:
+        list(pool.map(lambda name: cut_with_small_buffer(name, small), MILLS))
+
+    server.terminate()
+    assert server.wait(10) == 0
+finally:
+    server.kill()
