@@ -3,6 +3,12 @@
 ## Open questions
 - **Which G-code do the shop's mills speak?** The spec only says "a small subset". This takes the
   common Fanuc-style codes, and refuses a program with any other, since it couldn't restore them.
+  Check the next three points against each mill, and run a first restart with no part on the table.
+- **Does `G91 G28 Z0.` raise the tool clear, and does M6 leave it up?** Every preamble relies on that.
+- **Does M6 leave the coolant and the length offset as they were?** This assumes so, and that it
+  stops the spindle.
+- **Does `X10` mean ten units?** It does here, and is sent as `X10.`. A program that was written in
+  a mill's smallest steps would be misread.
 - **How high is "raised"?** That depends on the part and its clamps, so the operator gives a
   clearance height with each program.
 - **When does a line stop taking up buffer space?** Here, only once it's confirmed as executed.
@@ -15,3 +21,25 @@
 5. A mill is never sent more than its buffer holds.
 6. A mill gets its program's lines in order, with none lost or repeated within a run.
 7. A program, a job or an approval that was answered with OK survives a crash or a power cut.
+
+## Other rules
+- Lines keep the numbers that they have in the uploaded file. They're sent in capitals, with their
+  words in a fixed order and no comments.
+- A length is at most 9999.9999 either way, with four decimal places, and is never rounded.
+- A program begins in G0, G49, G54 and G90, with the spindle and coolant off.
+- A tool change, or a change of units or work offset, makes the position unknown. So does G28 for its
+  axes, and a change of length offset for Z. The program has to give it again with an absolute G0
+  before it cuts, and no restart is made until then. A change of units also clears the feed rate.
+- No restart is made while G2 or G3 is in force, since most mills refuse those without a move.
+- A program is refused if it turns the spindle with no S, or moves in the same line as M6.
+- A program can't be replaced. Delete it first, or use another name.
+- An interrupted job holds up its machine's queue until it's finished or canceled.
+- An approval lasts until it's used, and can be changed until then by approving another line.
+- After a restart begins, the lines from there on have to be confirmed again.
+- A crash can lose the latest confirmations, so a restart may go further back than it had to. A
+  full disk does the same, and doesn't stall a running job, though no run can begin or be marked done.
+- A machine's new connection replaces its old one, and interrupts its job.
+- A mill may stay silent for as long as a cut takes. An operator is disconnected after 15 silent
+  minutes, and after a line that isn't a command or is too long.
+- A run doesn't begin if one of its lines is longer than the mill's buffer.
+- Every operator may do everything. Each approval is logged with the operator's name.

@@ -1,3 +1,144 @@
 # Machining Program Spool
 
-A TCP server that feeds long cutting programs to mills line by line. SPEC.md describes it.
+A TCP server that queues G-code programs and feeds them, a line at a time, to mills whose memory
+can't hold them. If a job is interrupted, it finds the last point at which the tool was raised, and
+offers a preamble that restores the settings there. The job goes on once an operator approves.
+
+## Running it
+
+    stet build
+    export OPERATORS=ann:change-this-operator-token MACHINES=mill:change-this-machine-token
+    tmp/main --listen 127.0.0.1:9000 --data data
+
+Each variable is a list of `name:token`, with commas between. Use random tokens. Nothing is
+encrypted, so keep it on the shop's own network. To try it, open two connections, as with
+`nc 127.0.0.1 9000`, and type the lines marked `>`:
+
+    operator> OPERATOR change-this-operator-token
+              OK ann
+    operator> UPLOAD slot 5mm
+    operator> G21 T1 M6
+    operator> G0 X0 Y0 Z5 S900 M3
+    operator> G1 Z-1 F100
+    operator> X40
+    operator> G0 Z5
+    operator> M30
+    operator> END
+              OK 6
+    operator> QUEUE slot mill
+              OK 1
+        mill> MACHINE change-this-machine-token 80
+              OK mill
+        mill> READY
+              JOB 1 slot from=1 preamble=6 lines=12
+              LINE 1 G17 G40 G80 G94
+              ...
+              LINE 7 G21 T1 M6
+        mill> RECEIVED 7
+        mill> EXECUTED 7
+        mill> SPACE 80
+              LINE 8 G0 X0. Y0. Z5. S900 M3
+              ...
+              LINE 12 M30
+        mill> RECEIVED 12
+        mill> EXECUTED 9
+        mill> STOP
+              STOPPED
+    operator> OFFER 1
+              OK 10 run=1 line=3 executed=3
+              G17 G40 G80 G94
+              G91 G28 Z0.
+              M5
+              M9
+              G0 G21 G49 G54 G90
+              T1 M6
+              S900 T1 M3
+              G0 X0. Y0.
+              G0 G49 Z5. M9
+              G0 G90 F0.
+    operator> APPROVE 1 1 3
+              OK
+
+When the mill connects again and says READY, it gets that preamble, and then lines 3 to 6.
+
+## The protocol
+
+Every message is a line of words. A refusal is `ERR word explanation`. After `ERR down` or no reply,
+a change may or may not have been saved, so look before you send it again.
+
+**An operator** begins with `OPERATOR token`. A listing is `OK n` and then n lines.
+
+| Request | What it does |
+|-|-|
+| `UPLOAD name clearance`, the program, `END` | Saves a program. The tool counts as raised when Z is at least `clearance`, such as `5mm` or `0.2in` |
+| `PROGRAMS`, `DELETE name` | Lists the programs, or deletes one that no unfinished job needs |
+| `QUEUE name machine` | Adds a job to a machine's queue, and gives its id |
+| `JOBS machine`, `STATUS job` | Shows a machine's unfinished jobs, or any one job |
+| `CANCEL job` | Ends a job that isn't running |
+| `OFFER job [line]` | Shows an interrupted job's restart point and preamble. With `line`, the point is no later than that, which helps if the tool broke before the mill stopped |
+| `APPROVE job run line` | Approves the restart that an offer showed |
+
+**A mill** begins with `MACHINE token bytes`, which states the size of its buffer. A line takes its
+length plus one byte, without the `LINE n ` before it. Each run numbers its lines from 1, and begins
+with a preamble, even the first.
+
+| The mill says | It means |
+|-|-|
+| `READY` | My buffer is empty, and I'm set up for the next job |
+| `RECEIVED n` | I have every line through n |
+| `EXECUTED n` | I've finished every line through n, all of which I've acknowledged as received |
+| `SPACE bytes` | I have this much room for the lines after my last RECEIVED |
+| `STOP` | I've been interrupted. The reply is `STOPPED`, and the connection closes |
+
+| The server says | It means |
+|-|-|
+| `JOB id program from=L preamble=P lines=N` | A run of N lines follows: P of preamble, and then the program from its line L |
+| `LINE n text` | The next line, which may be empty |
+| `DONE id` | The job is finished |
+| `WAIT id` | The next job was interrupted, and begins once it's approved |
+| `CANCELED id` | That job won't be run. Say READY again for the next |
+
+A line is sent only if it fits both the space that was last reported and, with the lines that aren't
+yet executed, the whole buffer. So send SPACE after EXECUTED. Any ERR closes a mill's connection.
+However a connection ends, its job is interrupted, and the mill has to discard what's in its buffer.
+
+## The G-code
+
+    G0 G1 G2 G3  X Y Z I J R F     moves, with arcs in the XY plane
+    G20 G21  G90 G91  G54 to G59   units, absolute or incremental, work offsets
+    T M6  G43 H  G49               tools and their lengths
+    S M3 M4 M5  M8 M9              spindle and coolant
+    G91 G28 Z0 (or X0, Y0)         going home
+    G17 G40 G80 G94                accepted, and always in force
+    M2 M30                         the end, which is required
+    N O % (comments) ; comments    N is sent on, and the rest are dropped
+
+A program has to give its units and load a tool before it moves, and give a feed rate and a position
+before it cuts. A refusal names the line. NOTES.md has the finer points.
+
+A program may have a million lines and 48 MiB, and a line 1,024 bytes. The spool holds 10,000
+programs, all in memory, and 1,000 unfinished jobs for each machine. Saving a program of the largest
+size can pause the feeds for a quarter of a second, or longer on a slow disk.
+
+## What's proved
+
+- **No line is skipped.** A restart can't be approved or begun past the first line that isn't
+  recorded as executed, and that record only moves forward while the job runs. A line counts as
+  executed only by the mill's report, and a preamble's lines never count as the program's.
+- **A restart waits.** No saved change sets a job running again unless it was approved, for the run
+  that was last interrupted. Nothing that a mill sends can approve one.
+- **The restart point** is the latest that has the tool raised and its settings known, or else line
+  1, and its settings are those that the lines before it leave.
+- **The preamble** leaves exactly those settings, whatever state the mill was in. It raises the tool
+  first, and lowers it only as its last move, to the restart's height. For line 1 it leaves the
+  units, the tool and X and Y to the program.
+- **The buffer.** The lines that were released and aren't confirmed as executed always fit the stated
+  size. They're released in order, once each, as soon as there's room.
+
+The proofs about settings take the spool's own reading of G-code as given, and assume that the store
+works. That an unfinished job's program never changes is checked on every save.
+
+The rest is only tested: reading and writing G-code, what each code does (against a separate model
+of a mill, which has to cut the same part after any interruption), the code that passes lines and
+reports between the sockets and those rules, signing in, and surviving crashes and bad disks. It
+hasn't been tried on a real mill.
