@@ -113,11 +113,7 @@ fn advanced(script: Script, from: Mark, to: Int) -> Mark {
   claim result.lines == to and is_mark_in(script, result)
 
   var bytes = from.bytes
-  for index in from.lines..to {
-    invariant bytes == bytes_in(script.lines()[..index])
-
-    bytes += room_for(script.line(index))
-  }
+  for index in from.lines..to { bytes += room_for(script.line(index)) }
 
   Mark { lines: to, bytes }
 }

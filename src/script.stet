@@ -57,11 +57,7 @@ pub fn Script.longest_line(self) -> Int {
   claim every line in @lines() { line.size + 1 <= result }
 
   var longest = 0
-  for index in 0..@size() {
-    invariant every earlier in 0..index { @lines()[earlier].size + 1 <= longest }
-
-    longest = max(longest, room_for(@line(index)))
-  }
+  for index in 0..@size() { longest = max(longest, room_for(@line(index))) }
 
   longest
 }
