@@ -123,7 +123,7 @@ size can pause the feeds for a quarter of a second, or longer on a slow disk.
 ## What's proved
 
 - **No line is skipped.** A restart can't be approved or begun past the first line that isn't
-  recorded as executed, and that record only moves forward while the job runs. A line counts as
+  recorded as executed, and that record grows only while the job is running. A line counts as
   executed only by the mill's report, and a preamble's lines never count as the program's.
 - **A restart waits.** No saved change sets a job running again unless it was approved, for the run
   that was last interrupted. Nothing that a mill sends can approve one.

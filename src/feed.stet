@@ -33,8 +33,18 @@ pub type Feed {
   // No report changes what's to be sent, or how much fits.
   claim every method { @script == old @script and @buffer_size == old @buffer_size }
 
+  // Each count moves only with its own event.
+  claim every method except [next_line] { @sent == old @sent }
+  claim every method except [note_received] { @received == old @received }
+  claim every method except [note_executed] { @executed == old @executed }
+  claim every method except [note_space] { @granted == old @granted }
+
 // The mill's buffer has to be empty. A line that could never fit is found now, and not mid-cut.
 pub fn Feed.new(take script: Script, buffer_size: BufferSize) -> Feed {
+  claim if succeeds {
+    result.script == script and result.buffer_size == buffer_size
+  }
+
   claim if succeeds {
     result.sent.lines == 0 and every line in result.script.lines() { line.size + 1 <= buffer_size }
   }
@@ -70,7 +80,6 @@ pub fn Feed.next_line(edit self) -> Text? {
 pub fn Feed.note_received(edit self, count: Int) {
   claim succeeds == (old @received.lines <= count <= @sent.lines)
   claim @received.lines == if succeeds { count } else { old @received.lines }
-  claim @executed == old @executed
 
   if not (@received.lines <= count <= @sent.lines) { fail Rejection.order }
   @received = advanced(@script, @received, count)
@@ -90,7 +99,6 @@ pub fn Feed.note_executed(edit self, count: Int) {
 pub fn Feed.note_space(edit self, free: Int) {
   claim succeeds == (0 <= free <= @buffer_size)
   claim if succeeds { @granted == @received.bytes + free }
-  claim @executed == old @executed
 
   if not (0 <= free <= @buffer_size) { fail Rejection.bad }
   @granted = @received.bytes + free
