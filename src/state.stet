@@ -45,11 +45,26 @@ pub State is saved_state.Stored {
     kept_skips_nothing = tx.keeps_rule("a job only gets further while it runs", skips_nothing)
     proved require kept_skips_nothing
 
+    in_order = after.jobs.all_changes(before.jobs, (_, was, now) => moves_in_order(was, now))
+    kept_in_order = tx.keeps_rule("a job takes its steps in order", in_order)
+    proved require kept_in_order
+
+    begins_right =
+      after.jobs.all_changes(before.jobs, (_, was, now) => begins_as_approved(was, now))
+    kept_begins_right = tx.keeps_rule("a run begins at the line that was approved", begins_right)
+    proved require kept_begins_right
+
+    same_work = after.jobs.all_changes(before.jobs, (_, was, now) => is_same_work(was, now))
+    kept_same_work = tx.keeps_rule("a job keeps its machine and its program", same_work)
+    proved require kept_same_work
+
     programs_stay = after.programs.all_changes(before.programs, (name, was, _) => {
       was is none or after.jobs.count_by(it => it.program, name) == 0
     })
 
-    tx.guard_rule("the program of an unfinished job never changes", programs_stay)
+    kept_programs_stay =
+      tx.keeps_rule("the program of an unfinished job never changes", programs_stay)
+    proved require kept_programs_stay
   }
 }
 
@@ -67,6 +82,38 @@ fn waits_for_approval(was: Job?, now: Job?) -> Bool {
 fn skips_no_line(was: Job?, now: Job?) -> Bool {
   was?.status is some(:running)
     or (now?.progress.executed else 0) <= (was?.progress.executed else 0)
+}
+
+fn moves_in_order(was: Job?, now: Job?) -> Bool {
+  (some(old_job), some(new_job)) = (was, now) else return true
+  match new_job.status {
+    :queued => old_job.status is :queued
+    :running => old_job.status is :queued | :approved(_) | :running
+    :interrupted =>
+      old_job.status is :running | :interrupted and new_job.progress == old_job.progress
+    :approved(_) => old_job.status is :interrupted | :approved(_)
+    :done => old_job.status is :running | :done
+    :canceled => old_job.status is not :running | :done
+  }
+}
+
+// Each run has a new number, so that an approval of an earlier one is stale.
+fn begins_as_approved(was: Job?, now: Job?) -> Bool {
+  (some(old_job), some(new_job)) = (was, now) else return true
+  if old_job.status is :running or new_job.status is not :running {
+    return new_job.runs == old_job.runs
+  }
+
+  line = if old_job.status is :approved(point) { point.line } else { 1 }
+  new_job.runs - 1 == old_job.runs and new_job.progress.executed == line - 1
+}
+
+fn is_same_work(was: Job?, now: Job?) -> Bool {
+  old_job = was else return true
+  now is some(new_job)
+    and new_job.machine == old_job.machine
+    and new_job.program == old_job.program
+    and new_job.line_count == old_job.line_count
 }
 
 pub const database = saved_state.Database<State>.new()

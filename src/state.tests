@@ -19,11 +19,29 @@ fn interrupted_job(executed: Int) -> Job {
   job
 }
 
-// Returns whether the rules allow this edit, starting from a job that was interrupted at line 12.
-fn is_allowed<E>(make_edit: fn(edit State) fails E) -> Bool {
+fn approved_job(line: Int) -> Job {
+  var job = interrupted_job(12)
+  job.approve(1, restart.find(read(bracket), line))
+  job
+}
+
+fn restarted_job(line: Int) -> Job {
+  var job = approved_job(line)
+  _ = job.begin()
+  job
+}
+
+fn canceled(take job: Job) -> Job {
+  job.cancel()
+  job
+}
+
+// Returns whether the rules allow this edit. Unless another is given, it starts from a job that was
+// interrupted at line 12.
+fn is_allowed<E>(make_edit: fn(edit State) fails E, start: Job? = none) -> Bool {
   var before = State {}
   before.add_program("bracket", read(bracket))
-  before.jobs.put(id, interrupted_job(12))
+  before.jobs.put(id, start else interrupted_job(12))
 
   var after = copy before, tx = saved_state.fake_tx("", Moment.epoch())
   make_edit(edit after)
@@ -49,4 +67,37 @@ test "it can't get further" {
 test "its program can't be changed or removed" {
   expect not is_allowed(state => state.programs.put("bracket", read("M30")))
   expect not is_allowed(state => state.programs.remove("bracket"))
+}
+
+fn may_become(was: Job, now: Job) -> Bool { is_allowed(state => state.jobs.put(id, now), was) }
+
+test "only a job that was interrupted can be approved" {
+  expect may_become(approved_job(10), approved_job(6))
+  expect not may_become(running_job(12), approved_job(10))
+  expect not may_become(canceled(interrupted_job(12)), approved_job(10))
+  expect not may_become(running_job(20), approved_job(10))
+}
+
+test "a job that's over stays over, and a running one can't be canceled" {
+  expect not may_become(canceled(interrupted_job(12)), interrupted_job(12))
+  expect not may_become(running_job(20), canceled(interrupted_job(12)))
+  expect not may_become(running_job(12), canceled(interrupted_job(12)))
+}
+
+test "an interruption confirms no line" {
+  expect may_become(running_job(12), interrupted_job(12))
+  expect not may_become(running_job(12), interrupted_job(13))
+}
+
+test "a run begins at the approved line, with a new number" {
+  expect may_become(queued_job(), running_job(0))
+  expect may_become(approved_job(6), restarted_job(6))
+  expect not may_become(approved_job(6), restarted_job(each(1, 10)))
+  expect not may_become(approved_job(6), running_job(5))
+}
+
+test "a job can't move to another machine or program" {
+  expect not may_become(queued_job(), Job("bridgeport", "bracket", 20))
+  expect not may_become(queued_job(), Job("mill", "slot", 20))
+  expect not may_become(queued_job(), Job("mill", "bracket", 19))
 }
