@@ -103,6 +103,9 @@ pub table Unreadable | explanation: Str {
 const number_characters = ascii_set("+-.0123456789")
 
 pub fn parse(line: [u8]) -> Block {
+  claim never panics
+  claim terminates
+
   var block = Block {}, rest = line.trim()
   if rest == "%" { return block }  // This marks either end of a tape.
 

@@ -8,7 +8,7 @@ import ./program { Draft, Flaw, Height, Program }
 import ./protocol { LineNumber, Request }
 import ./rejection { Rejection }
 import ./reports
-import ./restart { Point }
+import ./restart { Restart }
 import ./state { change, database }
 
 const max_line_size = 1_024
@@ -74,27 +74,27 @@ fn respond(
 
 // ## Restarts
 
+// Finding a point reads the program from its top, so it runs on another core while the mills are
+// fed.
+
 // An operator asks for an earlier line if the tool broke some time before the mill stopped.
 fn offer(id: JobId, latest_line: LineNumber?) -> Text {
   state = database.state()
   job = state.job(id)
   unconfirmed = job.first_unconfirmed_line()
   program = state.program(job.program)
-  reports.offer(job, find_point(program, min(latest_line else unconfirmed, unconfirmed)))
+  latest = min(latest_line else unconfirmed, unconfirmed)
+  reports.offer(job, cores.compute(() => restart.find(program, latest)) else fail Rejection.busy)
 }
 
 fn approve(id: JobId, run: Int, line: LineNumber) {
   saved = database.state()
   job = saved.job(id)
   if line > job.first_unconfirmed_line() { fail Rejection.skips }
-  point = find_point(saved.program(job.program), line)
-  if point.line != line { fail Rejection.not_raised }
-  change(state => state.approve(id, run, point))
-}
-
-// This reads the program from its top, so it runs on another core while the mills are fed.
-fn find_point(program: Program, latest: Int) -> Point {
-  cores.compute(() => restart.find(program, latest)) else fail Rejection.busy
+  program = saved.program(job.program)
+  found = cores.compute(() => Restart.at(program, line) else fail Rejection.not_raised)
+    else fail Rejection.busy
+  change(state => state.approve(id, run, found))
 }
 
 // ## Uploads

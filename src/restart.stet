@@ -13,6 +13,31 @@ pub Point is Bytes, Json, Equal
 
 pub const beginning = Point { line: 1, settings: Settings {} }
 
+// Whether a program may begin again at this point: its settings are those that the earlier lines
+// leave, and the tool is at that program's clearance or above.
+pub spec fn is_point_in(program: Program, point: Point) -> Bool {
+  opaque
+  point.line <= program.lines.size
+    and point.settings == settings_after(program.lines[..point.line - 1])
+    and (point.line == 1 or is_raised(point.settings, program.clearance))
+}
+
+// A point, with the program that it was found in. Only one of these can be approved.
+pub type Restart { pub readonly program: Program, pub readonly point: Point }
+  claim is_point_in(@program, @point)
+
+// Returns none if the program can't begin again at exactly this line.
+pub fn Restart.at(program: Program, line: Int) -> Restart? {
+  require 1 <= line <= program.lines.size
+
+  claim if result is some(found) { found.program == program and found.point.line == line }
+  claim (result is not none)
+    == (line == 1 or can_restart(settings_after(program.lines[..line - 1]), program.clearance))
+
+  point = find(program, line)
+  if point.line == line { Restart { program, point } } else { none }
+}
+
 // Returns the last point that's no later than the line `latest`. The beginning always is one.
 pub fn find(program: Program, latest: Int) -> Point {
   require 1 <= latest <= program.lines.size
@@ -43,9 +68,13 @@ pub fn find(program: Program, latest: Int) -> Point {
   point
 }
 
-spec fn settings_after(lines: [Text]) -> Settings {
-  last = lines.last() else return Settings {}
-  after_line(settings_after(lines[..lines.size - 1]), last)
+spec fn settings_after(lines: [Text]) -> Settings { run(Settings {}, lines) }
+
+// Returns the settings that a mill is left with. A line that can't be read changes nothing, though
+// no program has one.
+pub spec fn run(start: Settings, lines: [Text]) -> Settings {
+  last = lines.last() else return start
+  run(start, lines[..lines.size - 1]).after(gcode.parse(last) catch _ { Block {} })
 }
 
 fn after_line(settings: Settings, line: Str) -> Settings {

@@ -31,6 +31,8 @@ pub fn Settings.knows_position(self) -> Bool {
 // ## What a line does
 
 pub fn Settings.after(self, block: Block) -> Settings {
+  claim never panics
+
   var next = @before_moving(block)
   if block.goes_home {
     // Where home is depends on offsets that only the mill has.

@@ -8,7 +8,7 @@ import ./job { Job, JobId, Progress }
 import ./name { Name }
 import ./program { Program }
 import ./rejection { Rejection }
-import ./restart { Point }
+import ./restart { is_point_in, Restart }
 import ./script { Script }
 
 const max_programs = 10_000
@@ -65,8 +65,29 @@ pub State is saved_state.Stored {
     kept_programs_stay =
       tx.keeps_rule("the program of an unfinished job never changes", programs_stay)
     proved require kept_programs_stay
+
+    if not tx.skips_proof {
+      proved require if before.is_valid() { after.is_valid() }
+    }
   }
 }
+
+// Every unfinished job has its program, and an approved point is one of that program's. This is
+// proved and never run, since it would read each program from its top.
+pub spec fn State.is_valid(self) -> Bool {
+  every id: JobId {
+    if @jobs.row(id) is some(job) and not job.is_over() {
+      @programs.row(job.program) is some(program) and fits(job, program)
+    }
+  }
+}
+
+spec fn fits(job: Job, program: Program) -> Bool {
+  job.line_count == program.lines.size
+    and if job.status is :approved(point) { is_point_in(program, point) } else { true }
+}
+
+pub proof fn new_state_is_valid() { claim State {}.is_valid() }
 
 fn waits_for_approval(was: Job?, now: Job?) -> Bool {
   new_job = now else return false
@@ -165,8 +186,25 @@ pub fn State.cancel(edit self, id: JobId) {
   if not @jobs.update(id, job => job.cancel()) { fail Rejection.missing }
 }
 
-pub fn State.approve(edit self, id: JobId, run: Int, point: Point) {
-  if not @jobs.update(id, job => job.approve(run, point)) { fail Rejection.missing }
+pub fn State.approve(edit self, id: JobId, run: Int, found: Restart) {
+  claim if succeeds {
+    @jobs.row(id) is some(job)
+      and job.status == :approved(found.point)
+      and job.runs == run
+      and @programs.row(job.program) == found.program
+  }
+
+  claim succeeds
+    == ((old self).jobs.row(id) is some(job)
+      and job.status is :interrupted | :approved(_)
+      and job.runs == run
+      and found.point.line - 1 <= job.progress.executed
+      and @programs.row(job.program) == found.program)
+
+  var job = @job(id)
+  job.approve(run, found.point)
+  if found.program != @program(job.program) { fail Rejection.not_raised }
+  @jobs.put(id, job)
 }
 
 // ## Mills

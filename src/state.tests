@@ -19,6 +19,10 @@ fn interrupted_job(executed: Int) -> Job {
   job
 }
 
+fn restart_in(sample: Program, line: Int) -> Restart {
+  Restart.at(sample, line) else panic("that's not a restart point")
+}
+
 fn approved_job(line: Int) -> Job {
   var job = interrupted_job(12)
   job.approve(1, restart.find(read(bracket), line))
@@ -50,7 +54,7 @@ fn is_allowed<E>(make_edit: fn(edit State) fails E, start: Job? = none) -> Bool 
 }
 
 test "an interrupted job can be approved or canceled" {
-  expect is_allowed(state => state.approve(id, 1, restart.beginning))
+  expect is_allowed(state => state.approve(id, 1, restart_in(read(bracket), 1)))
   expect is_allowed(state => state.cancel(id))
 }
 
@@ -100,4 +104,10 @@ test "a job can't move to another machine or program" {
   expect not may_become(queued_job(), Job("bridgeport", "bracket", 20))
   expect not may_become(queued_job(), Job("mill", "slot", 20))
   expect not may_become(queued_job(), Job("mill", "bracket", 19))
+}
+
+test "a point that was found in another program, or with another clearance, isn't approved" {
+  other = each(read(bracket.replace("T1 M6", "T7 M6")), read(bracket, "4mm"))
+  expect is_allowed(state => state.approve(id, 1, restart_in(read(bracket), 10)))
+  expect is_allowed(state => state.approve(id, 1, restart_in(other, 10))) fails :not_raised
 }
