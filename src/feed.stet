@@ -45,9 +45,8 @@ pub fn Feed.new(take script: Script, buffer_size: BufferSize) -> Feed {
     result.script == script and result.buffer_size == buffer_size
   }
 
-  claim if succeeds {
-    result.sent.lines == 0 and every line in result.script.lines() { line.size + 1 <= buffer_size }
-  }
+  claim if succeeds { result.sent.lines == 0 and result.granted == buffer_size }
+  claim succeeds == every line in script.lines() { line.size + 1 <= buffer_size }
 
   if script.longest_line() > buffer_size { fail Rejection.small_buffer }
   Feed { script, buffer_size, granted: buffer_size }

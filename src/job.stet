@@ -40,6 +40,11 @@ pub fn Job.new(machine: Name, program: Name, line_count: Int) -> Job {
 
 pub fn Job.is_over(self) -> Bool { @status is :done | :canceled }
 
+// Where a job's next run is to begin.
+pub spec fn start_of(job: Job) -> Point {
+  if job.status is :approved(point) { point } else { restart.beginning }
+}
+
 // Returns where the run begins.
 pub fn Job.begin(edit self) -> Point {
   require @status is :queued | :approved(_)
@@ -47,6 +52,7 @@ pub fn Job.begin(edit self) -> Point {
   // Every line that's skipped was confirmed as executed.
   claim result.line - 1 <= old @progress.executed
   claim if old @status is :approved(point) { result == point } else { result.line == 1 }
+  claim result == start_of(old self)
 
   point = if @status is :approved(approved) { approved } else { restart.beginning }
 

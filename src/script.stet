@@ -11,11 +11,17 @@ pub type Script {
 
 pub spec fn Script.lines(self) -> [Text] { @preamble + @program[@skipped..] }
 
+pub spec fn is_script_for(script: Script, program: Program, from: Point) -> Bool {
+  script.preamble == preamble.lines(from)
+    and script.program == program.lines
+    and script.skipped == from.line - 1
+}
+
 pub fn Script.new(program: Program, from: Point) -> Script {
   require from.line <= program.lines.size
 
   claim result.lines() == preamble.lines(from) + program.lines[from.line - 1..]
-  claim result.skipped == from.line - 1
+  claim is_script_for(result, program, from)
 
   Script { preamble: preamble.lines(from), program: program.lines, skipped: from.line - 1 }
 }
@@ -55,9 +61,18 @@ pub fn room_for(line: Str) -> Int { line.size + 1 }
 
 pub fn Script.longest_line(self) -> Int {
   claim every line in @lines() { line.size + 1 <= result }
+  claim any line in @lines() { line.size + 1 == result }
 
   var longest = 0
-  for index in 0..@size() { longest = max(longest, room_for(@line(index))) }
+  for index in 0..@size() {
+    invariant if index == 0 {
+      longest == 0
+    } else {
+      any at in 0..index { @lines()[at].size + 1 == longest }
+    }
+
+    longest = max(longest, room_for(@line(index)))
+  }
 
   longest
 }

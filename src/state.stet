@@ -4,12 +4,12 @@ import server/rules
 import server/saved_state
 import server/store
 import ./feed { BufferSize, Feed }
-import ./job { Job, JobId, Progress }
+import ./job { Job, JobId, Progress, start_of }
 import ./name { Name }
 import ./program { Program }
 import ./rejection { Rejection }
 import ./restart { is_point_in, Restart }
-import ./script { Script }
+import ./script { is_script_for, Script }
 
 const max_programs = 10_000
 const max_queue_size = 1_000
@@ -249,9 +249,48 @@ fn State.interrupt(edit self, machine: Name) {
   }
 }
 
-pub fn State.begin(edit self, session: Session, id: JobId, buffer_size: BufferSize) -> Feed {
+// Returns a job that this connection may run.
+fn State.job_of(self, session: Session, id: JobId) -> Job {
   @check_session(session)
-  var job = @job(id)
+  job = @job(id)
+  if job.machine != session.machine { fail Rejection.missing }
+  job
+}
+
+pub fn State.begin(edit self, session: Session, id: JobId, buffer_size: BufferSize) -> Feed {
+  // The feed has this job's program from where it's to begin, and nothing sent or confirmed.
+  claim if succeeds {
+    (old self).jobs.row(id) is some(job)
+      and job.machine == session.machine
+      and job.status is :queued | :approved(_)
+      and @programs.row(job.program) is some(program)
+      and is_script_for(result.script, program, start_of(job))
+      and result.buffer_size == buffer_size
+      and result.sent.lines == 0
+  }
+
+  // Its preamble restores that program's settings, with the tool raised.
+  claim if succeeds and (old self).is_valid() {
+    (old self).jobs.row(id) is some(job)
+      and @programs.row(job.program) is some(program)
+      and is_point_in(program, start_of(job))
+  }
+
+  // The job is saved as running, with just the skipped lines counted as executed.
+  claim if succeeds {
+    @jobs.row(id) is some(job) and job.status is :running and job.progress == result.progress()
+  }
+
+  // Nothing else stops a run from beginning.
+  claim if @is_current(session)
+      and (old self).jobs.row(id) is some(job)
+      and job.status is :queued | :approved(_)
+      and job.machine == session.machine
+      and (old self).is_valid() {
+    succeeds or fails Rejection(:small_buffer)
+  }
+
+  var job = @job_of(session, id)
   if job.is_over() { fail Rejection.over }
   point = job.begin()
   @jobs.put(id, job)
@@ -259,8 +298,7 @@ pub fn State.begin(edit self, session: Session, id: JobId, buffer_size: BufferSi
 }
 
 pub fn State.record(edit self, session: Session, id: JobId, progress: Progress) {
-  @check_session(session)
-  var job = @job(id)
+  var job = @job_of(session, id)
   job.record(progress)
   @jobs.put(id, job)
 }

@@ -111,3 +111,37 @@ test "a point that was found in another program, or with another clearance, isn'
   expect is_allowed(state => state.approve(id, 1, restart_in(read(bracket), 10)))
   expect is_allowed(state => state.approve(id, 1, restart_in(other, 10))) fails :not_raised
 }
+
+// ## Runs
+
+test "a run is its job's program from the approved point, in the stated buffer" {
+  sample = read(bracket)
+  var state = State {}
+  state.add_program("bracket", sample)
+  state.jobs.put(id, interrupted_job(12))
+  session = state.sign_in("mill")
+  state.approve(id, 1, restart_in(sample, 6))
+
+  feed = state.begin(session, id, 80)
+  expect feed.script.line(feed.script.preamble.size) == "G1 Z-1. F100."
+  expect feed.script.skipped == 5 and feed.buffer_size == 80
+  expect state.job(id).progress == Progress { received: 5, executed: 5 }
+}
+
+test "only the latest connection of its own machine can begin a job, or confirm its lines" {
+  var state = State {}
+  state.add_program("bracket", read(bracket))
+  _ = state.add_job("bracket", "mill")
+  replaced = state.sign_in("mill")
+  latest = state.sign_in("mill")
+  other = state.sign_in("bridgeport")
+  expect state.begin(replaced, id, 80) fails :replaced
+  expect state.begin(other, id, 80) fails :missing
+  _ = state.begin(latest, id, 80)
+
+  progress = Progress { received: 3, executed: 2 }
+  expect state.record(replaced, id, progress) fails :replaced
+  expect state.record(other, id, progress) fails :missing
+  state.record(latest, id, progress)
+  expect state.job(id).progress == progress
+}
