@@ -106,6 +106,7 @@ pub fn Feed.note_space(edit self, free: Int) {
 pub fn Feed.is_finished(self) -> Bool { @executed.lines == @script.size() }
 
 pub fn Feed.progress(self) -> Progress {
+  claim result.received == @script.program_line(@received.lines)
   claim result.executed == @script.program_line(@executed.lines)
 
   Progress {

@@ -29,6 +29,9 @@ pub type Job {
     if @status is :approved(_) { @status == old @status }
   }
 
+  // Only a run changes what's confirmed.
+  claim every method except [begin, record] { @progress == old @progress }
+
 pub Job is store.Row
 pub Job is Equal
 
@@ -64,6 +67,9 @@ pub fn Job.begin(edit self) -> Point {
 
 pub fn Job.record(edit self, progress: Progress) {
   require @status is :running and progress.received <= @line_count
+
+  claim @progress == progress
+  claim if progress.executed == @line_count { @status is :done } else { @status is :running }
 
   self = Job {
     ..self,

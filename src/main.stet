@@ -10,6 +10,14 @@ import server/saved_state
 import ./callers { Callers }
 import ./state { change, database }
 import ./talk
+import ./job
+import ./mill
+
+// The claims on these functions cover the whole program, since there's no way round them.
+claim never uses job.Job.begin except [state.State.begin]
+claim never uses job.Job.record except [state.State.record]
+claim never uses state.State.begin except [mill.run_job]
+claim never uses state.State.record except [mill.run_job]
 
 data Options is cli.Cli {
   listen: net.Address,  // where operators and mills connect

@@ -5,6 +5,7 @@ import ./job { JobId, Progress }
 import ./name { Name }
 import ./protocol { Report }
 import ./rejection { Rejection }
+import ./script { Script }
 import ./state { change, database, Session, State }
 
 const max_line_size = 64
@@ -69,10 +70,24 @@ fn wait_for_operator(edit connection: listener.Connection, session: Session, id:
 fn is_held(state: State, id: JobId) -> Bool { state.jobs.get(id)?.status is some(:interrupted) }
 
 fn run_job(edit connection: listener.Connection, session: Session, id: JobId, size: BufferSize) {
+  // A line is only saved as executed if it was skipped, or the mill said EXECUTED for it in this
+  // run.
+  claim before save_progress(by, saved_id, progress) {
+    by == session
+      and saved_id == id
+      and last begin_run returned feed
+      and is_confirmed(feed.script, progress.executed)
+      and last Feed.progress returned latest
+      and latest == progress
+  }
+
+  claim before begin_run(by, begun, stated) { by == session and begun == id and stated == size }
+  claim begin_run.calls.size <= 1
+
   connection.flush()
 
   // The run is on disk before its first line goes out, so a crash can't make it look unstarted.
-  var feed = change(state => state.begin(session, id, size))
+  var feed = begin_run(session, id, size)
   script = feed.script
   connection.send(
     "JOB {id} {database.state().job(id).program} from={script.skipped + 1}"
@@ -88,9 +103,61 @@ fn run_job(edit connection: listener.Connection, session: Session, id: JobId, si
   connection.send("DONE {id}\n")
 }
 
+spec fn is_confirmed(script: Script, line: Int) -> Bool {
+  line == script.skipped or any read_report(_, _, _) returned some(:executed(count)) {
+    line == script.skipped + max(count - script.preamble.size, 0)
+  }
+}
+
+spec fn was_reported(count: Int) -> Bool {
+  count == 0 or any read_report(_, _, _) returned some(:executed(reported)) { reported == count }
+}
+
+fn begin_run(session: Session, id: JobId, size: BufferSize) -> Feed {
+  claim if succeeds {
+    any State.begin(_, by, begun, stated) returned feed {
+      by == session and begun == id and stated == size and feed == result
+    }
+  }
+
+  claim if succeeds { result.sent.lines == 0 }
+
+  change(state => state.begin(session, id, size))
+}
+
 fn feed_to_end(edit connection: listener.Connection, session: Session, id: JobId, edit feed: Feed) {
+  proved require feed.executed.lines == 0
+
+  claim feed.script == old feed.script
+  claim was_reported(feed.executed.lines)
+  claim if succeeds { feed.executed.lines == feed.script.lines().size }
+
+  // Each report reaches the feed as what it is.
+  claim before Feed.note_received(_, count) {
+    last read_report returned some(:received(reported)) and reported == count
+  }
+
+  claim before Feed.note_executed(_, count) {
+    last read_report returned some(:executed(reported)) and reported == count
+  }
+
+  claim before Feed.note_space(_, free) {
+    last read_report returned some(:space(reported)) and reported == free
+  }
+
+  claim before save_progress(by, saved_id, progress) {
+    by == session
+      and saved_id == id
+      and is_confirmed(old feed.script, progress.executed)
+      and last Feed.progress returned latest
+      and latest == progress
+  }
+
   var saved = feed.progress()
   while not feed.is_finished() {
+    invariant feed.script == old feed.script
+    invariant was_reported(feed.executed.lines)
+
     // Reports that arrive together are answered and saved together.
     if not connection.buffered().has('\n') {
       send_what_fits(edit connection, edit feed)
@@ -125,6 +192,10 @@ fn send_what_fits(edit connection: listener.Connection, edit feed: Feed) {
 }
 
 fn save_progress(session: Session, id: JobId, progress: Progress) {
+  claim before State.record(_, by, saved_id, saved) {
+    by == session and saved_id == id and saved == progress
+  }
+
   change(state => state.record(session, id, progress))
 }
 
@@ -148,6 +219,16 @@ fn read_report(
   session: Session,
   has_news: pure fn(State) -> Bool,
 ) -> Report? {
+  // A report is the line that was just read, and no line is dropped or read twice.
+  claim if succeeds {
+    last listener.Connection.read_line_or returned line and match line {
+      some(bytes) => result == protocol.parse_report(bytes.utf8_lossy())
+      none => result is none
+    }
+  }
+
+  claim listener.Connection.read_line_or.calls.size <= 1
+
   news = database.watch(state => not state.is_current(session) or has_news(state)) catch _ {
     fail Rejection.down
   }

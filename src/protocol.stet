@@ -56,6 +56,16 @@ pub fn parse_request(request: Str) -> Request {
 pub type Report = ready | received(Int) | executed(Int) | space(Int) | stop
 
 pub fn parse_report(line: Str) -> Report {
+  claim if succeeds {
+    match result {
+      :ready => line.word_list() == ["READY"]
+      :received(count) => says(line, "RECEIVED", count)
+      :executed(count) => says(line, "EXECUTED", count)
+      :space(free) => says(line, "SPACE", free)
+      :stop => line.word_list() == ["STOP"]
+    }
+  }
+
   match line.words().list() {
     ["READY"] => :ready
     ["RECEIVED", count] => :received(parse_number(count))
@@ -65,6 +75,11 @@ pub fn parse_report(line: Str) -> Report {
     ["READY" | "RECEIVED" | "EXECUTED" | "SPACE" | "STOP", ..] => fail Rejection.bad
     else => fail Rejection.unknown
   }
+}
+
+spec fn says(line: Str, word: Str, number: Int) -> Bool {
+  words = line.word_list()
+  words.size == 2 and words[0] == word and words[1].parse_digits(10) == number
 }
 
 fn parse_number(word: Str) -> Int { word.parse_digits(10) else fail Rejection.bad }

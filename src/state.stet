@@ -298,6 +298,10 @@ pub fn State.begin(edit self, session: Session, id: JobId, buffer_size: BufferSi
 }
 
 pub fn State.record(edit self, session: Session, id: JobId, progress: Progress) {
+  claim succeeds == (@is_current(session) and (old self).jobs.row(id)?.machine == session.machine)
+  claim if succeeds { @jobs.row(id)?.progress == progress }
+  claim if succeeds { @jobs.differs_only_at((old self).jobs, id) }
+
   var job = @job_of(session, id)
   job.record(progress)
   @jobs.put(id, job)
