@@ -52,6 +52,12 @@ pub fn Feed.new(take script: Script, buffer_size: BufferSize) -> Feed {
   Feed { script, buffer_size, granted: buffer_size }
 }
 
+// Whether there's another line, and it fits both the space that was reported and the whole buffer.
+pub spec fn Feed.has_room(self) -> Bool {
+  @script.lines().get(@sent.lines) is some(line)
+    and @sent.bytes + line.size + 1 <= min(@granted, @executed.bytes + @buffer_size)
+}
+
 // Returns the line to send next, and counts it as sent.
 pub fn Feed.next_line(edit self) -> Text? {
   // Lines go out in order, each of them once.
@@ -62,11 +68,7 @@ pub fn Feed.next_line(edit self) -> Text? {
   }
 
   // A line goes out exactly when there's room for it.
-  spec upcoming = (old @script).lines().get(old @sent.lines)
-
-  claim (result is not none)
-    == (upcoming is some(line)
-      and old @sent.bytes + line.size + 1 <= min(@granted, @executed.bytes + @buffer_size))
+  claim (result is not none) == (old self).has_room()
 
   if @sent.lines == @script.size() { return none }
   next = advanced(@script, @sent, @sent.lines + 1)

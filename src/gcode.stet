@@ -203,6 +203,9 @@ fn whole(number: [u8]) -> Int {
 
 // Returns the line as a mill is sent it, in capitals and without comments.
 pub fn Block.text(self) -> Text {
+  // A line break would let one line pass for two, in the protocol and in a mill's buffer.
+  claim not result.has('\n')
+
   var line = ""
   if @label is some(label) { add(edit line, "N{label}") }
   if @motion is some(motion) { add(edit line, motion.code) }
@@ -233,12 +236,18 @@ pub fn Block.text(self) -> Text {
 }
 
 fn add(edit line: Text, word: Str) {
+  proved require not line.has('\n') and not word.has('\n')
+
+  claim not line.has('\n')
+
   if not line.is_empty() { line.push(' ') }
   line.add(word)
 }
 
 // Many older mills read "X10" as ten of their smallest steps, but all read "X10." as ten units.
 fn with_point(number: Number) -> Text {
+  claim not result.has('\n')
+
   text = number.text().without_trailing_zeros()
   if text.has('.') { text } else { "{text}." }
 }

@@ -22,6 +22,22 @@ pub fn serve(edit connection: listener.Connection, machine: Name, buffer_size: B
   // Nothing that a mill sends can approve a restart.
   claim never uses job.Job.approve
 
+  // Only `send_what_fits` writes a LINE. Whatever else a mill is sent is one line of another kind.
+  claim never uses network.io except [
+    notify,
+    listener.Connection.send_while_reading,
+    listener.Connection.flush,
+    listener.Connection.read_line_or,
+  ]
+  claim never uses listener.Connection.send_while_reading except [send_what_fits]
+  claim never uses send_what_fits except [feed_to_end]
+  claim never uses feed_to_end except [run_job]
+  claim never uses next_batch except [send_what_fits]
+  claim never uses Feed.next_line except [next_batch]
+
+  // Every run has the buffer size that the mill stated.
+  claim before run_job(_, _, _, size) { size == buffer_size }
+
   session = change(state => state.sign_in(machine))
 
   // One line may take an hour to cut. TCP keepalive finds a mill that has gone.
@@ -32,15 +48,25 @@ pub fn serve(edit connection: listener.Connection, machine: Name, buffer_size: B
     // If this can't be saved, the mill's next sign-in or the server's next start does it.
     as_cleanup(() => change(state => state.sign_out(session))) catch _ {}
     match e {
-      Stopped(_) => connection.send("STOPPED\n")
+      Stopped(_) => notify(edit connection, "STOPPED")
       Rejection(reason) => fail reason
       listener.EndReason(reason) => fail reason
     }
   }
 }
 
+// Sends one line that isn't part of a run.
+fn notify(edit connection: listener.Connection, notice: Str) {
+  proved require not notice.has('\n') and not notice.starts_with("LINE")
+
+  claim before listener.Connection.send(_, bytes) { bytes == "{notice}\n".bytes }
+  claim never uses network.io except [listener.Connection.send]
+
+  connection.send("{notice}\n")
+}
+
 fn run_jobs(edit connection: listener.Connection, session: Session, buffer_size: BufferSize) {
-  connection.send("OK {session.machine}\n")
+  notify(edit connection, "OK {session.machine}")
   loop {
     while not read_ready(edit connection, session, _ => false) {}
     id = wait_for_job(edit connection, session)
@@ -48,7 +74,7 @@ fn run_jobs(edit connection: listener.Connection, session: Session, buffer_size:
 
     // The mill was set up for this job, so if it's canceled, the next one needs a new READY.
     run_job(edit connection, session, id, buffer_size) catch Rejection(:over) {
-      connection.send("CANCELED {id}\n")
+      notify(edit connection, "CANCELED {id}")
     }
   }
 }
@@ -61,13 +87,15 @@ fn wait_for_job(edit connection: listener.Connection, session: Session) -> JobId
 }
 
 fn wait_for_operator(edit connection: listener.Connection, session: Session, id: JobId) {
-  if is_held(database.state(), id) { connection.send("WAIT {id}\n") }
+  if is_held(database.state(), id) { notify(edit connection, "WAIT {id}") }
   while is_held(database.state(), id) {
     _ = read_ready(edit connection, session, state => not is_held(state, id))
   }
 }
 
 fn is_held(state: State, id: JobId) -> Bool { state.jobs.get(id)?.status is some(:interrupted) }
+
+// ## One run
 
 fn run_job(edit connection: listener.Connection, session: Session, id: JobId, size: BufferSize) {
   // A line is only saved as executed if it was skipped, or the mill said EXECUTED for it in this
@@ -84,14 +112,20 @@ fn run_job(edit connection: listener.Connection, session: Session, id: JobId, si
   claim before begin_run(by, begun, stated) { by == session and begun == id and stated == size }
   claim begin_run.calls.size <= 1
 
+  // The feed that's sent is the one that was saved as begun, and it's sent once.
+  claim before feed_to_end(_, _, _, feed) {
+    last begin_run returned begun and feed == begun and not feed_to_end called
+  }
+
   connection.flush()
 
   // The run is on disk before its first line goes out, so a crash can't make it look unstarted.
   var feed = begin_run(session, id, size)
   script = feed.script
-  connection.send(
+  notify(
+    edit connection,
     "JOB {id} {database.state().job(id).program} from={script.skipped + 1}"
-      + " preamble={script.preamble.size} lines={script.size()}\n"
+      + " preamble={script.preamble.size} lines={script.size()}",
   )
   feed_to_end(edit connection, session, id, edit feed) catch e {
     // If this can't be saved, a restart only goes back further than it had to.
@@ -100,17 +134,7 @@ fn run_job(edit connection: listener.Connection, session: Session, id: JobId, si
   }
 
   save_progress(session, id, feed.progress())
-  connection.send("DONE {id}\n")
-}
-
-spec fn is_confirmed(script: Script, line: Int) -> Bool {
-  line == script.skipped or any read_report(_, _, _) returned some(:executed(count)) {
-    line == script.skipped + max(count - script.preamble.size, 0)
-  }
-}
-
-spec fn was_reported(count: Int) -> Bool {
-  count == 0 or any read_report(_, _, _) returned some(:executed(reported)) { reported == count }
+  notify(edit connection, "DONE {id}")
 }
 
 fn begin_run(session: Session, id: JobId, size: BufferSize) -> Feed {
@@ -126,11 +150,18 @@ fn begin_run(session: Session, id: JobId, size: BufferSize) -> Feed {
 }
 
 fn feed_to_end(edit connection: listener.Connection, session: Session, id: JobId, edit feed: Feed) {
-  proved require feed.executed.lines == 0
+  proved require feed.sent.lines == 0
 
   claim feed.script == old feed.script
   claim was_reported(feed.executed.lines)
   claim if succeeds { feed.executed.lines == feed.script.lines().size }
+
+  // Sending carries on from where it left off, and counts on no room that the mill hasn't freed.
+  claim before send_what_fits(_, given) {
+    is_same_run(old feed, given)
+      and was_reported(given.executed.lines)
+      and has_sent_through(given.sent.lines)
+  }
 
   // Each report reaches the feed as what it is.
   claim before Feed.note_received(_, count) {
@@ -145,6 +176,7 @@ fn feed_to_end(edit connection: listener.Connection, session: Session, id: JobId
     last read_report returned some(:space(reported)) and reported == free
   }
 
+  // What's saved is the feed's own progress.
   claim before save_progress(by, saved_id, progress) {
     by == session
       and saved_id == id
@@ -155,7 +187,8 @@ fn feed_to_end(edit connection: listener.Connection, session: Session, id: JobId
 
   var saved = feed.progress()
   while not feed.is_finished() {
-    invariant feed.script == old feed.script
+    invariant is_same_run(old feed, feed)
+    invariant has_sent_through(feed.sent.lines)
     invariant was_reported(feed.executed.lines)
 
     // Reports that arrive together are answered and saved together.
@@ -180,15 +213,47 @@ fn feed_to_end(edit connection: listener.Connection, session: Session, id: JobId
 }
 
 fn send_what_fits(edit connection: listener.Connection, edit feed: Feed) {
-  loop {
-    var batch = ""
-    while batch.size < batch_size and feed.next_line() is some(line) {
-      batch.add("LINE {feed.sent.lines} {line}\n")
-    }
+  claim has_only_sent(old feed, feed)
 
+  // Each batch is written once, as it is, before the next is taken.
+  claim before listener.Connection.send_while_reading(_, bytes, _) {
+    last next_batch returned batch
+      and bytes == batch.bytes
+      and listener.Connection.send_while_reading.calls.size + 1 == next_batch.calls.size
+  }
+
+  claim before next_batch(given) {
+    listener.Connection.send_while_reading.calls.size == next_batch.calls.size
+      and is_as_left(old feed, given)
+  }
+
+  claim is_as_left(old feed, feed)
+
+  // It only stops when no more fits.
+  claim if succeeds { last next_batch returned "" and not feed.has_room() }
+
+  loop {
+    batch = next_batch(edit feed)
     if batch.is_empty() { return }
     connection.send_while_reading(batch, max_unread_reports)
   }
+}
+
+// Returns the messages for the next lines that fit, and counts those as sent.
+fn next_batch(edit feed: Feed) -> Text {
+  claim has_only_sent(old feed, feed)
+  claim result == messages(feed.script.lines()[..feed.sent.lines], old feed.sent.lines)
+  claim result.is_empty() == not (old feed).has_room()
+
+  var batch = ""
+  while batch.size < batch_size and feed.next_line() is some(line) {
+    invariant has_only_sent(old feed, feed)
+    invariant batch == messages(feed.script.lines()[..feed.sent.lines], old feed.sent.lines)
+
+    batch.add("LINE {feed.sent.lines} {line}\n")
+  }
+
+  batch
 }
 
 fn save_progress(session: Session, id: JobId, progress: Progress) {
@@ -198,6 +263,8 @@ fn save_progress(session: Session, id: JobId, progress: Progress) {
 
   change(state => state.record(session, id, progress))
 }
+
+// ## Reports
 
 // Reads a report between runs, and returns whether it was READY.
 fn read_ready(
@@ -219,7 +286,7 @@ fn read_report(
   session: Session,
   has_news: pure fn(State) -> Bool,
 ) -> Report? {
-  // A report is the line that was just read, and no line is dropped or read twice.
+  // A report is what the one line that was just read says.
   claim if succeeds {
     last listener.Connection.read_line_or returned line and match line {
       some(bytes) => result == protocol.parse_report(bytes.utf8_lossy())
@@ -237,4 +304,48 @@ fn read_report(
   line = connection.read_line_or(max_line_size, news.key, () => news.is_due())
   database.state().check_session(session)
   protocol.parse_report((try line).utf8_lossy())
+}
+
+// ## Terms for the claims
+
+// Whether the run skipped the program's lines through `line`, or the mill has reported executing
+// them.
+spec fn is_confirmed(script: Script, line: Int) -> Bool {
+  line == script.skipped or any read_report(_, _, _) returned some(:executed(count)) {
+    line == script.skipped + max(count - script.preamble.size, 0)
+  }
+}
+
+// Whether the mill has said EXECUTED for this many of the run's lines.
+spec fn was_reported(count: Int) -> Bool {
+  count == 0 or any read_report(_, _, _) returned some(:executed(reported)) { reported == count }
+}
+
+// Whether `count` is how many lines `send_what_fits` has sent so far.
+spec fn has_sent_through(count: Int) -> Bool {
+  (count == 0 and not send_what_fits called)
+    or (last send_what_fits(_, left) returned _ and left.sent.lines == count)
+}
+
+// Whether nothing but `next_batch` has changed the feed since it was `first`.
+spec fn is_as_left(first: Feed, now: Feed) -> Bool {
+  (now == first and not next_batch called) or (last next_batch(left) returned _ and now == left)
+}
+
+spec fn is_same_run(was: Feed, now: Feed) -> Bool {
+  now.script == was.script and now.buffer_size == was.buffer_size
+}
+
+spec fn has_only_sent(was: Feed, now: Feed) -> Bool {
+  is_same_run(was, now)
+    and now.received == was.received
+    and now.executed == was.executed
+    and now.granted == was.granted
+    and now.sent.lines >= was.sent.lines
+}
+
+// What a mill is sent for these lines of a run, apart from the first `skipped`.
+spec fn messages(lines: [Text], skipped: Int) -> [u8] {
+  if lines.size <= max(skipped, 0) { return [] }
+  messages(lines[..lines.size - 1], skipped) + "LINE {lines.size} {lines[lines.size - 1]}\n".bytes
 }
