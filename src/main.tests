@@ -270,6 +270,23 @@ test "however a run ends early, its job is held, and holds up the queue" {
   })
 }
 
+test "a connection that's replaced while it's slow to read isn't sent the rest of its run" {
+  with_server(() => {
+    cuts = "G1 X1.2345 Y1.2345\n".repeat(10_000)
+    expect send("ann", "UPLOAD long 5mm\nG21 T1 M6\nG0 X0 Y0 Z5 F9\n{cuts}M30\nEND") == "OK 10003"
+    expect send("ann", "QUEUE long mill") == "OK 1"
+    connect_mill("mill", 1_000_000)
+    _ = write_bytes("mill", "READY\n", 0s)
+    wait(1s)
+    connect_mill("again")
+    expect status(1) == "interrupted received=0 executed=0"
+
+    late = receive("mill")
+    expect late.contains("LINE 1 ") and not late.contains("M30")
+    expect late.lines().last()?.starts_with("ERR replaced") == true
+  })
+}
+
 test "canceling the job that a mill waits for doesn't begin the next one on the same part" {
   with_jobs(() => {
     cut_to_line_12()

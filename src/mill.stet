@@ -157,7 +157,7 @@ fn feed_to_end(edit connection: listener.Connection, session: Session, id: JobId
   claim if succeeds { feed.executed.lines == feed.script.lines().size }
 
   // Sending carries on from where it left off, and counts on no room that the mill hasn't freed.
-  claim before send_what_fits(_, given) {
+  claim before send_what_fits(_, _, given) {
     is_same_run(old feed, given)
       and was_reported(given.executed.lines)
       and has_sent_through(given.sent.lines)
@@ -193,7 +193,7 @@ fn feed_to_end(edit connection: listener.Connection, session: Session, id: JobId
 
     // Reports that arrive together are answered and saved together.
     if not connection.buffered().has('\n') {
-      send_what_fits(edit connection, edit feed)
+      send_what_fits(edit connection, session, edit feed)
       if feed.progress() != saved {
         saved = feed.progress()
 
@@ -212,7 +212,7 @@ fn feed_to_end(edit connection: listener.Connection, session: Session, id: JobId
   }
 }
 
-fn send_what_fits(edit connection: listener.Connection, edit feed: Feed) {
+fn send_what_fits(edit connection: listener.Connection, session: Session, edit feed: Feed) {
   claim has_only_sent(old feed, feed)
 
   // Each batch is written once, as it is, before the next is taken.
@@ -235,6 +235,9 @@ fn send_what_fits(edit connection: listener.Connection, edit feed: Feed) {
   loop {
     batch = next_batch(edit feed)
     if batch.is_empty() { return }
+
+    // A write can wait for a long time, and the job may have been interrupted meanwhile.
+    database.state().check_session(session)
     connection.send_while_reading(batch, max_unread_reports)
   }
 }
@@ -324,7 +327,7 @@ spec fn was_reported(count: Int) -> Bool {
 // Whether `count` is how many lines `send_what_fits` has sent so far.
 spec fn has_sent_through(count: Int) -> Bool {
   (count == 0 and not send_what_fits called)
-    or (last send_what_fits(_, left) returned _ and left.sent.lines == count)
+    or (last send_what_fits(_, _, left) returned _ and left.sent.lines == count)
 }
 
 // Whether nothing but `next_batch` has changed the feed since it was `first`.
