@@ -4,7 +4,30 @@ import ./restart { is_restorable, Point }
 import ./settings { Settings }
 
 // A first run gets one too, so that it has the same settings as a restart would restore.
-pub fn lines(point: Point) -> List<Text> { blocks(point.settings).map(block => block.text()) }
+pub fn lines(point: Point) -> List<Text> {
+  // Read as a program's lines are, the text leaves the point's settings on a mill in any state.
+  claim every left: Settings { is_restored(restart.run(left, result), point.settings) }
+  claim stays_clear(readings(result), point.settings)
+
+  steps = blocks(point.settings)
+  written = steps.map(block => write(block))
+  prove readings(written) == steps
+  prove every left: Settings { restart.run(left, written) == run(left, steps) } by {
+    runs_as_read(left, written)
+  }
+
+  written
+}
+
+// Writing G-code isn't proved, so each line is read back before a mill can be sent it.
+fn write(block: Block) -> Text {
+  claim restart.reading(result) == block
+
+  line = block.text()
+  read_back = gcode.parse(line) catch _ { panic("a preamble's line can't be read") }
+  if read_back != block { panic("a preamble's line doesn't say what was meant") }
+  line
+}
 
 const usual_modes = Block {
   xy_plane: true,
@@ -19,29 +42,8 @@ const raise = Block { distance: :incremental, goes_home: true, z: 0 }
 fn blocks(wanted: Settings) -> List<Block> {
   require is_restorable(wanted) or wanted == Settings {}
 
-  claim if is_restorable(wanted) {
-    every left: Settings { run(left, result) == wanted }
-  }
-
-  // A program has to give its own units, tool and position before it uses them.
-  claim if not is_restorable(wanted) {
-    every left: Settings {
-      Settings { ..run(left, result), units: none, tool: none, next_tool: none, x: none, y: none }
-        == wanted
-    }
-  }
-
-  // The tool leaves the part before anything else happens to it.
-  claim result[0] == usual_modes and result[1] == raise
-
-  // After that, it comes down at most once, as the last move, and only to the restart's height.
-  claim every at in 2..result.size {
-    if result[at].z is not none {
-      result[at].z == wanted.z and not crosses(result[at]) and every later in at + 1..result.size {
-        not crosses(result[later]) and result[later].z is none
-      }
-    }
-  }
+  claim every left: Settings { is_restored(run(left, result), wanted) }
+  claim stays_clear(result, wanted)
 
   var steps: List<Block> = [
     usual_modes,
@@ -76,6 +78,38 @@ fn blocks(wanted: Settings) -> List<Block> {
   }
 
   steps
+}
+
+// ## Terms for the claims
+
+spec fn is_restored(mill: Settings, wanted: Settings) -> Bool {
+  if is_restorable(wanted) { return mill == wanted }
+
+  // A program has to give its own units, tool and position before it uses them.
+  Settings { ..mill, units: none, tool: none, next_tool: none, x: none, y: none } == wanted
+}
+
+// The tool leaves the part before anything else happens to it. After that, it comes down at most
+// once, as the last move, and only to the restart's height.
+spec fn stays_clear(steps: [Block], wanted: Settings) -> Bool {
+  steps.size >= 2
+    and steps[0] == usual_modes
+    and not crosses(steps[0])
+    and steps[0].z is none
+    and steps[1] == Block { distance: :incremental, goes_home: true, z: 0 }
+    and every at in 2..steps.size {
+      if steps[at].z is not none {
+        steps[at].z == wanted.z and not crosses(steps[at]) and every later in at + 1..steps.size {
+          not crosses(steps[later]) and steps[later].z is none
+        }
+      }
+    }
+}
+
+spec fn readings(written: [Text]) -> [Block] { written.map(line => restart.reading(line)) }
+
+proof fn runs_as_read(start: Settings, written: [Text]) {
+  claim restart.run(start, written) == run(start, readings(written))
 }
 
 spec fn run(start: Settings, steps: [Block]) -> Settings {

@@ -70,11 +70,15 @@ pub fn find(program: Program, latest: Int) -> Point {
 
 spec fn settings_after(lines: [Text]) -> Settings { run(Settings {}, lines) }
 
-// Returns the settings that a mill is left with. A line that can't be read changes nothing, though
-// no program has one.
+// Returns the settings that a mill is left with.
 pub spec fn run(start: Settings, lines: [Text]) -> Settings {
   last = lines.last() else return start
-  run(start, lines[..lines.size - 1]).after(gcode.parse(last) catch _ { Block {} })
+  run(start, lines[..lines.size - 1]).after(reading(last))
+}
+
+// A line that can't be read says nothing, though no program or preamble has one.
+pub spec fn reading(line: [u8]) -> Block {
+  gcode.parse(line) catch _ { Block {} }
 }
 
 fn after_line(settings: Settings, line: Str) -> Settings {
