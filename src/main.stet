@@ -8,12 +8,19 @@ import tasks
 import server/listener
 import server/saved_state
 import ./callers { Callers }
-import ./state { change, database }
-import ./talk
 import ./job
 import ./mill
+import ./operator
+import ./state { change, database }
+import ./talk
 
 // The claims on these functions cover the whole program, since there's no way round them.
+claim never uses job.Job.approve except [state.State.approve]
+claim never uses state.State.approve except [operator.approve]
+claim never uses operator.approve except [operator.serve]
+claim never uses operator.serve except [talk.handle_connection]
+claim never uses mill.run_job except [mill.serve]
+claim never uses mill.serve except [talk.handle_connection]
 claim never uses job.Job.begin except [state.State.begin]
 claim never uses job.Job.record except [state.State.record]
 claim never uses state.State.begin except [mill.run_job]

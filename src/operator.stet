@@ -9,11 +9,16 @@ import ./protocol { LineNumber, Request }
 import ./rejection { Rejection }
 import ./reports
 import ./restart { Restart }
-import ./state { change, database }
+import ./state { change, database, State }
 
 const max_line_size = 1_024
 
 pub fn serve(edit connection: listener.Connection, operator: Str, machines: config.Tokens) {
+  // Only APPROVE approves, and just what it names.
+  claim before approve(id, run, line) {
+    last protocol.parse_request returned request and request == :approve(id, run, line)
+  }
+
   connection.idle_timeout = 15m  // A person may be typing.
   connection.read_timeout = 60s
   connection.send("OK {operator}\n")
@@ -43,6 +48,11 @@ fn respond(
   operator: Str,
   machines: config.Tokens,
 ) -> Text {
+  // A change only gets OK once the store has saved it.
+  claim if succeeds and request is :delete(_) | :queue(_, _) | :cancel(_) | :approve(_, _, _) {
+    change returned _
+  }
+
   match request {
     :upload(name, clearance) => upload(edit connection, name, clearance)
     :delete(name) => {
@@ -74,32 +84,44 @@ fn respond(
 
 // ## Restarts
 
-// Finding a point reads the program from its top, so it runs on another core while the mills are
-// fed.
-
 // An operator asks for an earlier line if the tool broke some time before the mill stopped.
 fn offer(id: JobId, latest_line: LineNumber?) -> Text {
   state = database.state()
   job = state.job(id)
   unconfirmed = job.first_unconfirmed_line()
   program = state.program(job.program)
-  latest = min(latest_line else unconfirmed, unconfirmed)
-  reports.offer(job, cores.compute(() => restart.find(program, latest)) else fail Rejection.busy)
+  found = find_restart(program, min(latest_line else unconfirmed, unconfirmed))
+  reports.offer(job, found.point)
 }
 
 fn approve(id: JobId, run: Int, line: LineNumber) {
+  claim before State.approve(_, approved, after_run, found) {
+    approved == id and after_run == run and found.point.line == line
+  }
+
+  claim if succeeds { State.approve returned _ and change returned _ }
+
   saved = database.state()
   job = saved.job(id)
   if line > job.first_unconfirmed_line() { fail Rejection.skips }
-  program = saved.program(job.program)
-  found = cores.compute(() => Restart.at(program, line) else fail Rejection.not_raised)
-    else fail Rejection.busy
+  found = find_restart(saved.program(job.program), line)
+  if found.point.line != line { fail Rejection.not_raised }
   change(state => state.approve(id, run, found))
+}
+
+// This reads the program from its top, so it runs on another core while the mills are fed.
+fn find_restart(program: Program, latest: Int) -> Restart {
+  cores.compute(() => Restart(program, latest)) else fail Rejection.busy
 }
 
 // ## Uploads
 
 fn upload(edit connection: listener.Connection, name: Name, clearance: Height) -> Text {
+  claim if succeeds and result.starts_with("OK") { change returned _ }
+  claim before State.add_program(_, saved_name, saved) {
+    saved_name == name and any read_program(_, _) returned uploaded { saved == uploaded }
+  }
+
   uploaded = read_program(edit connection, clearance) catch Flaw(flaw) {
     return "ERR gcode line {flaw.line} {flaw.explanation}"
   }

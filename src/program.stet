@@ -46,6 +46,16 @@ pub type Draft {
 pub fn Draft.new() -> Draft { Draft {} }
 
 pub fn Draft.add(edit self, source: [u8]) {
+  // Each line up to the end is kept, in its place, and no code after the end is accepted.
+  claim if succeeds {
+    gcode.parse(source) returns block
+      and if old @has_ended {
+        block.text() == "" and @lines == old @lines
+      } else {
+        @lines == old @lines + [block.text()]
+      }
+  }
+
   block = gcode.parse(source) catch reason { fail @flaw(reason.explanation) }
   line = block.text()
 
@@ -70,6 +80,8 @@ pub fn Draft.add(edit self, source: [u8]) {
 fn Draft.flaw(self, explanation: Str) -> Flaw { Flaw { line: @lines.size + 1, explanation } }
 
 pub fn Draft.finish(take self, clearance: Height) -> Program {
+  claim if succeeds { result.lines == @lines and result.clearance == clearance }
+
   // The file may have been cut short, which would leave the tool spinning in the part.
   if not @has_ended { fail @flaw("should be M2 or M30, to end the program") }
   Program { clearance, lines: Frozen.of(@lines) }

@@ -9,6 +9,8 @@ import ./rejection { Rejection }
 pub type Greeting = operator(token: Text) | machine(token: Text, buffer_size: BufferSize)
 
 pub fn parse_greeting(line: Str) -> Greeting {
+  claim if succeeds and result is :machine(_, size) { has_number(line, 2, size) }
+
   match line.words().list() {
     ["OPERATOR", token] => :operator(token)
     ["MACHINE", token, size] =>
@@ -32,6 +34,13 @@ pub type Request =
   | approve(job: JobId, run: Int, line: LineNumber)
 
 pub fn parse_request(request: Str) -> Request {
+  claim if succeeds and result is :approve(id, run, line) {
+    request.word_list().first() == "APPROVE"
+      and has_number(request, 1, Int(id))
+      and has_number(request, 2, run)
+      and has_number(request, 3, line)
+  }
+
   match request.words().list() {
     ["UPLOAD", program, clearance] => :upload(parse_name(program), parse_height(clearance))
     ["DELETE", program] => :delete(parse_name(program))
@@ -79,7 +88,11 @@ pub fn parse_report(line: Str) -> Report {
 
 spec fn says(line: Str, word: Str, number: Int) -> Bool {
   words = line.word_list()
-  words.size == 2 and words[0] == word and words[1].parse_digits(10) == number
+  words.size == 2 and words[0] == word and has_number(line, 1, number)
+}
+
+spec fn has_number(line: Str, at: Int, number: Int) -> Bool {
+  line.word_list().get(at) is some(word) and word.parse_digits(10) == number
 }
 
 fn parse_number(word: Str) -> Int { word.parse_digits(10) else fail Rejection.bad }

@@ -26,16 +26,12 @@ pub spec fn is_point_in(program: Program, point: Point) -> Bool {
 pub type Restart { pub readonly program: Program, pub readonly point: Point }
   claim is_point_in(@program, @point)
 
-// Returns none if the program can't begin again at exactly this line.
-pub fn Restart.at(program: Program, line: Int) -> Restart? {
-  require 1 <= line <= program.lines.size
+pub fn Restart.new(program: Program, latest: Int) -> Restart {
+  require 1 <= latest <= program.lines.size
 
-  claim if result is some(found) { found.program == program and found.point.line == line }
-  claim (result is not none)
-    == (line == 1 or can_restart(settings_after(program.lines[..line - 1]), program.clearance))
+  claim result.program == program and result.point == find(program, latest)
 
-  point = find(program, line)
-  if point.line == line { Restart { program, point } } else { none }
+  Restart { program, point: find(program, latest) }
 }
 
 // Returns the last point that's no later than the line `latest`. The beginning always is one.

@@ -141,6 +141,8 @@ pub const database = saved_state.Database<State>.new()
 
 // Runs `apply` on a draft of the State, and waits until its edits are on disk.
 pub fn change<T: Copy + Owned>(apply: pure fn(edit State) -> T fails Rejection uses nothing) -> T {
+  claim if succeeds { saved_state.Database.change returned _ }
+
   database.change(rules.no_caller(), (state, _) => apply(edit state)) catch error.Error(failure) {
     Log.line("can't save a change: {failure}")
     fail Rejection.down

@@ -19,10 +19,6 @@ fn interrupted_job(executed: Int) -> Job {
   job
 }
 
-fn restart_in(sample: Program, line: Int) -> Restart {
-  Restart.at(sample, line) else panic("that's not a restart point")
-}
-
 fn approved_job(line: Int) -> Job {
   var job = interrupted_job(12)
   job.approve(1, restart.find(read(bracket), line))
@@ -54,7 +50,7 @@ fn is_allowed<E>(make_edit: fn(edit State) fails E, start: Job? = none) -> Bool 
 }
 
 test "an interrupted job can be approved or canceled" {
-  expect is_allowed(state => state.approve(id, 1, restart_in(read(bracket), 1)))
+  expect is_allowed(state => state.approve(id, 1, Restart(read(bracket), 1)))
   expect is_allowed(state => state.cancel(id))
 }
 
@@ -108,8 +104,8 @@ test "a job can't move to another machine or program" {
 
 test "a point that was found in another program, or with another clearance, isn't approved" {
   other = each(read(bracket.replace("T1 M6", "T7 M6")), read(bracket, "4mm"))
-  expect is_allowed(state => state.approve(id, 1, restart_in(read(bracket), 10)))
-  expect is_allowed(state => state.approve(id, 1, restart_in(other, 10))) fails :not_raised
+  expect is_allowed(state => state.approve(id, 1, Restart(read(bracket), 10)))
+  expect is_allowed(state => state.approve(id, 1, Restart(other, 10))) fails :not_raised
 }
 
 // ## Runs
@@ -120,7 +116,7 @@ test "a run is its job's program from the approved point, in the stated buffer" 
   state.add_program("bracket", sample)
   state.jobs.put(id, interrupted_job(12))
   session = state.sign_in("mill")
-  state.approve(id, 1, restart_in(sample, 6))
+  state.approve(id, 1, Restart(sample, 6))
 
   feed = state.begin(session, id, 80)
   expect feed.script.line(feed.script.preamble.size) == "G1 Z-1. F100."

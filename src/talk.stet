@@ -20,6 +20,18 @@ pub const options: listener.Options = listener.Options {
 }
 
 pub fn handle_connection(edit connection: listener.Connection, known: Callers) {
+  // A mill's buffer is the size that its greeting states.
+  claim before mill.serve(_, _, size) {
+    last protocol.parse_greeting returned :machine(_, stated) and size == stated
+  }
+
+  // Only a caller with an operator's token can approve.
+  claim before operator.serve(_, _, _) {
+    any auth_throttle.verify_token_text(_, _, tokens) returned :valid(_) {
+      identical(tokens, known.operators)
+    }
+  }
+
   connection.mark_idle()
   greeting = connection.read_line(max_greeting_size).utf8_lossy()
   serve(edit connection, protocol.parse_greeting(greeting), known) catch Rejection(reason) {
