@@ -3,6 +3,7 @@ import tasks
 import server/scenarios {
   close, power_loss, send_sigterm, set_disk_fault, start, wait, write_bytes,
 }
+import ./rehearsal { Mishap, Rehearsal, Step }
 import ./samples { bracket }
 import ./shop { connect_mill, receive, send, shop_settings, sign_in }
 
@@ -404,6 +405,39 @@ test "when operators approve and cancel at once, the mill only does what got an 
       or (early == "OK" and told.starts_with("JOB 1 bracket from=6 "))
       or (late == "OK" and told.starts_with("JOB 1 bracket from=10 "))
   })
+}
+
+// ## Whole jobs
+
+fn rehearse(steps: [Step]) {
+  with_jobs(() => {
+    var play = Rehearsal.begin()
+    for step in steps { play.perform(step) }
+    play.finish()
+    expect status(1) == "done received=20 executed=20"
+    expect status(2) == "queued received=0 executed=0"
+  })
+}
+
+type Steps = List<Step> where it.size <= 24
+type Rounds = Int where 0 <= it <= 8
+
+// Random steps seldom get far into the program, so some rounds of steady cutting come first.
+test "whatever a mill reports and however it's interrupted, it cuts the same part" (
+  rounds: Rounds,
+  steps: Steps,
+) {
+  rehearse(cutting(rounds) + steps)
+}
+
+fn cutting(rounds: Int) -> List<Step> {
+  round: List<Step> = [:execute(9), :report_space]
+  List.filled(rounds, round).flat_map(steps => steps)
+}
+
+test "a job that's interrupted again and again, further on each time, cuts the same part" {
+  mishap: List<Step> = [:overrun, :interrupt(each(Mishap.all), 0, 6)]
+  rehearse(cutting(3) + mishap + cutting(4) + mishap + cutting(1) + mishap + cutting(5) + mishap)
 }
 
 // ## Crashes and bad disks
