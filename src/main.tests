@@ -226,6 +226,73 @@ test "a token only works for its own kind of caller" {
   })
 }
 
+test "a report at the wrong time is refused, and confirms nothing" {
+  with_jobs(() => {
+    connect_mill("mill")
+    expect send("mill", "READY").starts_with("JOB 1 ")
+    (report, word) = each(
+      ("READY", "order"),
+      ("EXECUTED 18", "order"),
+      ("RECEIVED 27", "order"),
+      ("SPACE 1001", "bad"),
+      ("EXECUTED", "bad"),
+      ("EXECUTED 18 19", "bad"),
+      ("EXECUTED -1", "bad"),
+      ("APPROVE 1 1 1", "unknown"),
+    )
+    expect send("mill", "RECEIVED 17\nEXECUTED 7\n{report}\nEXECUTED 17").starts_with("ERR {word} ")
+    expect status(1) == "interrupted received=11 executed=1"
+  })
+}
+
+test "a report that's left over from one run doesn't count in the next" {
+  with_jobs(() => {
+    cut_to_line_12()
+    expect send("mill", "EXECUTED 26\n{each("RECEIVED", "EXECUTED")} 26\nREADY").lines()
+      == ["DONE 1", "ERR order that report is out of order"]
+    expect status(2) == "queued received=0 executed=0"
+  })
+}
+
+test "a mill that stops while it waits isn't fed by a later approval" {
+  with_held_job(() => {
+    expect send("again", "STOP") == "STOPPED"
+    expect send("ann", "APPROVE 1 1 10") == "OK"
+    expect status(1) == "approved received=20 executed=12"
+  })
+}
+
+test "one mill's reports and interruptions don't touch another's job" {
+  with_jobs(() => {
+    expect send("ann", "QUEUE bracket bridgeport") == "OK 3"
+    connect_mill("mill")
+    expect send("mill", "READY").starts_with("JOB 1 ")
+    expect send("other", "MACHINE bridgeport-0123456789abcdef 1000\nREADY").contains("JOB 3 ")
+    replies = simulate(only: [], () => {
+      tasks.all(
+        () => send("mill", "RECEIVED 26\nEXECUTED 18"),
+        () => send("other", "RECEIVED 16\nEXECUTED 9\nSTOP"),
+      )
+    })
+
+    expect replies.0 == "" and replies.1 == "STOPPED"
+    expect status(1) == "running received=20 executed=12"
+    expect status(3) == "interrupted received=10 executed=3"
+  })
+}
+
+test "a job whose end can't be saved isn't called done, and is held" {
+  with_jobs(() => {
+    cut_to_line_12()
+    set_disk_fault(:full)
+    expect send("mill", "EXECUTED 26").starts_with("ERR down")
+    set_disk_fault(:ok)
+    connect_mill("again")
+    expect send("again", "READY") == "WAIT 1"
+    expect status(1) == "interrupted received=20 executed=12"
+  })
+}
+
 test "a full disk doesn't stall a cut" {
   with_jobs(() => {
     connect_mill("mill", 100)

@@ -141,3 +141,28 @@ test "only the latest connection of its own machine can begin a job, or confirm 
   state.record(latest, id, progress)
   expect state.job(id).progress == progress
 }
+
+// ## Limits
+
+test "a machine's queue holds 1,000 jobs, and they come up in order" {
+  var state = State {}
+  state.add_program("end", read("M30"))
+  for _ in 0..1_000 { _ = state.add_job("end", "mill") }
+
+  expect state.add_job("end", "mill") fails :full
+  expect state.add_job("end", "bridgeport") == JobId(1_001)
+  for number in 1..=1_000 {
+    expect state.next_job("mill") == JobId(number)
+    state.cancel(JobId(number))
+  }
+
+  expect state.add_job("end", "mill") == JobId(1_002)
+}
+
+test "the spool holds 10,000 programs" {
+  sample = read("M30")
+  var state = State {}
+  for number in 0..10_000 { state.add_program("part{number}", sample) }
+
+  expect state.add_program("another", sample) fails :full
+}
