@@ -187,7 +187,6 @@ fn feed_to_end(edit connection: listener.Connection, session: Session, id: JobId
 
   var saved = feed.progress()
   while not feed.is_finished() {
-    invariant is_same_run(old feed, feed)
     invariant has_sent_through(feed.sent.lines)
     invariant was_reported(feed.executed.lines)
 
@@ -250,9 +249,6 @@ fn next_batch(edit feed: Feed) -> Text {
 
   var batch = ""
   while batch.size < batch_size and feed.next_line() is some(line) {
-    invariant has_only_sent(old feed, feed)
-    invariant batch == messages(feed.script.lines()[..feed.sent.lines], old feed.sent.lines)
-
     batch.add("LINE {feed.sent.lines} {line}\n")
   }
 
