@@ -23,8 +23,10 @@ claim never uses mill.run_job except [mill.serve]
 claim never uses mill.serve except [talk.handle_connection]
 claim never uses job.Job.begin except [state.State.begin]
 claim never uses job.Job.record except [state.State.record]
-claim never uses state.State.begin except [mill.run_job]
-claim never uses state.State.record except [mill.run_job]
+claim never uses state.State.begin except [mill.begin_run]
+claim never uses state.State.record except [mill.save_progress]
+claim never uses mill.begin_run except [mill.run_job]
+claim never uses mill.save_progress except [mill.run_job]
 
 data Options is cli.Cli {
   listen: net.Address,  // where operators and mills connect

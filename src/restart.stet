@@ -22,7 +22,7 @@ pub spec fn is_point_in(program: Program, point: Point) -> Bool {
     and (point.line == 1 or is_raised(point.settings, program.clearance))
 }
 
-// A point, with the program that it was found in. Only one of these can be approved.
+// A point, with the program that it was found in, so that an approval can check whose it is.
 pub type Restart { pub readonly program: Program, pub readonly point: Point }
   claim is_point_in(@program, @point)
 
