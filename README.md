@@ -123,22 +123,51 @@ size can pause the feeds for a quarter of a second, or longer on a slow disk.
 ## What's proved
 
 - **No line is skipped.** A restart can't be approved or begun past the first line that isn't
-  recorded as executed, and that record grows only while the job is running. A line counts as
-  executed only by the mill's report, and a preamble's lines never count as the program's.
+  recorded as executed. That record grows only while the job is running, and only as far as its own
+  mill has said EXECUTED in that run. A preamble's lines never count as the program's.
 - **A restart waits.** No saved change sets a job running again unless it was approved, for the run
-  that was last interrupted. Nothing that a mill sends can approve one.
-- **The restart point** is the latest that has the tool raised and its settings known, or else line
-  1, and its settings are those that the lines before it leave.
-- **The preamble** leaves exactly those settings, whatever state the mill was in. It raises the tool
-  first, and lowers it only as its last move, to the restart's height. For line 1 it leaves the
-  units, the tool and X and Y to the program.
-- **The buffer.** The lines that were released and aren't confirmed as executed always fit the stated
-  size. They're released in order, once each, as soon as there's room.
+  that was last interrupted. Only APPROVE approves, on a connection whose token was accepted as an
+  operator's, and only the job, run and line that it names. Nothing that a mill sends can do that.
+- **An approved point is the job's own.** Its settings are those that the earlier lines of that
+  job's program leave, and the tool is at that program's clearance or above, unless it's line 1. An
+  unfinished job's program never changes. The search gives the latest point that can be restored.
+- **A run** is that point's preamble, and then the job's program from that line. It's saved as begun
+  before any of it is sent. A queued or approved job can always begin on its mill's latest
+  connection, if each line fits the buffer.
+- **The preamble's text** leaves exactly the point's settings, whatever state the mill was in. It
+  raises the tool first, and lowers it only as its last move, to the restart's height. For line 1 it
+  leaves the units, the tool and X and Y to the program. This rests on a check at run time: each of
+  its lines is read back as it's written, and if one differs, nothing is offered or begun.
+- **The lines.** A mill's connection is given the run's lines in order, numbered, and once each.
+  Nothing else that a run or a wait writes there begins with LINE.
+- **The buffer.** The lines that were sent and aren't confirmed as executed always fit the size in
+  the mill's greeting. Each time that the spool sends, it sends all that there's room for.
+- **OK follows the save.** An upload, a deletion, a job, a cancellation or an approval is only
+  answered with OK once the store has reported it saved.
 
-The proofs about settings take the spool's own reading of G-code as given, and assume that the store
-works. That an unfinished job's program never changes is checked on every save.
+### Where the proofs stop
 
-The rest is only tested: reading and writing G-code, what each code does (against a separate model
-of a mill, which has to cut the same part after any interruption), the code that passes lines and
-reports between the sockets and those rules, signing in, and surviving crashes and bad disks. It
-hasn't been tried on a real mill.
+- They take the spool's own reading of G-code as given, and assume that the store works and that a
+  connection delivers what it's given.
+- That every approved point is its job's own is proved of an empty spool, and of each change to one
+  where it holds. Data that's already on disk isn't checked again at startup.
+- They say what may be sent or saved, and not that a job ever ends.
+
+### Checked at run time
+
+The preamble's lines are read back, as above. The rules in `State.rules` about how a job or a
+program may change are proved, and are also checked on every save.
+
+### Only tested
+
+- What each G-code does, against a separate model of a mill, which has to cut the same part after any
+  interruption.
+- That a program is saved and written out as it was meant, and which programs are refused.
+- That an offer shows the point and the preamble that its approval then sends.
+- That every report is acted on, that a job is held however its connection ends, and that a
+  replaced connection stops being fed.
+- The order of a queue, the limits, and which mill a token belongs to.
+- Surviving crashes, power cuts and bad disks.
+
+Whole jobs are also played against the server, with generated reports, interruptions and buffer
+sizes. It hasn't been tried on a real mill.
