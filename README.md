@@ -132,8 +132,8 @@ size can pause the feeds for a quarter of a second, or longer on a slow disk.
   job's program leave, and the tool is at that program's clearance or above, unless it's line 1. An
   unfinished job's program never changes. The search gives the latest point that can be restored.
 - **A run** is that point's preamble, and then the job's program from that line. It's saved as begun
-  before any of it is sent. A queued or approved job can always begin on its mill's latest
-  connection, if each line fits the buffer.
+  before any of it is sent. On its mill's latest connection, a queued or approved job is only
+  refused if a line doesn't fit the buffer, or if the run can't be saved.
 - **The preamble's text** leaves exactly the point's settings, whatever state the mill was in. It
   raises the tool first, and lowers it only as its last move, to the restart's height. For line 1 it
   leaves the units, the tool and X and Y to the program. This rests on a check at run time: each of

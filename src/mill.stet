@@ -144,7 +144,8 @@ fn begin_run(session: Session, id: JobId, size: BufferSize) -> Feed {
     }
   }
 
-  claim if succeeds { result.sent.lines == 0 }
+  // The feed is only returned once its run has been saved.
+  claim if succeeds { change returned _ and result.sent.lines == 0 }
 
   change(state => state.begin(session, id, size))
 }
