@@ -55,6 +55,11 @@ test "a line outside the subset is refused" {
   }
 }
 
+test "a letter O for a zero, or a line break that's only a CR, is refused and not misread" {
+  line = each("G0 Z1O0", "G1 Z-1.O5", "G0 Z5\rX40", "X40 ; slot\rG0 Z5")
+  expect parse(line) fails Unreadable(_)
+}
+
 test "what's written reads back the same" (block: Block) { expect parse(block.text()) == block }
 
 test "any bytes are either refused, or read as something that can be written" (line: List<u8>) {
