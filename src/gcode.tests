@@ -66,3 +66,47 @@ test "any bytes are either refused, or read as something that can be written" (l
   block = parse(line) catch _ { return }
   expect parse(block.text()) == block
 }
+
+// ## Nothing that the operator wrote is lost
+
+table Piece      | written: Str {
+  label          | "N7"
+  motion         | "G1"
+  x              | "X1.5"
+  z              | "Z1."
+  program_number | "O5"
+  space          | " "
+  line_break     | "\r"
+  comment_start  | "("
+  comment_end    | ")"
+  remark         | ";"
+}
+
+type Pieces = List<Piece> where it.size <= 8
+
+// Returns the words that a person would read in a line, apart from a program's number at its start.
+fn words_shown(line: Str) -> Set<Text> {
+  var code = "", in_comment = false
+  for character in line.chars {
+    match character {
+      ')' if in_comment => in_comment = false
+      _ if in_comment => {}
+      '(' => in_comment = true
+      ';' => break
+      'A'..='Z' => code.add(" {character}")
+      else => code.push_char(character)
+    }
+  }
+
+  words = code.words().map(word => Text(word))
+  Set.of(if words.first() == "O5" { words[1..] } else { words[..] })
+}
+
+test "what's accepted is one line in an editor, and is sent with each of its words" (
+  pieces: Pieces,
+) {
+  source = pieces.map(piece => piece.written).join("")
+  sent = parse(source).text() catch _ { return }
+  expect source.split('\r').filter(shown => not shown.is_blank()).size <= 1
+  expect Set.of(sent.words().map(word => Text(word))) == words_shown(source)
+}
