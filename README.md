@@ -114,7 +114,8 @@ However a connection ends, its job is interrupted, and the mill has to discard w
     N O % (comments) ; comments    N is sent on, and the rest are dropped
 
 A program has to give its units and load a tool before it moves, and give a feed rate and a position
-before it cuts. A refusal names the line. NOTES.md has the finer points.
+before it cuts. An O has to be its line's first word, and lines end with LF or CR LF. A refusal names
+the line. NOTES.md has the finer points.
 
 A program may have a million lines and 48 MiB, and a line 1,024 bytes. The spool holds 10,000
 programs, all in memory, and 1,000 unfinished jobs for each machine. Saving a program of the largest

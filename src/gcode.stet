@@ -96,6 +96,8 @@ pub table Unreadable | explanation: Str {
   number             | "has a number that's missing, out of range or finer than 0.0001"
   code               | "has a code that the spool doesn't know"
   repeat             | "says the same kind of thing twice"
+  letter_o           | "has a letter O after another word, perhaps for a zero"
+  line_break         | "has a line break that's only a CR"
 }
 
 // ## Reading
@@ -106,13 +108,20 @@ pub fn parse(line: [u8]) -> Block {
   claim never panics
   claim terminates
 
-  var block = Block {}, rest = line.trim()
+  var block = Block {}, rest = line.trim(), has_word = false
   if rest == "%" { return block }  // This marks either end of a tape.
+
+  // An editor shows this as two lines, which mustn't be run as one, or dropped as one comment.
+  if rest.has('\r') { fail Unreadable.line_break }
 
   while rest.first() is some(first) and first != ';' {
     if first == '(' {
       rest = rest.cut(')').1 else fail Unreadable.comment
     } else if first.is_letter() {
+      // A program's number is dropped, so "Z1O0" would pass for "Z1".
+      if has_word and first is 'O' | 'o' { fail Unreadable.letter_o }
+      has_word = true
+
       rest = rest[1..].trim_start()
       size = rest.skip(0, number_characters)
       block.add_word(first.lower_ascii(), rest[..size])
