@@ -208,6 +208,16 @@ test "a mill that's ready gets a job as soon as one is queued for it" {
   })
 }
 
+test "a run begins within the space that its mill reported while it waited for a job" {
+  with_server(() => {
+    connect_mill("mill")
+    expect send("mill", "READY\nSPACE 20") == ""
+    expect send("ann", "UPLOAD bracket 5mm\n{bracket}\nEND\nQUEUE bracket mill") == "OK 20\nOK 1"
+    expect receive("mill").lines()[1..] == ["LINE 1 G17 G40 G80 G94"]
+    expect send("mill", "RECEIVED 1\nSPACE 12") == "LINE 2 G91 G28 Z0."
+  })
+}
+
 test "a job isn't begun on a buffer that one of its lines wouldn't fit" {
   with_jobs(() => {
     connect_mill("mill", 24)
