@@ -3,7 +3,7 @@ import tasks
 import server/scenarios {
   close, power_loss, send_sigterm, set_disk_fault, start, wait, write_bytes,
 }
-import ./rehearsal { Mishap, Rehearsal, Step }
+import ./rehearsal { Aside, Mishap, Rehearsal, Step }
 import ./samples { bracket }
 import ./shop { connect_mill, receive, send, shop_settings, sign_in }
 
@@ -513,8 +513,15 @@ fn cutting(rounds: Int) -> List<Step> {
 }
 
 test "a job that's interrupted again and again, further on each time, cuts the same part" {
-  mishap: List<Step> = [:overrun, :interrupt(each(Mishap.all), 0, 6)]
+  mishap: List<Step> = [:overrun, :interrupt(each(Mishap.all), 0, 6, [])]
   rehearse(cutting(3) + mishap + cutting(4) + mishap + cutting(1) + mishap + cutting(5) + mishap)
+}
+
+test "whatever a mill says while it waits, a restart sends all that it has room for, and no more" {
+  choices: List<Aside> = [:ready, :space(0), :space(4)]
+  asides = [choices[each(0..3)], choices[each(0..3)]]
+  restart: List<Step> = [:interrupt(:stop, 0, 6, asides)]
+  rehearse(cutting(3) + restart)
 }
 
 // ## Crashes and bad disks

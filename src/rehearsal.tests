@@ -8,13 +8,18 @@ import ./shop { connect_mill, receive, send, sign_in }
 pub type Mishap = stop | hang_up | reconnect | crash | power_cut | full_disk
 type Few = Int where 0 <= it <= 9
 
+// What a mill says while it waits for an approval.
+pub type Aside = ready | space(Few)
+type Asides = List<Aside> where it.size <= 3
+
 pub type Step =
   | acknowledge
   | execute(lines: Few)
   | overrun  // The mill executes a line, and doesn't say so yet.
   | report_space
+  | report_some_space(Few)
   | claim_all_space
-  | interrupt(Mishap, back: Few, spare_bytes: Few)
+  | interrupt(Mishap, back: Few, spare_bytes: Few, asides: Asides)
 
 pub type Rehearsal {
   connection: Text = "",
@@ -24,6 +29,8 @@ pub type Rehearsal {
   from: Int = 1,
   runs: Int = 0,
   arrived: Int = 0,
+  acknowledged: Int = 0,
+  granted: Int = 0,  // how many of this run's bytes the last report of space allows
   executed: Int = 0,
   confirmed: Int = 0,
   mill: ModelMill = ModelMill {},
@@ -47,16 +54,17 @@ pub fn Rehearsal.begin() -> Rehearsal {
 pub fn Rehearsal.perform(edit self, step: Step) {
   if @is_done { return }
   match step {
-    :acknowledge => @say("RECEIVED {@arrived}")
+    :acknowledge => @say(@acknowledge())
     :execute(lines) => {
       for _ in 0..lines { @execute_line() }
       @confirmed = @executed
-      @say("RECEIVED {@arrived}\nEXECUTED {@confirmed}")
+      @say("{@acknowledge()}\nEXECUTED {@confirmed}")
     }
     :overrun => @execute_line()
-    :report_space => @say("RECEIVED {@arrived}\nSPACE {@buffer_size - @used(@executed)}")
-    :claim_all_space => @say("SPACE {@buffer_size}")
-    :interrupt(mishap, back, spare_bytes) => @interrupt(mishap, back, spare_bytes)
+    :report_space => @say("{@acknowledge()}\n{@grant(@buffer_size - @used(@executed))}")
+    :report_some_space(ninths) => @say(@grant(@buffer_size * ninths / 9))
+    :claim_all_space => @say(@grant(@buffer_size))
+    :interrupt(mishap, back, spare_bytes, asides) => @interrupt(mishap, back, spare_bytes, asides)
   }
 }
 
@@ -75,6 +83,8 @@ pub fn Rehearsal.finish(edit self) {
 fn Rehearsal.connect(edit self, buffer_size: Int) {
   @connection = "mill {@runs}"
   @buffer_size = buffer_size
+  @acknowledged = 0
+  @granted = buffer_size
   connect_mill(@connection, buffer_size)
 }
 
@@ -89,10 +99,22 @@ fn Rehearsal.begin_run(edit self, preamble: [Text], from: Int, reply: Str) {
     preamble_size: preamble.size,
     from,
     runs: @runs + 1,
+    granted: @granted,
     mill: @mill,
   }
 
   @hear(lines else "")
+}
+
+// Each of these two returns a report, and remembers what it tells the server.
+fn Rehearsal.acknowledge(edit self) -> Text {
+  @acknowledged = @arrived
+  "RECEIVED {@arrived}"
+}
+
+fn Rehearsal.grant(edit self, free: Int) -> Text {
+  @granted = room_for(@expected[..@acknowledged]) + free
+  "SPACE {free}"
 }
 
 fn Rehearsal.say(edit self, reports: Str) { @hear(send(@connection, reports)) }
@@ -108,11 +130,20 @@ fn Rehearsal.hear(edit self, reply: Str) {
     expect message.trim_end() == "LINE {@arrived + 1} {@expected[@arrived]}".trim_end()
     @arrived += 1
     expect @used(@confirmed) <= @buffer_size
+    expect @used(0) <= @granted
+  }
+
+  // No line is held back that there's room for.
+  if @arrived < @expected.size {
+    next = room_for([@expected[@arrived]])
+    expect @used(@confirmed) + next > @buffer_size or @used(0) + next > @granted
   }
 }
 
 // Returns the room that's taken by the lines that have arrived, apart from the first `gone`.
-fn Rehearsal.used(self, gone: Int) -> Int { @expected[gone..@arrived].sum(line => line.size + 1) }
+fn Rehearsal.used(self, gone: Int) -> Int { room_for(@expected[gone..@arrived]) }
+
+fn room_for(lines: [Text]) -> Int { lines.sum(line => line.size + 1) }
 
 fn Rehearsal.execute_line(edit self) {
   if @executed == @arrived { return }
@@ -122,7 +153,7 @@ fn Rehearsal.execute_line(edit self) {
 
 // Ends the run, and has an operator restart it, no later than `back` lines before the first that
 // wasn't confirmed.
-fn Rehearsal.interrupt(edit self, mishap: Mishap, back: Int, spare_bytes: Int) {
+fn Rehearsal.interrupt(edit self, mishap: Mishap, back: Int, spare_bytes: Int, asides: [Aside]) {
   match mishap {
     :stop => expect send(@connection, "STOP") == "STOPPED"
     :hang_up => close(@connection)
@@ -140,6 +171,17 @@ fn Rehearsal.interrupt(edit self, mishap: Mishap, back: Int, spare_bytes: Int) {
 
   @connect(smallest_buffer + spare_bytes * spare_bytes)
   expect send(@connection, "READY") == "WAIT 1"
+  for aside in asides {
+    report = match aside {
+      :ready => {
+        @granted = @buffer_size
+        "READY"
+      }
+      :space(ninths) => @grant(@buffer_size * ninths / 9)
+    }
+
+    expect send(@connection, report) == ""
+  }
 
   operator = "operator {@runs}"
   sign_in(operator)
