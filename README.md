@@ -99,8 +99,9 @@ with a preamble, even the first.
 | `CANCELED id` | That job won't be run. Say READY again for the next |
 
 A line is sent only if it fits both the space that was last reported and, with the lines that aren't
-yet executed, the whole buffer. So send SPACE after EXECUTED. Any ERR closes a mill's connection.
-However a connection ends, its job is interrupted, and the mill has to discard what's in its buffer.
+yet executed, the whole buffer. So send SPACE after EXECUTED. READY reports the whole buffer as free,
+until a SPACE says otherwise. Any ERR closes a mill's connection. However a connection ends, its job
+is interrupted, and the mill has to discard what's in its buffer.
 
 ## The G-code
 

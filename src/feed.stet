@@ -5,6 +5,11 @@ import ./script { room_for, Script }
 
 pub type BufferSize = Int where 1 <= it <= 1 << 30
 
+// A mill's buffer between runs: the size that it stated, and the room that it last reported.
+pub data Buffer { size: BufferSize, free: Int } where 0 <= free <= size
+
+pub fn Buffer.empty(size: BufferSize) -> Buffer { Buffer { size, free: size } }
+
 // A place in a run: how many lines come before it, and the room that they take.
 pub data Mark { lines: Int = 0, bytes: Int = 0 }
 
@@ -39,17 +44,17 @@ pub type Feed {
   claim every method except [note_executed] { @executed == old @executed }
   claim every method except [note_space] { @granted == old @granted }
 
-// The mill's buffer has to be empty. A line that could never fit is found now, and not mid-cut.
-pub fn Feed.new(take script: Script, buffer_size: BufferSize) -> Feed {
+// A line that could never fit is found now, and not mid-cut.
+pub fn Feed.new(take script: Script, buffer: Buffer) -> Feed {
   claim if succeeds {
-    result.script == script and result.buffer_size == buffer_size
+    result.script == script and result.buffer_size == buffer.size
   }
 
-  claim if succeeds { result.sent.lines == 0 and result.granted == buffer_size }
-  claim succeeds == every line in script.lines() { line.size + 1 <= buffer_size }
+  claim if succeeds { result.sent.lines == 0 and result.granted == buffer.free }
+  claim succeeds == every line in script.lines() { line.size + 1 <= buffer.size }
 
-  if script.longest_line() > buffer_size { fail Rejection.small_buffer }
-  Feed { script, buffer_size, granted: buffer_size }
+  if script.longest_line() > buffer.size { fail Rejection.small_buffer }
+  Feed { script, buffer_size: buffer.size, granted: buffer.free }
 }
 
 // Whether there's another line, and it fits both the space that was reported and the whole buffer.

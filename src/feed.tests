@@ -3,7 +3,7 @@ import ./samples { bracket, read }
 
 // Its preamble's lines take 16, 12, 3, 3, 15 and 7 bytes, and its longest line takes 25.
 fn from_the_top(buffer_size: BufferSize) -> Feed {
-  Feed(Script(read(bracket), restart.beginning), buffer_size)
+  Feed(Script(read(bracket), restart.beginning), Buffer.empty(buffer_size))
 }
 
 fn Feed.drain(edit self) -> List<Text> {
@@ -66,7 +66,7 @@ type Move = deliver | acknowledge | execute | report_space | claim_all_space
 test "a mill's buffer never overflows, and it gets the whole run" (moves: List<Move>, extra: u8) {
   size = 25 + Int(extra) % 40
   sample = read(bracket)
-  var feed = Feed(Script(sample, restart.find(sample, 12)), size)
+  var feed = Feed(Script(sample, restart.find(sample, 12)), Buffer.empty(size))
   var wire = List<Text>(), buffer = List<Text>(), done = List<Text>()
   finish: List<Move> = [:deliver, :acknowledge, :execute, :report_space]
   for move in moves + List.filled(21, finish).flat_map(round => round) {

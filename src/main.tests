@@ -218,6 +218,14 @@ test "a run begins within the space that its mill reported while it waited for a
   })
 }
 
+test "more space than the buffer has is refused between runs too" {
+  with_jobs(() => {
+    connect_mill("mill")
+    expect send("mill", "SPACE 1001\nREADY").starts_with("ERR bad")
+    expect status(1) == "queued received=0 executed=0"
+  })
+}
+
 test "a job isn't begun on a buffer that one of its lines wouldn't fit" {
   with_jobs(() => {
     connect_mill("mill", 24)

@@ -1,6 +1,6 @@
 // A mill's connection. It says when it's ready, is fed a job, and reports on the lines.
 import server/listener
-import ./feed { BufferSize, Feed }
+import ./feed { Buffer, BufferSize, Feed }
 import ./job { JobId, Progress }
 import ./name { Name }
 import ./protocol { Report }
@@ -36,7 +36,7 @@ pub fn serve(edit connection: listener.Connection, machine: Name, buffer_size: B
   claim never uses Feed.next_line except [next_batch]
 
   // Every run has the buffer size that the mill stated.
-  claim before run_job(_, _, _, size) { size == buffer_size }
+  claim before run_job(_, _, _, buffer) { buffer.size == buffer_size }
 
   session = change(state => state.sign_in(machine))
 
@@ -68,28 +68,43 @@ fn notify(edit connection: listener.Connection, notice: Str) {
 fn run_jobs(edit connection: listener.Connection, session: Session, buffer_size: BufferSize) {
   notify(edit connection, "OK {session.machine}")
   loop {
-    while not read_ready(edit connection, session, _ => false) {}
-    id = wait_for_job(edit connection, session)
-    wait_for_operator(edit connection, session, id)
+    var buffer = Buffer.empty(buffer_size)
+    while not read_ready(edit connection, session, edit buffer, _ => false) {}
+    id = wait_for_job(edit connection, session, edit buffer)
+    wait_for_operator(edit connection, session, id, edit buffer)
 
     // The mill was set up for this job, so if it's canceled, the next one needs a new READY.
-    run_job(edit connection, session, id, buffer_size) catch Rejection(:over) {
+    run_job(edit connection, session, id, buffer) catch Rejection(:over) {
       notify(edit connection, "CANCELED {id}")
     }
   }
 }
 
-fn wait_for_job(edit connection: listener.Connection, session: Session) -> JobId {
+fn wait_for_job(
+  edit connection: listener.Connection,
+  session: Session,
+  edit buffer: Buffer,
+) -> JobId {
   loop {
     if database.state().next_job(session.machine) is some(id) { return id }
-    _ = read_ready(edit connection, session, state => state.next_job(session.machine) is not none)
+    _ = read_ready(
+      edit connection,
+      session,
+      edit buffer,
+      state => state.next_job(session.machine) is not none,
+    )
   }
 }
 
-fn wait_for_operator(edit connection: listener.Connection, session: Session, id: JobId) {
+fn wait_for_operator(
+  edit connection: listener.Connection,
+  session: Session,
+  id: JobId,
+  edit buffer: Buffer,
+) {
   if is_held(database.state(), id) { notify(edit connection, "WAIT {id}") }
   while is_held(database.state(), id) {
-    _ = read_ready(edit connection, session, state => not is_held(state, id))
+    _ = read_ready(edit connection, session, edit buffer, state => not is_held(state, id))
   }
 }
 
@@ -97,7 +112,7 @@ fn is_held(state: State, id: JobId) -> Bool { state.jobs.get(id)?.status is some
 
 // ## One run
 
-fn run_job(edit connection: listener.Connection, session: Session, id: JobId, size: BufferSize) {
+fn run_job(edit connection: listener.Connection, session: Session, id: JobId, buffer: Buffer) {
   // A line is only saved as executed if it was skipped, or the mill said EXECUTED for it in this
   // run.
   claim before save_progress(by, saved_id, progress) {
@@ -109,7 +124,7 @@ fn run_job(edit connection: listener.Connection, session: Session, id: JobId, si
       and latest == progress
   }
 
-  claim before begin_run(by, begun, stated) { by == session and begun == id and stated == size }
+  claim before begin_run(by, begun, stated) { by == session and begun == id and stated == buffer }
   claim begin_run.calls.size <= 1
 
   // The feed that's sent is the one that was saved as begun, and it's sent once.
@@ -120,7 +135,7 @@ fn run_job(edit connection: listener.Connection, session: Session, id: JobId, si
   connection.flush()
 
   // The run is on disk before its first line goes out, so a crash can't make it look unstarted.
-  var feed = begin_run(session, id, size)
+  var feed = begin_run(session, id, buffer)
   script = feed.script
   notify(
     edit connection,
@@ -137,17 +152,17 @@ fn run_job(edit connection: listener.Connection, session: Session, id: JobId, si
   notify(edit connection, "DONE {id}")
 }
 
-fn begin_run(session: Session, id: JobId, size: BufferSize) -> Feed {
+fn begin_run(session: Session, id: JobId, buffer: Buffer) -> Feed {
   claim if succeeds {
     any State.begin(_, by, begun, stated) returned feed {
-      by == session and begun == id and stated == size and feed == result
+      by == session and begun == id and stated == buffer and feed == result
     }
   }
 
   // The feed is only returned once its run has been saved.
   claim if succeeds { change returned _ and result.sent.lines == 0 }
 
-  change(state => state.begin(session, id, size))
+  change(state => state.begin(session, id, buffer))
 }
 
 fn feed_to_end(edit connection: listener.Connection, session: Session, id: JobId, edit feed: Feed) {
@@ -270,14 +285,31 @@ fn save_progress(session: Session, id: JobId, progress: Progress) {
 fn read_ready(
   edit connection: listener.Connection,
   session: Session,
+  edit buffer: Buffer,
   has_news: pure fn(State) -> Bool,
 ) -> Bool {
-  match read_report(edit connection, session, has_news) else return false {
-    :ready => true
-    :space(_) => false  // This may follow a run's last EXECUTED.
+  claim buffer.size == old buffer.size
+
+  // The next run begins with the room that was last reported.
+  claim if succeeds {
+    last read_report returned report
+      and buffer.free == match report {
+        some(:ready) => buffer.size
+        some(:space(free)) => free
+        else => old buffer.free
+      }
+  }
+
+  report = read_report(edit connection, session, has_news) else return false
+  match report {
+    :ready => buffer.free = buffer.size
+    :space(free) if 0 <= free <= buffer.size => buffer.free = free
+    :space(_) => fail Rejection.bad
     :received(_) | :executed(_) => fail Rejection.order
     :stop => fail Stopped {}
   }
+
+  report is :ready
 }
 
 // Returns none when `has_news` may have become true.

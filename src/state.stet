@@ -3,7 +3,7 @@ import error
 import server/rules
 import server/saved_state
 import server/store
-import ./feed { BufferSize, Feed }
+import ./feed { Buffer, Feed }
 import ./job { Job, JobId, Progress, start_of }
 import ./name { Name }
 import ./program { Program }
@@ -259,7 +259,7 @@ fn State.job_of(self, session: Session, id: JobId) -> Job {
   job
 }
 
-pub fn State.begin(edit self, session: Session, id: JobId, buffer_size: BufferSize) -> Feed {
+pub fn State.begin(edit self, session: Session, id: JobId, buffer: Buffer) -> Feed {
   // The feed has this job's program from where it's to begin, and nothing sent or confirmed.
   claim if succeeds {
     (old self).jobs.row(id) is some(job)
@@ -267,7 +267,8 @@ pub fn State.begin(edit self, session: Session, id: JobId, buffer_size: BufferSi
       and job.status is :queued | :approved(_)
       and @programs.row(job.program) is some(program)
       and is_script_for(result.script, program, start_of(job))
-      and result.buffer_size == buffer_size
+      and result.buffer_size == buffer.size
+      and result.granted == buffer.free
       and result.sent.lines == 0
   }
 
@@ -296,7 +297,7 @@ pub fn State.begin(edit self, session: Session, id: JobId, buffer_size: BufferSi
   if job.is_over() { fail Rejection.over }
   point = job.begin()
   @jobs.put(id, job)
-  Feed(Script(@program(job.program), point), buffer_size)
+  Feed(Script(@program(job.program), point), buffer)
 }
 
 pub fn State.record(edit self, session: Session, id: JobId, progress: Progress) {

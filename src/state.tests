@@ -118,7 +118,7 @@ test "a run is its job's program from the approved point, in the stated buffer" 
   session = state.sign_in("mill")
   state.approve(id, 1, Restart(sample, 6))
 
-  feed = state.begin(session, id, 80)
+  feed = state.begin(session, id, Buffer.empty(80))
   expect feed.script.line(feed.script.preamble.size) == "G1 Z-1. F100."
   expect feed.script.skipped == 5 and feed.buffer_size == 80
   expect state.job(id).progress == Progress { received: 5, executed: 5 }
@@ -131,9 +131,9 @@ test "only the latest connection of its own machine can begin a job, or confirm 
   replaced = state.sign_in("mill")
   latest = state.sign_in("mill")
   other = state.sign_in("bridgeport")
-  expect state.begin(replaced, id, 80) fails :replaced
-  expect state.begin(other, id, 80) fails :missing
-  _ = state.begin(latest, id, 80)
+  expect state.begin(replaced, id, Buffer.empty(80)) fails :replaced
+  expect state.begin(other, id, Buffer.empty(80)) fails :missing
+  _ = state.begin(latest, id, Buffer.empty(80))
 
   progress = Progress { received: 3, executed: 2 }
   expect state.record(replaced, id, progress) fails :replaced
