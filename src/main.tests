@@ -356,7 +356,8 @@ test "however a run ends early, its job is held, and holds up the queue" {
   })
 }
 
-test "a connection that's replaced while it's slow to read isn't sent the rest of its run" {
+// Starts the server with a long job under way, and "mill" not reading the lines that it's sent.
+fn with_slow_mill(scenario: fn()) {
   with_server(() => {
     cuts = "G1 X1.2345 Y1.2345\n".repeat(10_000)
     expect send("ann", "UPLOAD long 5mm\nG21 T1 M6\nG0 X0 Y0 Z5 F9\n{cuts}M30\nEND") == "OK 10003"
@@ -364,12 +365,28 @@ test "a connection that's replaced while it's slow to read isn't sent the rest o
     connect_mill("mill", 1_000_000)
     _ = write_bytes("mill", "READY\n", 0s)
     wait(1s)
+    scenario()
+  })
+}
+
+test "a connection that's replaced while it's slow to read isn't sent the rest of its run" {
+  with_slow_mill(() => {
     connect_mill("again")
     expect status(1) == "interrupted received=0 executed=0"
 
     late = receive("mill")
     expect late.contains("LINE 1 ") and not late.contains("M30")
     expect late.lines().last()?.starts_with("ERR replaced") == true
+  })
+}
+
+test "a mill that stops while it's slow to read isn't sent the rest of its run" {
+  with_slow_mill(() => {
+    _ = write_bytes("mill", "RECEIVED 100\nEXECUTED 90\nSTOP\n", 0s)
+    wait(1s)
+    late = receive("mill")
+    expect late.ends_with("\nSTOPPED") and not late.contains("M30")
+    expect status(1) == "interrupted received=94 executed=84"
   })
 }
 
