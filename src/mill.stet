@@ -207,7 +207,7 @@ fn feed_to_end(edit connection: listener.Connection, session: Session, id: JobId
     invariant was_reported(feed.executed.lines)
 
     // Reports that arrive together are answered and saved together.
-    if not connection.buffered().has('\n') {
+    if not has_report(connection) {
       send_what_fits(edit connection, session, edit feed)
       if feed.progress() != saved {
         saved = feed.progress()
@@ -243,6 +243,9 @@ fn send_what_fits(edit connection: listener.Connection, session: Session, edit f
   }
 
   claim is_as_left(old feed, feed)
+
+  // No write begins while a report is waiting, since that may be a STOP or take back some space.
+  claim before listener.Connection.send_while_reading(writer, _, _) { not has_report(writer) }
 
   // It only stops when no more fits.
   claim if succeeds { last next_batch returned "" and not feed.has_room() }
@@ -280,6 +283,8 @@ fn save_progress(session: Session, id: JobId, progress: Progress) {
 }
 
 // ## Reports
+
+fn has_report(connection: listener.Connection) -> Bool { connection.buffered().has('\n') }
 
 // Reads a report between runs, and returns whether it was READY.
 fn read_ready(
