@@ -143,7 +143,8 @@ size can pause the feeds for a quarter of a second, or longer on a slow disk.
 - **The lines.** A mill's connection is given the run's lines in order, numbered, and once each.
   Nothing else that a run or a wait writes there begins with LINE.
 - **The buffer.** The lines that were sent and aren't confirmed as executed always fit the size in
-  the mill's greeting. Each time that the spool sends, it sends all that there's room for.
+  the mill's greeting. The spool sends all that there's room for, but begins no write while a report
+  that it has read is waiting to be acted on.
 - **OK follows the save.** An upload, a deletion, a job, a cancellation or an approval is only
   answered with OK once the store has reported it saved.
 

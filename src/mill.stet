@@ -247,10 +247,12 @@ fn send_what_fits(edit connection: listener.Connection, session: Session, edit f
   // No write begins while a report is waiting, since that may be a STOP or take back some space.
   claim before listener.Connection.send_while_reading(writer, _, _) { not has_report(writer) }
 
-  // It only stops when no more fits.
-  claim if succeeds { last next_batch returned "" and not feed.has_room() }
+  // It only stops for a report, or when no more fits.
+  claim if succeeds and not has_report(connection) {
+    last next_batch returned "" and not feed.has_room()
+  }
 
-  loop {
+  while not has_report(connection) {
     batch = next_batch(edit feed)
     if batch.is_empty() { return }
 
