@@ -356,6 +356,18 @@ test "however a run ends early, its job is held, and holds up the queue" {
   })
 }
 
+test "a job whose mill stopped while the disk was full can be offered once there's room" {
+  with_jobs(() => {
+    cut_to_line_12()
+    set_disk_fault(:full)
+    expect send("mill", "STOP") == "STOPPED"
+    set_disk_fault(:ok)
+    wait(10s)
+    expect send("ann", "OFFER 1").starts_with("OK 10 run=1 line=10 executed=12\n")
+    expect send("ann", "CANCEL 1") == "OK"
+  })
+}
+
 // Starts the server with a long job under way, and "mill" not reading the lines that it's sent.
 fn with_slow_mill(scenario: fn()) {
   with_server(() => {
