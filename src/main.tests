@@ -325,34 +325,57 @@ test "a full disk doesn't stall a cut" {
 
 type Interruption = stop | hang_up | false_report | nonsense | reconnect | shutdown | power_cut
 
+fn end_run(how: Interruption) {
+  match how {
+    :stop => expect send("mill", "STOP") == "STOPPED"
+    :hang_up => close("mill")
+    :false_report => expect send("mill", "EXECUTED 27").starts_with("ERR order")
+    :nonsense => expect send("mill", "EXECUTED all").starts_with("ERR bad")
+    :reconnect => {
+      connect_mill("second")
+      expect receive("mill").starts_with("ERR replaced")
+    }
+    :shutdown => {
+      send_sigterm()
+      start([])
+    }
+    :power_cut => {
+      power_loss()
+      start([])
+    }
+  }
+}
+
 test "however a run ends early, its job is held, and holds up the queue" {
   with_jobs(() => {
     cut_to_line_12()
     expect send("ann", "CANCEL 1").starts_with("ERR running")
-    match each(Interruption.all) {
-      :stop => expect send("mill", "STOP") == "STOPPED"
-      :hang_up => close("mill")
-      :false_report => expect send("mill", "EXECUTED 27").starts_with("ERR order")
-      :nonsense => expect send("mill", "EXECUTED all").starts_with("ERR bad")
-      :reconnect => {
-        connect_mill("second")
-        expect receive("mill").starts_with("ERR replaced")
-      }
-      :shutdown => {
-        send_sigterm()
-        start([])
-      }
-      :power_cut => {
-        power_loss()
-        start([])
-      }
-    }
-
+    end_run(each(Interruption.all))
     expect status(1) == "interrupted received=20 executed=12"
     connect_mill("again")
     expect send("again", "READY") == "WAIT 1"
     wait(1h)
     expect receive("again") == ""
+  })
+}
+
+// A new connection is left out, since it can't sign in on such a disk, and so ends no run.
+test "however a run ends on a bad disk, its job is held once the disk works, and no other is" {
+  with_jobs(() => {
+    cut_to_line_12()
+    expect send("ann", "QUEUE bracket bridgeport") == "OK 3"
+    expect send("other", "MACHINE bridgeport-0123456789abcdef 1000\nREADY").contains("JOB 3 ")
+
+    how = each(Interruption.stop, :hang_up, :false_report, :nonsense, :shutdown, :power_cut)
+    set_disk_fault(each(:full, :error))
+    end_run(how)
+    wait(10s)
+    set_disk_fault(:ok)
+    wait(10s)
+
+    expect status(1) == "interrupted received=20 executed=12"
+    expect status(3)
+      .starts_with(if how is :shutdown | :power_cut { "interrupted" } else { "running" })
   })
 }
 
