@@ -38,6 +38,7 @@
 - After a restart begins, the lines from there on have to be confirmed again.
 - A crash can lose the latest confirmations, so a restart may go further back than it had to. A
   full disk does the same, and doesn't stall a running job, though no run can begin or be marked done.
+  A job whose connection ends meanwhile shows as running, and is held by itself once there's room.
 - A machine's new connection replaces its old one, and interrupts its job. The old one then gets no
   lines but those that were already being written.
 - A mill may stay silent for as long as a cut takes. An operator is disconnected after 15 silent

@@ -11,7 +11,8 @@ import ./callers { Callers }
 import ./job
 import ./mill
 import ./operator
-import ./state { change, database }
+import ./presence
+import ./state { database }
 import ./talk
 
 // The claims on these functions cover the whole program, since there's no way round them.
@@ -41,6 +42,7 @@ fn run_listener(address: net.Address, known: Callers) {
     port => Console.line("listening on {address.line_with_port(port)}"),
     connection => talk.handle_connection(edit connection, known),
     talk.send_goodbye,
+    background: presence.keep_checking,
   )
   if not has_listened { tasks.quit(1) }
 }
@@ -52,9 +54,9 @@ fn main() {
   options = cli.read<Options>("spool")
   known = callers.from_env()
   data: Path = options.data?.path() else "data"
-  with saved_state.Store = database.open_in(data, saved_state.Options {}) {
-    // If this can't be saved, each mill's next sign-in does it.
-    change(state => state.interrupt_all()) catch _ {}
+  with saved_state.Store = database.open_in(data, saved_state.Options {}),
+      presence.Connected = presence.Sessions() {
+    presence.hold_abandoned_jobs()  // Nothing is being fed yet.
     database.upkeep().run(() => run_listener(options.listen, known))
   }
 }

@@ -1,7 +1,7 @@
 // These tests run the real main on a simulated network, disk and clock.
 import tasks
 import server/scenarios {
-  close, power_loss, send_sigterm, set_disk_fault, start, wait, write_bytes,
+  checkpoint, close, power_loss, send_sigterm, set_disk_fault, start, wait, write_bytes,
 }
 import ./rehearsal { Aside, Mishap, Rehearsal, Step }
 import ./samples { bracket }
@@ -367,15 +367,23 @@ test "however a run ends on a bad disk, its job is held once the disk works, and
     expect send("other", "MACHINE bridgeport-0123456789abcdef 1000\nREADY").contains("JOB 3 ")
 
     how = each(Interruption.stop, :hang_up, :false_report, :nonsense, :shutdown, :power_cut)
-    set_disk_fault(each(:full, :error))
+    is_full = each(true, false)
+    since = checkpoint()
+    set_disk_fault(if is_full { :full } else { :error })
     end_run(how)
     wait(10s)
     set_disk_fault(:ok)
-    wait(10s)
 
+    // The store doesn't open on a failing disk, and takes half a minute to try a full one again.
+    has_restarted = how is :shutdown | :power_cut
+    if has_restarted and not is_full {
+      expect since.exit_codes() == if how is :shutdown { [0, 1][..] } else { [1][..] }
+      start([])
+    }
+
+    wait(if has_restarted { 1m } else { 10s })
     expect status(1) == "interrupted received=20 executed=12"
-    expect status(3)
-      .starts_with(if how is :shutdown | :power_cut { "interrupted" } else { "running" })
+    expect status(3).starts_with(if has_restarted { "interrupted" } else { "running" })
   })
 }
 

@@ -3,6 +3,7 @@ import server/listener
 import ./feed { Buffer, BufferSize, Feed }
 import ./job { JobId, Progress }
 import ./name { Name }
+import ./presence { Presence }
 import ./protocol { Report }
 import ./rejection { Rejection }
 import ./script { Script }
@@ -38,14 +39,15 @@ pub fn serve(edit connection: listener.Connection, machine: Name, buffer_size: B
   // Every run has the buffer size that the mill stated.
   claim before run_job(_, _, _, buffer) { buffer.size == buffer_size }
 
-  session = change(state => state.sign_in(machine))
+  present = Presence(change(state => state.sign_in(machine)))
+  session = present.session
 
   // One line may take an hour to cut. TCP keepalive finds a mill that has gone.
   connection.idle_timeout = forever
   connection.read_timeout = 60s
 
   run_jobs(edit connection, session, buffer_size) catch e {
-    // If this can't be saved, the mill's next sign-in or the server's next start does it.
+    // If this can't be saved, `presence.keep_checking` does it later.
     as_cleanup(() => change(state => state.sign_out(session))) catch _ {}
     match e {
       Stopped(_) => notify(edit connection, "STOPPED")

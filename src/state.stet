@@ -215,6 +215,8 @@ pub fn State.approve(edit self, id: JobId, run: Int, found: Restart) {
 // server knowing, as it is after the mill loses power.
 pub type Session { pub readonly machine: Name, number: Int }
 
+pub Session is Equal
+
 pub fn State.sign_in(edit self, machine: Name) -> Session {
   @interrupt(machine)
   number = (@latest_sessions.get(machine) else 0) + 1
@@ -226,9 +228,12 @@ pub fn State.sign_out(edit self, session: Session) {
   if @is_current(session) { @interrupt(session.machine) }
 }
 
-// Nothing is being fed when the server starts.
-pub fn State.interrupt_all(edit self) {
-  for machine in @latest_sessions.all().keys() { @interrupt(machine) }
+// Returns the latest connection of each machine that has a job saved as running.
+pub fn State.running_sessions(self) -> List<Session> {
+  @latest_sessions.all()
+    .to_list()
+    .filter(((machine, _)) => @running_job(machine) is not none)
+    .map(((machine, number)) => Session { machine, number })
 }
 
 pub fn State.is_current(self, session: Session) -> Bool {
@@ -244,11 +249,14 @@ pub fn State.next_job(self, machine: Name) -> JobId? {
   @jobs.all_with_key(it => it.machine, machine).limit(1).keys().first()
 }
 
+fn State.running_job(self, machine: Name) -> JobId? {
+  id = try @next_job(machine)
+  if @jobs.get(id) is some(job) and job.status is :running { id } else { none }
+}
+
 fn State.interrupt(edit self, machine: Name) {
-  id = @next_job(machine) else return
-  if @jobs.get(id) is some(job) and job.status is :running {
-    _ = @jobs.update(id, running => running.interrupt())
-  }
+  id = @running_job(machine) else return
+  _ = @jobs.update(id, running => running.interrupt())
 }
 
 // Returns a job that this connection may run.
