@@ -84,6 +84,14 @@ test "an upload that's cut off, or has too long a line, saves nothing" {
   })
 }
 
+test "an operator may pause for two minutes in the middle of an upload" {
+  with_server(() => {
+    expect send("ann", "UPLOAD slot 5mm\nG21") == ""
+    wait(2m)
+    expect send("ann", "M30\nEND") == "OK 2"
+  })
+}
+
 test "a program can be deleted once no job needs it" {
   with_server(() => {
     expect send("ann", "UPLOAD slot 0.25in\nM30\nEND\nQUEUE slot mill") == "OK 1\nOK 1"
