@@ -92,6 +92,21 @@ test "an operator may pause for two minutes in the middle of an upload" {
   })
 }
 
+test "wherever an operator pauses, they're disconnected after 15 minutes and no sooner" {
+  with_server(() => {
+    typed = "UPLOAD slot 5mm\nM30\nEND"
+    at = each(0..=typed.size)
+    expect write_bytes("ann", typed[..at], 1s).bytes().is_empty()
+    if each(true, false) {
+      wait(14m, jumps: 2)
+      expect send("ann", typed[at..]) == "OK 1"
+    } else {
+      wait(16m, jumps: 2)
+      expect write_bytes("ann", "", 1s).is_closed()
+    }
+  })
+}
+
 test "a program can be deleted once no job needs it" {
   with_server(() => {
     expect send("ann", "UPLOAD slot 0.25in\nM30\nEND\nQUEUE slot mill") == "OK 1\nOK 1"
@@ -316,6 +331,14 @@ test "a job whose end can't be saved isn't called done, and is held" {
     connect_mill("again")
     expect send("again", "READY") == "WAIT 1"
     expect status(1) == "interrupted received=20 executed=12"
+  })
+}
+
+test "a mill may be silent for as long as a cut takes" {
+  with_jobs(() => {
+    cut_to_line_12()
+    wait(8h, jumps: 10)
+    expect send("mill", "EXECUTED 26") == "DONE 1"
   })
 }
 
