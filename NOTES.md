@@ -41,7 +41,9 @@
   A job whose connection ends meanwhile shows as running, and is held by itself once there's room.
 - A machine's new connection replaces its old one, and interrupts its job. The old one then gets no
   lines but those that were already being written.
-- A mill may stay silent for as long as a cut takes. An operator is disconnected after 15 silent
-  minutes, and after a line that isn't a command or is too long.
+- A mill may stay silent for as long as a cut takes. It's disconnected if it stops for a minute in
+  the middle of a report, or reads nothing for a minute while a write to it waits.
+- An operator is disconnected after 15 silent minutes, even in an upload, and after a line that isn't
+  a command or is too long.
 - A run doesn't begin if one of its lines is longer than the mill's buffer.
 - Every operator may do everything. Each approval is logged with the operator's name.

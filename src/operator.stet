@@ -19,8 +19,7 @@ pub fn serve(edit connection: listener.Connection, operator: Str, machines: conf
     last protocol.parse_request returned request and request == :approve(id, run, line)
   }
 
-  connection.idle_timeout = 15m  // A person may be typing.
-  connection.read_timeout = 60s
+  connection.idle_timeout = 15m  // A person may be typing, even in the middle of a request.
   connection.send("OK {operator}\n")
   loop {
     connection.mark_idle()  // A shutdown doesn't wait for a connection that is between requests.
