@@ -11,6 +11,10 @@ test "a flaw names its line" {
   expect read("G21\nM30\n\nG20") fails Flaw { line: 2, .. }
 }
 
+test "a flaw after the end names its own line" {
+  expect read("G21\nM30\n%\n\n#") fails Flaw { line: 5, .. }
+}
+
 test "a height needs its units" {
   for text in ["5mm", "0.25in", "-12.5mm"] { expect Height.read(text)?.text() == text }
   for text in ["5", "mm", "5cm", "5mmin", "10000mm", "0.00001in"] {
