@@ -1,4 +1,4 @@
-import ./samples { read }
+import ./samples { bracket, read }
 
 test "lines keep their numbers, and nothing is kept after the end" {
   expect read("%\n(slot)\ng21\nM30\n\n%").lines.value == ["", "", "G21", "M30"]
@@ -13,6 +13,13 @@ test "a flaw names its line" {
 
 test "a flaw after the end names its own line" {
   expect read("G21\nM30\n%\n\n#") fails Flaw { line: 5, .. }
+}
+
+test "wherever an unreadable line is, the refusal names it" {
+  var lines = "%\n{bracket}\n\n(the end)\n%".lines()
+  at = each(0..=lines.size)
+  lines.insert(at, "#")
+  expect read(lines.join("\n")) fails Flaw(flaw) and flaw.line == at + 1
 }
 
 test "a height needs its units" {
