@@ -38,6 +38,7 @@ pub data Flaw { line: Int, explanation: Text }
 // The lines of an upload that have arrived so far.
 pub type Draft {
   lines: List<Text> = [],
+  lines_after_end: Int = 0,  // These are dropped, but a flaw's line number counts them.
   bytes: Int = 0,
   settings: Settings = Settings {},
   has_ended: Bool = false,
@@ -61,8 +62,12 @@ pub fn Draft.add(edit self, source: [u8]) {
 
   // A mill stops at the end, so it would never confirm a line after that, even an empty one.
   if @has_ended {
-    if line.is_empty() { return }
-    fail Flaw { line: @lines.size, explanation: "ends the program, but more code follows" }
+    if not line.is_empty() {
+      fail Flaw { line: @lines.size, explanation: "ends the program, but more code follows" }
+    }
+
+    @lines_after_end += 1
+    return
   }
 
   @settings.check(block) catch mistake { fail @flaw(mistake.explanation) }
@@ -77,7 +82,9 @@ pub fn Draft.add(edit self, source: [u8]) {
 }
 
 // Returns a flaw in the line that comes next.
-fn Draft.flaw(self, explanation: Str) -> Flaw { Flaw { line: @lines.size + 1, explanation } }
+fn Draft.flaw(self, explanation: Str) -> Flaw {
+  Flaw { line: @lines.size + @lines_after_end + 1, explanation }
+}
 
 pub fn Draft.finish(take self, clearance: Height) -> Program {
   claim if succeeds { result.lines == @lines and result.clearance == clearance }
