@@ -137,9 +137,10 @@ size can pause the feeds for a quarter of a second, or longer on a slow disk.
   before any of it is sent. On its mill's latest connection, a queued or approved job is only
   refused if a line doesn't fit the buffer, or if the run can't be saved.
 - **The preamble's text** leaves exactly the point's settings, whatever state the mill was in. It
-  raises the tool first, and lowers it only as its last move, to the restart's height. For line 1 it
-  leaves the units, the tool and X and Y to the program. This rests on a check at run time: each of
-  its lines is read back as it's written, and if one differs, nothing is offered or begun.
+  raises the tool first, and lowers it only as its last move, to the restart's height. It makes no
+  cutting move, and never ends the program. For line 1 it leaves the units, the tool and X and Y to
+  the program. This rests on a check at run time: each of its lines is read back as it's written,
+  and if one differs, nothing is offered or begun.
 - **The lines.** A mill's connection is given the run's lines in order, numbered, and once each.
   Nothing else that a run or a wait writes there begins with LINE.
 - **The buffer.** The lines that were sent and aren't confirmed as executed always fit the size in

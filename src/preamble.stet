@@ -8,6 +8,7 @@ pub fn lines(point: Point) -> List<Text> {
   // Read as a program's lines are, the text leaves the point's settings on a mill in any state.
   claim every left: Settings { is_restored(restart.run(left, result), point.settings) }
   claim stays_clear(readings(result), point.settings)
+  claim only_sets_up(readings(result))
 
   steps = blocks(point.settings)
   written = steps.map(block => write(block))
@@ -44,6 +45,7 @@ fn blocks(wanted: Settings) -> List<Block> {
 
   claim every left: Settings { is_restored(run(left, result), wanted) }
   claim stays_clear(result, wanted)
+  claim only_sets_up(result)
 
   var steps: List<Block> = [
     usual_modes,
@@ -103,6 +105,25 @@ spec fn stays_clear(steps: [Block], wanted: Settings) -> Bool {
           not crosses(steps[later]) and steps[later].z is none
         }
       }
+    }
+}
+
+// These are the effects that `Settings` doesn't show. The four fixed modes come first, every move
+// but going home is a rapid, and nothing ends the program.
+spec fn only_sets_up(steps: [Block]) -> Bool {
+  steps.first() is some(first)
+    and first.xy_plane
+    and first.no_cutter_offset
+    and first.no_canned_cycle
+    and first.feed_per_minute
+    and every step in steps {
+      step.ending is none
+        and step.i is none
+        and step.j is none
+        and step.r is none
+        and if step.x is not none or step.y is not none or step.z is not none {
+          step.goes_home or step.motion is some(:rapid)
+        }
     }
 }
 
