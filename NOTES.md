@@ -12,6 +12,19 @@
 - **How high is "raised"?** That depends on the part and its clamps, so the operator gives a
   clearance height with each program.
 - **When does a line stop taking up buffer space?** Here, only once it's confirmed as executed.
+- **Should READY name its job?** It doesn't, so a mill that's set up for a job that has just been
+  canceled, or whose DONE it missed, is fed the next job on that part. Only a mill that was already
+  waiting is told CANCELED. Naming the job would stop that, but changes what every mill sends.
+- **Is `;` a comment, or the end of a block?** Here it's a comment, so `G0 Z5;X40;` loses its `X40`
+  with no warning. The alternative is to refuse a line with anything after `;`.
+- **Does the shop use undercutting tools, such as T-slot cutters?** Every preamble goes straight up
+  from where the mill stopped, so the operator has to move such a tool clear before approving.
+- **Does G28 leave the length offset in force, and does G49 move nothing?** This assumes both.
+- **May a slow disk pause a cut?** A feed waits while its confirmations are saved, so a sync that
+  takes 8 seconds holds back lines for as long. Saving in the background would avoid that, and a
+  crash would then lose more confirmations.
+- **Should an operator be able to see an approval, or take it back?** STATUS doesn't show the line,
+  and OFFER shows the latest point even if an earlier one is approved. Only CANCEL withdraws one.
 
 ## Rules that must always hold
 1. A restart never skips a line that the mill didn't confirm as executed.

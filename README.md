@@ -120,7 +120,8 @@ the line. NOTES.md has the finer points.
 
 A program may have a million lines and 48 MiB, and a line 1,024 bytes. The spool holds 10,000
 programs, all in memory, and 1,000 unfinished jobs for each machine. Saving a program of the largest
-size can pause the feeds for a quarter of a second, or longer on a slow disk.
+size can pause the feeds for a quarter of a second. A feed also waits while its confirmations are
+saved, so a slow or busy disk can pause it for seconds.
 
 ## What's proved
 
@@ -168,8 +169,9 @@ program may change are proved, and are also checked on every save.
   interruption.
 - That a program is saved and written out as it was meant, and which programs are refused.
 - That an offer shows the point and the preamble that its approval then sends.
-- That every report is acted on, that a job is held however its connection ends, and that a
-  replaced connection stops being fed.
+- That every report is acted on, including the space that a mill reports while it waits, and that a
+  run waits for READY.
+- That a job is held however its connection ends, and that a replaced connection stops being fed.
 - The order of a queue, the limits, and which mill a token belongs to.
 - Surviving crashes, power cuts and bad disks.
 
