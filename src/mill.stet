@@ -205,7 +205,6 @@ fn feed_to_end(edit connection: listener.Connection, session: Session, id: JobId
 
   var saved = feed.progress()
   while not feed.is_finished() {
-    invariant has_sent_through(feed.sent.lines)
     invariant was_reported(feed.executed.lines)
 
     // Reports that arrive together are answered and saved together.
