@@ -4,7 +4,7 @@ import server/scenarios {
   checkpoint, close, power_loss, send_sigterm, set_disk_fault, start, wait, write_bytes,
 }
 import ./rehearsal { Aside, Mishap, Rehearsal, Step }
-import ./samples { bracket }
+import ./samples { bracket, slot }
 import ./shop { connect_mill, receive, send, shop_settings, sign_in }
 
 with scenarios
@@ -70,6 +70,17 @@ test "a program with a bad line isn't saved, and its other lines aren't taken fo
     expect send("ann", "UPLOAD slot 5mm\nG21\nG81 Z-1\nG82\nM30\nEND")
       == "ERR gcode line 2 has a code that the spool doesn't know"
     expect send("ann", "UPLOAD slot 5mm\nM30\nEND") == "OK 1"
+  })
+}
+
+test "a program with anything but comments after a semicolon is refused, and isn't saved" {
+  with_server(() => {
+    for line in ["X40;G0 Z5;", "X40 ; across", ";X40", "X40; (across) Y5"] {
+      reply = send("ann", "UPLOAD slot 5mm\n{slot.replace("X40", line)}\nEND")
+      expect reply.starts_with("ERR gcode line 4 ") and reply.contains("semicolon")
+    }
+
+    expect send("ann", "PROGRAMS") == "OK 0"
   })
 }
 

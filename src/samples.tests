@@ -25,6 +25,16 @@ pub const bracket = """
   M30
   """
 
+// README.md's program. It can restart at lines 3 and 6.
+pub const slot = """
+  G21 T1 M6
+  G0 X0 Y0 Z5 S900 M3
+  G1 Z-1 F100
+  X40
+  G0 Z5
+  M30
+  """
+
 pub fn read(source: Str, clearance: Str = "5mm") -> Program {
   var draft = Draft()
   for line in source.lines() { draft.add(line) }
