@@ -79,12 +79,12 @@ table Piece      | written: Str {
   line_break     | "\r"
   comment_start  | "("
   comment_end    | ")"
-  remark         | ";"
+  block_end      | ";"
 }
 
 type Pieces = List<Piece> where it.size <= 8
 
-// Returns the words that a person would read in a line, apart from a program's number at its start.
+// Returns the words outside a line's parentheses, apart from a program's number at its start.
 fn words_shown(line: Str) -> Set<Text> {
   var code = "", in_comment = false
   for character in line.chars {
@@ -92,7 +92,7 @@ fn words_shown(line: Str) -> Set<Text> {
       ')' if in_comment => in_comment = false
       _ if in_comment => {}
       '(' => in_comment = true
-      ';' => break
+      ';' => code.add(" ")
       'A'..='Z' => code.add(" {character}")
       else => code.push_char(character)
     }
@@ -102,11 +102,22 @@ fn words_shown(line: Str) -> Set<Text> {
   Set.of(if words.first() == "O5" { words[1..] } else { words[..] })
 }
 
-test "what's accepted is one line in an editor, and is sent with each of its words" (
-  pieces: Pieces,
-) {
+fn expect_nothing_lost(pieces: [Piece]) {
   source = pieces.map(piece => piece.written).join("")
   sent = parse(source).text() catch _ { return }
   expect source.split('\r').filter(shown => not shown.is_blank()).size <= 1
   expect Set.of(sent.words().map(word => Text(word))) == words_shown(source)
+}
+
+test "what's accepted is one line in an editor, and is sent with each of its words" (
+  pieces: Pieces,
+) {
+  expect_nothing_lost(pieces)
+}
+
+test "no line of five pieces loses a word" {
+  count = Piece.all.size
+  for number in 0..count.pow(5) {
+    expect_nothing_lost(List.filled_by(5, place => Piece.all[number / count.pow(place) % count]))
+  }
 }
