@@ -15,8 +15,6 @@
 - **Should READY name its job?** It doesn't, so a mill that's set up for a job that has just been
   canceled, or whose DONE it missed, is fed the next job on that part. Only a mill that was already
   waiting is told CANCELED. Naming the job would stop that, but changes what every mill sends.
-- **Is `;` a comment, or the end of a block?** Here it's a comment, so `G0 Z5;X40;` loses its `X40`
-  with no warning. The alternative is to refuse a line with anything after `;`.
 - **Does the shop use undercutting tools, such as T-slot cutters?** Every preamble goes straight up
   from where the mill stopped, so the operator has to move such a tool clear before approving.
 - **Does G28 leave the length offset in force, and does G49 move nothing?** This assumes both.
@@ -34,10 +32,12 @@
 5. A mill is never sent more than its buffer holds.
 6. A mill gets its program's lines in order, with none lost or repeated within a run.
 7. A program, a job or an approval that was answered with OK survives a crash or a power cut.
+8. No word outside parentheses is dropped from an accepted program, apart from its O number.
 
 ## Other rules
 - Lines keep the numbers that they have in the uploaded file. They're sent in capitals, with their
-  words in a fixed order and no comments.
+  words in a fixed order and no comments. G17, G28, G40, G80, G94 or M6 is sent once if a line
+  has it twice. Any other repeat is refused.
 - A length is at most 9999.9999 either way, with four decimal places, and is never rounded.
 - A program begins in G0, G49, G54 and G90, with the spindle and coolant off.
 - A tool change, or a change of units or work offset, makes the position unknown. So does G28 for its

@@ -112,11 +112,12 @@ is interrupted, and the mill has to discard what's in its buffer.
     G91 G28 Z0 (or X0, Y0)         going home
     G17 G40 G80 G94                accepted, and always in force
     M2 M30                         the end, which is required
-    N O % (comments) ; comments    N is sent on, and the rest are dropped
+    N O % ; (comments)             N is sent on, and the rest are dropped
 
 A program has to give its units and load a tool before it moves, and give a feed rate and a position
-before it cuts. An O has to be its line's first word, and lines end with LF or CR LF. A refusal names
-the line. NOTES.md has the finer points.
+before it cuts. An O has to be its line's first word, and lines end with LF or CR LF. A `;` outside
+parentheses ends a block, so only blanks, more semicolons and comments in parentheses may follow it
+on its line. A refusal names the line. NOTES.md has the finer points.
 
 A program may have a million lines and 48 MiB, and a line 1,024 bytes. The spool holds 10,000
 programs, all in memory, and 1,000 unfinished jobs for each machine. Saving a program of the largest

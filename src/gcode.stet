@@ -98,6 +98,7 @@ pub table Unreadable | explanation: Str {
   repeat             | "says the same kind of thing twice"
   letter_o           | "has a letter O after another word, perhaps for a zero"
   line_break         | "has a line break that's only a CR"
+  semicolon          | "has something after a semicolon that isn't a comment in parentheses"
 }
 
 // ## Reading
@@ -133,7 +134,22 @@ pub fn parse(line: [u8]) -> Block {
     rest = rest.trim_start()
   }
 
+  check_block_end(rest)
   block
+}
+
+// A semicolon ends a block, and a line is sent as one block, so a word after it would be lost.
+fn check_block_end(ending: [u8]) {
+  var rest = ending
+  while rest.first() is some(first) {
+    match first {
+      ';' => rest = rest[1..]
+      '(' => rest = rest.cut(')').1 else fail Unreadable.semicolon
+      else => fail Unreadable.semicolon
+    }
+
+    rest = rest.trim_start()
+  }
 }
 
 fn Block.add_word(edit self, letter: u8, number: [u8]) {

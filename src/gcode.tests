@@ -1,6 +1,6 @@
 test "a line is sent in capitals, without comments, and with a point in each length" {
   for (line, sent) in [
-    ("g01x10y-.5 f100 (rough) ; pass 1", "G1 X10. Y-0.5 F100."),
+    ("g01x10y-.5 f100 (rough) ; (pass 1)", "G1 X10. Y-0.5 F100."),
     ("N0010 G90 G00 G21 G17 G40 G49 G80 G94 G55", "N10 G0 G17 G21 G40 G49 G55 G80 G90 G94"),
     ("\tG02 X +1.25000 Y0 I-0.0001 J9999.9999 ", "G2 X1.25 Y0. I-0.0001 J9999.9999"),
     ("G3 X100 R-0", "G3 X100. R0."),
@@ -10,6 +10,11 @@ test "a line is sent in capitals, without comments, and with a point in each len
     ("(a; b) G20 M4 (é)", "G20 M4"),
     ("M5 M9 M30", "M5 M9 M30"),
     ("M2", "M2"),
+    ("X40;", "X40."),
+    ("X40 ;; (across)", "X40."),
+    ("X40 (across; slowly)", "X40."),
+    ("X40;\t(a; X5)(b) ; ", "X40."),
+    (";", ""),
     ("O1001 (bracket)", ""),
     ("%", ""),
     ("", ""),
@@ -43,6 +48,10 @@ test "a line outside the subset is refused" {
     ("/G0 X1", :character),
     ("X1 0", :character),
     ("#1=5", :character),
+    ("X4;0", :semicolon),
+    (";O5", :semicolon),
+    ("X40;%", :semicolon),
+    ("X40; (across", :semicolon),
   ] {
     refused: Unreadable? = {
       _ = parse(line)

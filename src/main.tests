@@ -84,6 +84,16 @@ test "a program with anything but comments after a semicolon is refused, and isn
   })
 }
 
+test "a line may end with semicolons and comments, which aren't sent" {
+  with_server(() => {
+    line = each("X40;", "X40 ;; (across)", "X40 (across; slowly)")
+    expect send("ann", "UPLOAD slot 5mm\n{slot.replace("X40", line)}\nEND") == "OK 6"
+    expect send("ann", "QUEUE slot mill") == "OK 1"
+    connect_mill("mill")
+    expect send("mill", "READY").lines()[10] == "LINE 10 X40."
+  })
+}
+
 test "an upload that's cut off, or has too long a line, saves nothing" {
   with_server(() => {
     for name in ["bo", "cy"] { sign_in(name) }
