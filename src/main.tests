@@ -604,6 +604,36 @@ test "when operators approve and cancel at once, the mill only does what got an 
   })
 }
 
+// ## The job that a mill names
+
+// Starts the server with "slot" and "face" queued for "mill", as jobs 1 and 2.
+fn with_two_parts(scenario: fn()) {
+  with_server(() => {
+    expect send("ann", "UPLOAD slot 5mm\n{slot}\nEND") == "OK 6"
+    expect send("ann", "UPLOAD face 5mm\n{slot.replace("T1", "T2")}\nEND") == "OK 6"
+    expect send("ann", "QUEUE slot mill\nQUEUE face mill") == "OK 1\nOK 2"
+    scenario()
+  })
+}
+
+// Stops a job after its third line, and connects its mill again as "mill".
+fn interrupt(id: Int) {
+  connect_mill("first", 256)
+  expect send("first", "READY").lines().size == 13
+  expect send("first", "RECEIVED 12\nEXECUTED 9\nSTOP") == "STOPPED"
+  expect status(id) == "interrupted received=6 executed=3"
+  connect_mill("mill", 256)
+}
+
+test "a mill that's set up for a job that was canceled while it was away isn't fed the next" {
+  with_two_parts(() => {
+    interrupt(1)
+    expect send("ann", "CANCEL 1") == "OK"
+    expect not send("mill", "READY").contains("LINE")
+    expect status(2) == "queued received=0 executed=0"
+  })
+}
+
 // ## Whole jobs
 
 fn rehearse(steps: [Step]) {
