@@ -90,7 +90,7 @@ test "a line may end with semicolons and comments, which aren't sent" {
     expect send("ann", "UPLOAD slot 5mm\n{slot.replace("X40", line)}\nEND") == "OK 6"
     expect send("ann", "QUEUE slot mill") == "OK 1"
     connect_mill("mill")
-    expect send("mill", "READY").lines()[10] == "LINE 10 X40."
+    expect send("mill", "READY 1").lines()[10] == "LINE 10 X40."
   })
 }
 
@@ -201,7 +201,7 @@ fn with_jobs(scenario: fn()) {
 // Begins job 1 on the connection "mill", and confirms its 6 lines of preamble and 12 more.
 fn cut_to_line_12() {
   connect_mill("mill")
-  expect send("mill", "READY").starts_with("JOB 1 bracket from=1 preamble=6 lines=26\n")
+  expect send("mill", "READY 1").starts_with("JOB 1 bracket from=1 preamble=6 lines=26\n")
   expect send("mill", "RECEIVED 26\nEXECUTED 18") == ""
 }
 
@@ -217,7 +217,7 @@ test "a mill is fed as it reports space, and the next job waits for it to be rea
   with_jobs(() => {
     connect_mill("mill", 34)
     expect receive("mill") == ""
-    expect send("mill", "READY").lines() == [
+    expect send("mill", "READY 1").lines() == [
       "JOB 1 bracket from=1 preamble=6 lines=26",
       "LINE 1 G17 G40 G80 G94",
       "LINE 2 G91 G28 Z0.",
@@ -238,13 +238,13 @@ test "a mill is fed as it reports space, and the next job waits for it to be rea
     expect send("mill", "RECEIVED 26\nEXECUTED 26\nSPACE 34") == "DONE 1"
     expect status(1) == "done received=20 executed=20"
     expect status(2) == "queued received=0 executed=0"
-    expect send("mill", "READY").starts_with("JOB 2 ")
+    expect send("mill", "READY 2").starts_with("JOB 2 ")
   })
 }
 
 test "a mill that's ready gets a job as soon as one is queued for it" {
   with_jobs(() => {
-    expect send("other", "MACHINE bridgeport-0123456789abcdef 100\nREADY") == "OK bridgeport"
+    expect send("other", "MACHINE bridgeport-0123456789abcdef 100\nREADY 3") == "OK bridgeport"
     wait(2h)
     sign_in("bo")
     expect send("bo", "QUEUE bracket bridgeport") == "OK 3"
@@ -255,7 +255,7 @@ test "a mill that's ready gets a job as soon as one is queued for it" {
 test "a run begins within the space that its mill reported while it waited for a job" {
   with_server(() => {
     connect_mill("mill")
-    expect send("mill", "READY\nSPACE 20") == ""
+    expect send("mill", "READY 1\nSPACE 20") == ""
     expect send("ann", "UPLOAD bracket 5mm\n{bracket}\nEND\nQUEUE bracket mill") == "OK 20\nOK 1"
     expect receive("mill").lines()[1..] == ["LINE 1 G17 G40 G80 G94"]
     expect send("mill", "RECEIVED 1\nSPACE 12") == "LINE 2 G91 G28 Z0."
@@ -265,7 +265,7 @@ test "a run begins within the space that its mill reported while it waited for a
 test "more space than the buffer has is refused between runs too" {
   with_jobs(() => {
     connect_mill("mill")
-    expect send("mill", "SPACE 1001\nREADY").starts_with("ERR bad")
+    expect send("mill", "SPACE 1001\nREADY 1").starts_with("ERR bad")
     expect status(1) == "queued received=0 executed=0"
   })
 }
@@ -273,7 +273,7 @@ test "more space than the buffer has is refused between runs too" {
 test "a job isn't begun on a buffer that one of its lines wouldn't fit" {
   with_jobs(() => {
     connect_mill("mill", 24)
-    expect send("mill", "READY").starts_with("ERR small_buffer")
+    expect send("mill", "READY 1").starts_with("ERR small_buffer")
     expect status(1) == "queued received=0 executed=0"
   })
 }
@@ -291,9 +291,9 @@ test "a token only works for its own kind of caller" {
 test "a report at the wrong time is refused, and confirms nothing" {
   with_jobs(() => {
     connect_mill("mill")
-    expect send("mill", "READY").starts_with("JOB 1 ")
+    expect send("mill", "READY 1").starts_with("JOB 1 ")
     (report, word) = each(
-      ("READY", "order"),
+      ("READY 1", "order"),
       ("EXECUTED 18", "order"),
       ("RECEIVED 27", "order"),
       ("SPACE 1001", "bad"),
@@ -310,7 +310,7 @@ test "a report at the wrong time is refused, and confirms nothing" {
 test "a report that's left over from one run doesn't count in the next" {
   with_jobs(() => {
     cut_to_line_12()
-    expect send("mill", "EXECUTED 26\n{each("RECEIVED", "EXECUTED")} 26\nREADY").lines()
+    expect send("mill", "EXECUTED 26\n{each("RECEIVED", "EXECUTED")} 26\nREADY 2").lines()
       == ["DONE 1", "ERR order that report is out of order"]
     expect status(2) == "queued received=0 executed=0"
   })
@@ -328,8 +328,8 @@ test "one mill's reports and interruptions don't touch another's job" {
   with_jobs(() => {
     expect send("ann", "QUEUE bracket bridgeport") == "OK 3"
     connect_mill("mill")
-    expect send("mill", "READY").starts_with("JOB 1 ")
-    expect send("other", "MACHINE bridgeport-0123456789abcdef 1000\nREADY").contains("JOB 3 ")
+    expect send("mill", "READY 1").starts_with("JOB 1 ")
+    expect send("other", "MACHINE bridgeport-0123456789abcdef 1000\nREADY 3").contains("JOB 3 ")
     replies = simulate(only: [], () => {
       tasks.all(
         () => send("mill", "RECEIVED 26\nEXECUTED 18"),
@@ -350,7 +350,7 @@ test "a job whose end can't be saved isn't called done, and is held" {
     expect send("mill", "EXECUTED 26").starts_with("ERR down")
     set_disk_fault(:ok)
     connect_mill("again")
-    expect send("again", "READY") == "WAIT 1"
+    expect send("again", "READY 1") == "WAIT 1"
     expect status(1) == "interrupted received=20 executed=12"
   })
 }
@@ -366,7 +366,7 @@ test "a mill may be silent for as long as a cut takes" {
 test "a full disk doesn't stall a cut" {
   with_jobs(() => {
     connect_mill("mill", 100)
-    expect send("mill", "READY").ends_with("LINE 10 S1200 T2 M3")
+    expect send("mill", "READY 1").ends_with("LINE 10 S1200 T2 M3")
     set_disk_fault(:full)
     expect send("mill", "RECEIVED 10\nEXECUTED 8\nSPACE 40").starts_with("LINE 11 ")
     expect send("mill", "RECEIVED 11\nEXECUTED 11\nSPACE 80").starts_with("LINE ")
@@ -405,7 +405,7 @@ test "however a run ends early, its job is held, and holds up the queue" {
     end_run(each(Interruption.all))
     expect status(1) == "interrupted received=20 executed=12"
     connect_mill("again")
-    expect send("again", "READY") == "WAIT 1"
+    expect send("again", "READY 1") == "WAIT 1"
     wait(1h)
     expect receive("again") == ""
   })
@@ -416,7 +416,7 @@ test "however a run ends on a bad disk, its job is held once the disk works, and
   with_jobs(() => {
     cut_to_line_12()
     expect send("ann", "QUEUE bracket bridgeport") == "OK 3"
-    expect send("other", "MACHINE bridgeport-0123456789abcdef 1000\nREADY").contains("JOB 3 ")
+    expect send("other", "MACHINE bridgeport-0123456789abcdef 1000\nREADY 3").contains("JOB 3 ")
 
     how = each(Interruption.stop, :hang_up, :false_report, :nonsense, :shutdown, :power_cut)
     is_full = each(true, false)
@@ -458,7 +458,7 @@ fn with_slow_mill(scenario: fn()) {
     expect send("ann", "UPLOAD long 5mm\nG21 T1 M6\nG0 X0 Y0 Z5 F9\n{cuts}M30\nEND") == "OK 10003"
     expect send("ann", "QUEUE long mill") == "OK 1"
     connect_mill("mill", 1_000_000)
-    _ = write_bytes("mill", "READY\n", 0s)
+    _ = write_bytes("mill", "READY 1\n", 0s)
     wait(1s)
     scenario()
   })
@@ -489,16 +489,16 @@ test "canceling the job that a mill waits for doesn't begin the next one on the 
   with_jobs(() => {
     cut_to_line_12()
     connect_mill("again")
-    expect send("again", "READY") == "WAIT 1"
+    expect send("again", "READY 1") == "WAIT 1"
     expect send("ann", "CANCEL 1") == "OK"
     expect receive("again") == "CANCELED 1"
-    expect send("again", "READY").starts_with("JOB 2 ")
+    expect send("again", "READY 2").starts_with("JOB 2 ")
   })
 }
 
 test "when two connections claim to be the same mill, a job is begun at most once" {
   with_jobs(() => {
-    greeting = "MACHINE mill-0123456789abcdef 1000\nREADY"
+    greeting = "MACHINE mill-0123456789abcdef 1000\nREADY 1"
     replies = simulate(only: [], () => tasks.map(["a", "b", "c"], name => send(name, greeting)))
     expect replies.count(reply => reply.contains("JOB ")) <= 1
     expect replies.count(reply => reply.contains("ERR replaced")) == 2
@@ -513,7 +513,7 @@ fn with_held_job(scenario: fn()) {
   with_jobs(() => {
     cut_to_line_12()
     connect_mill("again")
-    expect send("again", "READY") == "WAIT 1"
+    expect send("again", "READY 1") == "WAIT 1"
     scenario()
   })
 }
@@ -565,7 +565,7 @@ test "a second interruption needs a new approval, and a preamble's lines aren't 
     expect status(1) == "interrupted received=20 executed=5"
 
     connect_mill("third")
-    expect send("third", "READY") == "WAIT 1"
+    expect send("third", "READY 1") == "WAIT 1"
     expect send("ann", "APPROVE 1 1 6").starts_with("ERR stale")
     expect send("ann", "OFFER 1").starts_with("OK 10 run=2 line=6 executed=5\n")
     expect receive("third") == ""
@@ -581,7 +581,7 @@ test "an approval survives a power cut, and the restart still waits for the mill
     start([])
     connect_mill("again")
     expect status(1) == "approved received=20 executed=12"
-    expect send("again", "READY").starts_with("JOB 1 bracket from=10 ")
+    expect send("again", "READY 1").starts_with("JOB 1 bracket from=10 ")
   })
 }
 
@@ -619,7 +619,7 @@ fn with_two_parts(scenario: fn()) {
 // Stops a job after its third line, and connects its mill again as "mill".
 fn interrupt(id: Int) {
   connect_mill("first", 256)
-  expect send("first", "READY").lines().size == 13
+  expect send("first", "READY {id}").lines().size == 13
   expect send("first", "RECEIVED 12\nEXECUTED 9\nSTOP") == "STOPPED"
   expect status(id) == "interrupted received=6 executed=3"
   connect_mill("mill", 256)
@@ -629,7 +629,7 @@ test "a mill that's set up for a job that was canceled while it was away isn't f
   with_two_parts(() => {
     interrupt(1)
     expect send("ann", "CANCEL 1") == "OK"
-    expect not send("mill", "READY").contains("LINE")
+    expect not send("mill", "READY 1").contains("LINE")
     expect status(2) == "queued received=0 executed=0"
   })
 }
@@ -696,13 +696,13 @@ test "whatever fails, a job that a mill has begun needs approval, and skips noth
   with_jobs(() => {
     connect_mill("mill")
     fed = simulate(() => {
-      lines = send("mill", "READY")
+      lines = send("mill", "READY 1")
       _ = send("mill", "RECEIVED 26\nEXECUTED 15")
       lines
     })
 
     connect_mill("again")
-    resumed = send("again", "READY")
+    resumed = send("again", "READY 1")
     if resumed != "WAIT 1" {
       expect not fed.contains("LINE") and resumed.starts_with("JOB 1 bracket from=1 ")
       return
@@ -720,7 +720,7 @@ test "whatever fails, an approval is kept until it's used, and is used once" {
     (reply, fed) = simulate(() => (send("ann", "APPROVE 1 1 10"), receive("again")))
 
     connect_mill("third")
-    resumed = send("third", "READY")
+    resumed = send("third", "READY 1")
     expect resumed == "WAIT 1"
       or (resumed.starts_with("JOB 1 bracket from=10 ") and not fed.contains("LINE"))
 

@@ -222,7 +222,7 @@ fn feed_to_end(edit connection: listener.Connection, session: Session, id: JobId
       :received(count) => feed.note_received(count)
       :executed(count) => feed.note_executed(count)
       :space(free) => feed.note_space(free)
-      :ready => fail Rejection.order
+      :ready(_) => fail Rejection.order
       :stop => fail Stopped {}
     }
   }
@@ -302,7 +302,7 @@ fn read_ready(
   claim if succeeds {
     last read_report returned report
       and buffer.free == match report {
-        some(:ready) => buffer.size
+        some(:ready(_)) => buffer.size
         some(:space(free)) => free
         else => old buffer.free
       }
@@ -310,14 +310,14 @@ fn read_ready(
 
   report = read_report(edit connection, session, has_news) else return false
   match report {
-    :ready => buffer.free = buffer.size
+    :ready(_) => buffer.free = buffer.size
     :space(free) if 0 <= free <= buffer.size => buffer.free = free
     :space(_) => fail Rejection.bad
     :received(_) | :executed(_) => fail Rejection.order
     :stop => fail Stopped {}
   }
 
-  report is :ready
+  report is :ready(_)
 }
 
 // Returns none when `has_news` may have become true.

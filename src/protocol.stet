@@ -62,12 +62,12 @@ pub fn parse_request(request: Str) -> Request {
 }
 
 // What a mill sends.
-pub type Report = ready | received(Int) | executed(Int) | space(Int) | stop
+pub type Report = ready(JobId) | received(Int) | executed(Int) | space(Int) | stop
 
 pub fn parse_report(line: Str) -> Report {
   claim if succeeds {
     match result {
-      :ready => line.word_list() == ["READY"]
+      :ready(id) => says(line, "READY", Int(id))
       :received(count) => says(line, "RECEIVED", count)
       :executed(count) => says(line, "EXECUTED", count)
       :space(free) => says(line, "SPACE", free)
@@ -76,7 +76,7 @@ pub fn parse_report(line: Str) -> Report {
   }
 
   match line.words().list() {
-    ["READY"] => :ready
+    ["READY", id] => :ready(parse_id(id))
     ["RECEIVED", count] => :received(parse_number(count))
     ["EXECUTED", count] => :executed(parse_number(count))
     ["SPACE", free] => :space(parse_number(free))

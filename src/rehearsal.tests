@@ -47,7 +47,7 @@ const smallest_buffer = 25
 pub fn Rehearsal.begin() -> Rehearsal {
   var rehearsal = Rehearsal {}
   rehearsal.connect(smallest_buffer + 20)
-  rehearsal.begin_run(first_preamble, 1, send(rehearsal.connection, "READY"))
+  rehearsal.begin_run(first_preamble, 1, send(rehearsal.connection, "READY 1"))
   rehearsal
 }
 
@@ -170,12 +170,12 @@ fn Rehearsal.interrupt(edit self, mishap: Mishap, back: Int, spare_bytes: Int, a
   }
 
   @connect(smallest_buffer + spare_bytes * spare_bytes)
-  expect send(@connection, "READY") == "WAIT 1"
+  expect send(@connection, "READY 1") == "WAIT 1"
   for aside in asides {
     report = match aside {
       :ready => {
         @granted = @buffer_size
-        "READY"
+        "READY 1"
       }
       :space(ninths) => @grant(@buffer_size * ninths / 9)
     }

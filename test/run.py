@@ -72,11 +72,11 @@ def timed(label, work):
     return result
 
 
-def cut_with_small_buffer(name, lines):
+def cut_with_small_buffer(name, job, lines):
     """Executes a line only when the next one can't fit, so the buffer is always full."""
     size = 256
     mill = Client(f"MACHINE {token(name)} {size}")
-    assert mill.ask("READY").endswith(f" from=1 preamble=6 lines={len(lines) + 6}")
+    assert mill.ask(f"READY {job}").endswith(f" from=1 preamble=6 lines={len(lines) + 6}")
     buffer = list(mill.read_run(1, 6))
     for received, expected in enumerate(lines, 6):
         while sum(len(line) + 1 for line in buffer + [expected]) > size:
@@ -91,7 +91,7 @@ def cut_with_small_buffer(name, lines):
 def cut_most_of(lines):
     """Takes the whole program into one buffer, and confirms all but 150 lines, one by one."""
     mill = Client(f"MACHINE {token('mill0')} {1 << 30}")
-    assert mill.ask("READY") == f"JOB 1 large from=1 preamble=6 lines={len(lines) + 6}"
+    assert mill.ask("READY 1") == f"JOB 1 large from=1 preamble=6 lines={len(lines) + 6}"
     assert list(mill.read_run(1, len(lines) + 6))[6:] == lines
     reports = [f"RECEIVED {n}\nEXECUTED {n}" for n in range(1, len(lines) + 6 - 149)]
     assert mill.ask("\n".join(reports + ["STOP"])) == "STOPPED"
@@ -125,16 +125,17 @@ try:
     preamble = [ann.read() for _ in range(10)]
     assert timed("approve", lambda: ann.ask("APPROVE 1 1 999800")) == "OK"
     mill = Client(f"MACHINE {token('mill0')} {1 << 20}")
-    assert mill.ask("READY") == "JOB 1 large from=999800 preamble=10 lines=211"
+    assert mill.ask("READY 1") == "JOB 1 large from=999800 preamble=10 lines=211"
     assert list(mill.read_run(1, 211)) == preamble + large[999_799:]
     assert mill.ask("RECEIVED 211\nEXECUTED 211") == "DONE 1"
     assert ann.ask("DELETE large") == "OK"
 
     assert ann.upload("small", small) == "OK 1000"
+    jobs = {name: job for job, name in enumerate(MILLS, 2)}
     for name in MILLS:
-        assert ann.ask(f"QUEUE small {name}").startswith("OK ")
+        assert ann.ask(f"QUEUE small {name}") == f"OK {jobs[name]}"
     with ThreadPoolExecutor(len(MILLS)) as pool:
-        list(pool.map(lambda name: cut_with_small_buffer(name, small), MILLS))
+        list(pool.map(lambda name: cut_with_small_buffer(name, jobs[name], small), MILLS))
 
     server.terminate()
     assert server.wait(10) == 0
