@@ -36,6 +36,9 @@ pub fn serve(edit connection: listener.Connection, machine: Name, buffer_size: B
   claim never uses next_batch except [send_what_fits]
   claim never uses Feed.next_line except [next_batch]
 
+  // The claims on `run_jobs` cover every run.
+  claim never uses run_job except [run_jobs]
+
   // Every run has the buffer size that the mill stated.
   claim before run_job(_, _, _, buffer) { buffer.size == buffer_size }
 
@@ -68,6 +71,10 @@ fn notify(edit connection: listener.Connection, notice: Str) {
 }
 
 fn run_jobs(edit connection: listener.Connection, session: Session, buffer_size: BufferSize) {
+  // A mill is only fed the job that its latest READY named, and each READY begins one run at most.
+  claim before begin_run(_, id, _) { is_latest_named(id) }
+  claim before begin_run(_, _, _) { has_unused_ready() }
+
   notify(edit connection, "OK {session.machine}")
   loop {
     var buffer = Buffer.empty(buffer_size)
@@ -347,6 +354,19 @@ fn read_report(
 }
 
 // ## Terms for the claims
+
+spec fn has_said_ready() -> Bool { read_report returned some(:ready(_)) }
+
+// Whether the mill has said READY, and any that named another job was followed by a later one.
+spec fn is_latest_named(id: JobId) -> Bool {
+  has_said_ready()
+    and after read_report(_, _, _) returned some(:ready(named)) { named == id or has_said_ready() }
+}
+
+// Whether each run so far was followed by a READY.
+spec fn has_unused_ready() -> Bool {
+  after begin_run returned _ { has_said_ready() }
+}
 
 // Whether the run skipped the program's lines through `line`, or the mill has reported executing
 // them.
