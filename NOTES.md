@@ -12,9 +12,6 @@
 - **How high is "raised"?** That depends on the part and its clamps, so the operator gives a
   clearance height with each program.
 - **When does a line stop taking up buffer space?** Here, only once it's confirmed as executed.
-- **Should READY name its job?** It doesn't, so a mill that's set up for a job that has just been
-  canceled, or whose DONE it missed, is fed the next job on that part. Only a mill that was already
-  waiting is told CANCELED. Naming the job would stop that, but changes what every mill sends.
 - **Does the shop use undercutting tools, such as T-slot cutters?** Every preamble goes straight up
   from where the mill stopped, so the operator has to move such a tool clear before approving.
 - **Does G28 leave the length offset in force, and does G49 move nothing?** This assumes both.
@@ -33,6 +30,7 @@
 6. A mill gets its program's lines in order, with none lost or repeated within a run.
 7. A program, a job or an approval that was answered with OK survives a crash or a power cut.
 8. No word outside parentheses is dropped from an accepted program, apart from its O number.
+9. A mill is only ever fed the job that its latest READY named.
 
 ## Other rules
 - Lines keep the numbers that they have in the uploaded file. They're sent in capitals, with their
@@ -47,6 +45,7 @@
 - A program is refused if it turns the spindle with no S, or moves in the same line as M6.
 - A program can't be replaced. Delete it first, or use another name.
 - An interrupted job holds up its machine's queue until it's finished or canceled.
+- A mill is told WAIT once. Another READY for the job that it waits for gets no reply.
 - An approval lasts until it's used, and can be changed until then by approving another line.
 - After a restart begins, the lines from there on have to be confirmed again.
 - A crash can lose the latest confirmations, so a restart may go further back than it had to. A

@@ -29,7 +29,7 @@ encrypted, so keep it on the shop's own network. To try it, open two connections
               OK 1
         mill> MACHINE change-this-machine-token 80
               OK mill
-        mill> READY
+        mill> READY 1
               JOB 1 slot from=1 preamble=6 lines=12
               LINE 1 G17 G40 G80 G94
               ...
@@ -59,7 +59,7 @@ encrypted, so keep it on the shop's own network. To try it, open two connections
     operator> APPROVE 1 1 3
               OK
 
-When the mill connects again and says READY, it gets that preamble, and then lines 3 to 6.
+When the mill connects again and says `READY 1`, it gets that preamble, and then lines 3 to 6.
 
 ## The protocol
 
@@ -84,7 +84,7 @@ with a preamble, even the first.
 
 | The mill says | It means |
 |-|-|
-| `READY` | My buffer is empty, and I'm set up for the next job |
+| `READY job` | My buffer is empty, and I'm set up for this job |
 | `RECEIVED n` | I have every line through n |
 | `EXECUTED n` | I've finished every line through n, all of which I've acknowledged as received |
 | `SPACE bytes` | I have this much room for the lines after my last RECEIVED |
@@ -95,8 +95,12 @@ with a preamble, even the first.
 | `JOB id program from=L preamble=P lines=N` | A run of N lines follows: P of preamble, and then the program from its line L |
 | `LINE n text` | The next line, which may be empty |
 | `DONE id` | The job is finished |
-| `WAIT id` | The next job was interrupted, and begins once it's approved |
-| `CANCELED id` | That job won't be run. Say READY again for the next |
+| `WAIT id` | That job was interrupted, and begins once it's approved |
+| `CANCELED id` | That job won't be run |
+
+READY has to name the mill's oldest unfinished job, or one of its own that's over, which gets `DONE`
+or `CANCELED` and leaves the connection open. A later job gets `ERR not_next`, and any other gets
+`ERR missing`. Only a connection's latest READY counts, and it begins one run at most.
 
 A line is sent only if it fits both the space that was last reported and, with the lines that aren't
 yet executed, the whole buffer. So send SPACE after EXECUTED. READY reports the whole buffer as free,

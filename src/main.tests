@@ -242,23 +242,23 @@ test "a mill is fed as it reports space, and the next job waits for it to be rea
   })
 }
 
-test "a mill that's ready gets a job as soon as one is queued for it" {
+test "an idle mill stays connected, and gets a new job only once it names it" {
   with_jobs(() => {
-    expect send("other", "MACHINE bridgeport-0123456789abcdef 100\nREADY 3") == "OK bridgeport"
+    expect send("other", "MACHINE bridgeport-0123456789abcdef 100") == "OK bridgeport"
     wait(2h)
     sign_in("bo")
     expect send("bo", "QUEUE bracket bridgeport") == "OK 3"
-    expect receive("other").starts_with("JOB 3 ")
+    expect receive("other") == ""
+    expect send("other", "READY 3").starts_with("JOB 3 ")
   })
 }
 
-test "a run begins within the space that its mill reported while it waited for a job" {
-  with_server(() => {
-    connect_mill("mill")
-    expect send("mill", "READY 1\nSPACE 20") == ""
-    expect send("ann", "UPLOAD bracket 5mm\n{bracket}\nEND\nQUEUE bracket mill") == "OK 20\nOK 1"
-    expect receive("mill").lines()[1..] == ["LINE 1 G17 G40 G80 G94"]
-    expect send("mill", "RECEIVED 1\nSPACE 12") == "LINE 2 G91 G28 Z0."
+test "a run begins within the space that its mill reported while it waited" {
+  with_held_job(() => {
+    expect send("again", "SPACE 20") == ""
+    expect send("ann", "APPROVE 1 1 10") == "OK"
+    expect receive("again").lines()[1..] == ["LINE 1 G17 G40 G80 G94"]
+    expect send("again", "RECEIVED 1\nSPACE 12") == "LINE 2 G91 G28 Z0."
   })
 }
 
@@ -294,6 +294,7 @@ test "a report at the wrong time is refused, and confirms nothing" {
     expect send("mill", "READY 1").starts_with("JOB 1 ")
     (report, word) = each(
       ("READY 1", "order"),
+      ("READY 2", "order"),
       ("EXECUTED 18", "order"),
       ("RECEIVED 27", "order"),
       ("SPACE 1001", "bad"),
@@ -616,6 +617,8 @@ fn with_two_parts(scenario: fn()) {
   })
 }
 
+const untouched_face = "OK 2 queued machine=mill program=face lines=6 runs=0 received=0 executed=0"
+
 // Stops a job after its third line, and connects its mill again as "mill".
 fn interrupt(id: Int) {
   connect_mill("first", 256)
@@ -629,8 +632,56 @@ test "a mill that's set up for a job that was canceled while it was away isn't f
   with_two_parts(() => {
     interrupt(1)
     expect send("ann", "CANCEL 1") == "OK"
-    expect not send("mill", "READY 1").contains("LINE")
-    expect status(2) == "queued received=0 executed=0"
+    expect send("mill", "READY 1") == "CANCELED 1"
+    expect receive("mill") == ""
+    expect send("ann", "STATUS 2") == untouched_face
+    expect send("mill", "READY 2").starts_with("JOB 2 face from=1 preamble=6 lines=12\n")
+  })
+}
+
+test "a mill that names a finished job is told so, and isn't fed the next" {
+  with_two_parts(() => {
+    connect_mill("first", 256)
+    expect send("first", "READY 1").lines().size == 13
+    expect send("first", "RECEIVED 12\nEXECUTED 12") == "DONE 1"
+    connect_mill("mill", 256)
+    expect send("mill", "READY 1") == "DONE 1"
+    expect receive("mill") == ""
+    expect send("ann", "STATUS 2") == untouched_face
+  })
+}
+
+test "a READY for no job, a later job or another machine's is refused, and begins nothing" {
+  with_two_parts(() => {
+    expect send("ann", "QUEUE slot bridgeport\nQUEUE slot bridgeport\nCANCEL 4") == "OK 3\nOK 4\nOK"
+    for (report, word) in [
+      ("READY", "bad"),
+      ("READY one", "bad"),
+      ("READY 1 2", "bad"),
+      ("READY 2", "not_next"),
+      ("READY 3", "missing"),
+      ("READY 4", "missing"),
+      ("READY 0", "missing"),
+      ("READY 99", "missing"),
+    ] {
+      connect_mill(report, 256)
+      reply = write_bytes(report, "{report}\n", 1s)
+      expect reply.bytes().starts_with("ERR {word} ") and reply.is_closed()
+    }
+
+    for id in 1..=3 { expect status(id) == "queued received=0 executed=0" }
+  })
+}
+
+test "only a mill's latest READY counts" {
+  with_two_parts(() => {
+    expect send("ann", "CANCEL 1") == "OK"
+    interrupt(2)
+    expect send("mill", "READY 2") == "WAIT 2"
+    expect send("mill", "READY 1") == "CANCELED 1"
+    expect send("ann", "APPROVE 2 1 3") == "OK"
+    expect receive("mill") == ""
+    expect send("mill", "READY 2").starts_with("JOB 2 face from=3 preamble=10 lines=14\n")
   })
 }
 

@@ -1,4 +1,4 @@
-// A mill's connection. It says when it's ready, is fed a job, and reports on the lines.
+// A mill's connection. It says which job it's ready for, is fed that job, and reports on the lines.
 import server/listener
 import ./feed { Buffer, BufferSize, Feed }
 import ./job { JobId, Progress }
@@ -76,45 +76,47 @@ fn run_jobs(edit connection: listener.Connection, session: Session, buffer_size:
   claim before begin_run(_, _, _) { has_unused_ready() }
 
   notify(edit connection, "OK {session.machine}")
+  var buffer = Buffer.empty(buffer_size)
+  var awaited: JobId? = none  // the job that the latest READY named, while it's held
   loop {
-    var buffer = Buffer.empty(buffer_size)
-    while not read_ready(edit connection, session, edit buffer, _ => false) {}
-    id = wait_for_job(edit connection, session, edit buffer)
-    wait_for_operator(edit connection, session, id, edit buffer)
+    invariant if awaited is some(id) { is_latest_named(id) }
+    invariant if awaited is not none { has_unused_ready() }
 
-    // The mill was set up for this job, so if it's canceled, the next one needs a new READY.
-    run_job(edit connection, session, id, buffer) catch Rejection(:over) {
-      notify(edit connection, "CANCELED {id}")
+    named = read_ready(edit connection, session, edit buffer, state => {
+      awaited is some(id) and not is_held(state, id)
+    })
+
+    id = named else awaited else continue
+    match answer_ready(edit connection, session, id, buffer) {
+      :over => awaited = none
+      :held => {
+        if awaited != id { notify(edit connection, "WAIT {id}") }
+        awaited = id
+      }
     }
   }
 }
 
-fn wait_for_job(
-  edit connection: listener.Connection,
-  session: Session,
-  edit buffer: Buffer,
-) -> JobId {
-  loop {
-    if database.state().next_job(session.machine) is some(id) { return id }
-    _ = read_ready(
-      edit connection,
-      session,
-      edit buffer,
-      state => state.next_job(session.machine) is not none,
-    )
-  }
-}
+type Outcome = over | held
 
-fn wait_for_operator(
+// Runs the job that a READY named, or tells the mill that it's over. A held job is left as it is.
+fn answer_ready(
   edit connection: listener.Connection,
   session: Session,
   id: JobId,
-  edit buffer: Buffer,
-) {
-  if is_held(database.state(), id) { notify(edit connection, "WAIT {id}") }
-  while is_held(database.state(), id) {
-    _ = read_ready(edit connection, session, edit buffer, state => not is_held(state, id))
+  buffer: Buffer,
+) -> Outcome {
+  match database.state().named_job(session, id).status {
+    :interrupted => return :held
+    :done => notify(edit connection, "DONE {id}")
+    :canceled => notify(edit connection, "CANCELED {id}")
+    else => run_job(edit connection, session, id, buffer) catch Rejection(:over) {
+      // An operator got there first.
+      notify(edit connection, "CANCELED {id}")
+    }
   }
+
+  :over
 }
 
 fn is_held(state: State, id: JobId) -> Bool { state.jobs.get(id)?.status is some(:interrupted) }
@@ -296,13 +298,13 @@ fn save_progress(session: Session, id: JobId, progress: Progress) {
 
 fn has_report(connection: listener.Connection) -> Bool { connection.buffered().has('\n') }
 
-// Reads a report between runs, and returns whether it was READY.
+// Reads a report between runs, and returns the job that it names if it's READY.
 fn read_ready(
   edit connection: listener.Connection,
   session: Session,
   edit buffer: Buffer,
   has_news: pure fn(State) -> Bool,
-) -> Bool {
+) -> JobId? {
   claim buffer.size == old buffer.size
 
   // The next run begins with the room that was last reported.
@@ -315,7 +317,7 @@ fn read_ready(
       }
   }
 
-  report = read_report(edit connection, session, has_news) else return false
+  report = try read_report(edit connection, session, has_news)
   match report {
     :ready(_) => buffer.free = buffer.size
     :space(free) if 0 <= free <= buffer.size => buffer.free = free
@@ -324,7 +326,7 @@ fn read_ready(
     :stop => fail Stopped {}
   }
 
-  report is :ready(_)
+  if report is :ready(id) { id } else { none }
 }
 
 // Returns none when `has_news` may have become true.

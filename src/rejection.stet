@@ -13,6 +13,7 @@ pub table Rejection | explanation: Str {
   in_use            | "an unfinished job needs that program"
   over              | "the job is over"
   order             | "that report is out of order"
+  not_next          | "an earlier job in the queue isn't over"
   small_buffer      | "the job has a line that's longer than the buffer"
   running           | "the job is running, so stop it at the mill first"
   replaced          | "this machine has signed in on another connection"

@@ -267,6 +267,13 @@ fn State.job_of(self, session: Session, id: JobId) -> Job {
   job
 }
 
+// Returns the job that a mill names in READY, which has to be its next one, or one that's over.
+pub fn State.named_job(self, session: Session, id: JobId) -> Job {
+  job = @job_of(session, id)
+  if not job.is_over() and @next_job(session.machine) != id { fail Rejection.not_next }
+  job
+}
+
 pub fn State.begin(edit self, session: Session, id: JobId, buffer: Buffer) -> Feed {
   // The feed has this job's program from where it's to begin, and nothing sent or confirmed.
   claim if succeeds {
