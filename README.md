@@ -29,6 +29,8 @@ encrypted, so keep it on the shop's own network. To try it, open two connections
               OK 1
         mill> MACHINE change-this-machine-token 80
               OK mill
+        mill> NEXT
+              NEXT 1 slot
         mill> READY 1
               JOB 1 slot from=1 preamble=6 lines=12
               LINE 1 G17 G40 G80 G94
@@ -84,6 +86,7 @@ with a preamble, even the first.
 
 | The mill says | It means |
 |-|-|
+| `NEXT` | What should I set up? This changes nothing, and gets `ERR order` during a run |
 | `READY job` | My buffer is empty, and I'm set up for this job |
 | `RECEIVED n` | I have every line through n |
 | `EXECUTED n` | I've finished every line through n, all of which I've acknowledged as received |
@@ -92,6 +95,7 @@ with a preamble, even the first.
 
 | The server says | It means |
 |-|-|
+| `NEXT id program`, `NEXT none` | This is the mill's oldest unfinished job, or it has none |
 | `JOB id program from=L preamble=P lines=N` | A run of N lines follows: P of preamble, and then the program from its line L |
 | `LINE n text` | The next line, which may be empty |
 | `DONE id` | The job is finished |

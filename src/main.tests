@@ -255,7 +255,7 @@ test "an idle mill stays connected, and gets a new job only once it names it" {
 
 test "a run begins within the space that its mill reported while it waited" {
   with_held_job(() => {
-    expect send("again", "SPACE 20") == ""
+    expect send("again", "SPACE 20\nNEXT") == "NEXT 1 bracket"
     expect send("ann", "APPROVE 1 1 10") == "OK"
     expect receive("again").lines()[1..] == ["LINE 1 G17 G40 G80 G94"]
     expect send("again", "RECEIVED 1\nSPACE 12") == "LINE 2 G91 G28 Z0."
@@ -295,6 +295,8 @@ test "a report at the wrong time is refused, and confirms nothing" {
     (report, word) = each(
       ("READY 1", "order"),
       ("READY 2", "order"),
+      ("NEXT", "order"),
+      ("NEXT 1", "bad"),
       ("EXECUTED 18", "order"),
       ("RECEIVED 27", "order"),
       ("SPACE 1001", "bad"),
@@ -678,10 +680,38 @@ test "only a mill's latest READY counts" {
     expect send("ann", "CANCEL 1") == "OK"
     interrupt(2)
     expect send("mill", "READY 2") == "WAIT 2"
+    expect send("mill", "NEXT") == "NEXT 2 face"
     expect send("mill", "READY 1") == "CANCELED 1"
     expect send("ann", "APPROVE 2 1 3") == "OK"
     expect receive("mill") == ""
     expect send("mill", "READY 2").starts_with("JOB 2 face from=3 preamble=10 lines=14\n")
+  })
+}
+
+test "NEXT tells a mill what to set up, and begins nothing" {
+  with_two_parts(() => {
+    connect_mill("early", 256)
+    expect send("early", "NEXT") == "NEXT 1 slot"
+    expect receive("early") == ""
+    interrupt(1)
+    expect send("ann", "CANCEL 1") == "OK"
+    expect send("mill", "READY 1") == "CANCELED 1"
+    expect send("mill", "NEXT") == "NEXT 2 face"
+    expect send("ann", "STATUS 2") == untouched_face
+
+    expect send("mill", "READY 2").starts_with("JOB 2 face from=1 preamble=6 lines=12\n")
+    expect send("mill", "NEXT").starts_with("ERR order ")
+    expect status(2) == "interrupted received=0 executed=0"
+  })
+}
+
+test "NEXT says none once a mill's own jobs are over" {
+  with_two_parts(() => {
+    connect_mill("mill", 256)
+    expect send("mill", "READY 1").lines().size == 13
+    expect send("mill", "RECEIVED 12\nEXECUTED 12") == "DONE 1"
+    expect send("ann", "CANCEL 2\nQUEUE slot bridgeport") == "OK\nOK 3"
+    expect send("mill", "NEXT") == "NEXT none"
   })
 }
 

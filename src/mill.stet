@@ -231,7 +231,7 @@ fn feed_to_end(edit connection: listener.Connection, session: Session, id: JobId
       :received(count) => feed.note_received(count)
       :executed(count) => feed.note_executed(count)
       :space(free) => feed.note_space(free)
-      :ready(_) => fail Rejection.order
+      :next | :ready(_) => fail Rejection.order
       :stop => fail Stopped {}
     }
   }
@@ -319,6 +319,7 @@ fn read_ready(
 
   report = try read_report(edit connection, session, has_news)
   match report {
+    :next => notify_next(edit connection, session.machine)
     :ready(_) => buffer.free = buffer.size
     :space(free) if 0 <= free <= buffer.size => buffer.free = free
     :space(_) => fail Rejection.bad
@@ -327,6 +328,16 @@ fn read_ready(
   }
 
   if report is :ready(id) { id } else { none }
+}
+
+fn notify_next(edit connection: listener.Connection, machine: Name) {
+  claim never uses change
+
+  state = database.state()
+  match state.next_job(machine) {
+    some(id) => notify(edit connection, "NEXT {id} {state.job(id).program}")
+    none => notify(edit connection, "NEXT none")
+  }
 }
 
 // Returns none when `has_news` may have become true.

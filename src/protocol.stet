@@ -62,11 +62,12 @@ pub fn parse_request(request: Str) -> Request {
 }
 
 // What a mill sends.
-pub type Report = ready(JobId) | received(Int) | executed(Int) | space(Int) | stop
+pub type Report = next | ready(JobId) | received(Int) | executed(Int) | space(Int) | stop
 
 pub fn parse_report(line: Str) -> Report {
   claim if succeeds {
     match result {
+      :next => line.word_list() == ["NEXT"]
       :ready(id) => says(line, "READY", Int(id))
       :received(count) => says(line, "RECEIVED", count)
       :executed(count) => says(line, "EXECUTED", count)
@@ -76,12 +77,13 @@ pub fn parse_report(line: Str) -> Report {
   }
 
   match line.words().list() {
+    ["NEXT"] => :next
     ["READY", id] => :ready(parse_id(id))
     ["RECEIVED", count] => :received(parse_number(count))
     ["EXECUTED", count] => :executed(parse_number(count))
     ["SPACE", free] => :space(parse_number(free))
     ["STOP"] => :stop
-    ["READY" | "RECEIVED" | "EXECUTED" | "SPACE" | "STOP", ..] => fail Rejection.bad
+    ["NEXT" | "READY" | "RECEIVED" | "EXECUTED" | "SPACE" | "STOP", ..] => fail Rejection.bad
     else => fail Rejection.unknown
   }
 }
