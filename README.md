@@ -75,7 +75,7 @@ a change may or may not have been saved, so look before you send it again.
 | `UPLOAD name clearance`, the program, `END` | Saves a program. The tool counts as raised when Z is at least `clearance`, such as `5mm` or `0.2in` |
 | `PROGRAMS`, `DELETE name` | Lists the programs, or deletes one that no unfinished job needs |
 | `QUEUE name machine` | Adds a job to a machine's queue, and gives its id |
-| `JOBS machine`, `STATUS job` | Shows a machine's unfinished jobs, or any one job |
+| `JOBS machine`, `STATUS job` | Shows a machine's unfinished jobs, or any one job. An approved job's line ends with `line=L`, the line that was approved |
 | `CANCEL job` | Ends a job that isn't running |
 | `OFFER job [line]` | Shows an interrupted job's restart point and preamble. With `line`, the point is no later than that, which helps if the tool broke before the mill stopped |
 | `APPROVE job run line` | Approves the restart that an offer showed |

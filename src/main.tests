@@ -715,6 +715,22 @@ test "NEXT says none once a mill's own jobs are over" {
   })
 }
 
+// ## Seeing an approval, and taking it back
+
+const stopped_slot = "machine=mill program=slot lines=6 runs=1 received=6 executed=3"
+
+test "an approved job shows the line that was last approved, and no other job shows one" {
+  with_two_parts(() => {
+    interrupt(1)
+    expect send("ann", "APPROVE 1 1 3") == "OK"
+    expect send("ann", "STATUS 1") == "OK 1 approved {stopped_slot} line=3"
+    expect send("ann", "APPROVE 1 1 1") == "OK"
+    expect send("ann", "STATUS 1") == "OK 1 approved {stopped_slot} line=1"
+    expect send("ann", "JOBS mill").lines()
+      == ["OK 2", "1 approved {stopped_slot} line=1", untouched_face.trim_prefix("OK ")]
+  })
+}
+
 // ## Whole jobs
 
 fn rehearse(steps: [Step]) {

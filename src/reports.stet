@@ -28,6 +28,7 @@ pub fn offer(job: Job, point: Point) -> Text {
 fn describe(id: JobId, job: Job) -> Text {
   "{id} {status_word(job.status)} machine={job.machine} program={job.program} lines={job.line_count}"
     + " runs={job.runs} received={job.progress.received} executed={job.progress.executed}"
+    + if job.status is :approved(point) { " line={point.line}" } else { "" }
 }
 
 table status_word(status: Status) -> Str {
