@@ -18,8 +18,6 @@
 - **May a slow disk pause a cut?** A feed waits while its confirmations are saved, so a sync that
   takes 8 seconds holds back lines for as long. Saving in the background would avoid that, and a
   crash would then lose more confirmations.
-- **Should an operator be able to see an approval, or take it back?** STATUS doesn't show the line,
-  and OFFER shows the latest point even if an earlier one is approved. Only CANCEL withdraws one.
 
 ## Rules that must always hold
 1. A restart never skips a line that the mill didn't confirm as executed.
@@ -31,6 +29,8 @@
 7. A program, a job or an approval that was answered with OK survives a crash or a power cut.
 8. No word outside parentheses is dropped from an accepted program, apart from its O number.
 9. A mill is only ever fed the job that its latest READY named.
+10. Once a HOLD is answered with OK, that job doesn't move until it's approved again, even after a
+    crash.
 
 ## Other rules
 - Lines keep the numbers that they have in the uploaded file. They're sent in capitals, with their
@@ -46,7 +46,8 @@
 - A program can't be replaced. Delete it first, or use another name.
 - An interrupted job holds up its machine's queue until it's finished or canceled.
 - A mill is told WAIT once. Another READY for the job that it waits for gets no reply.
-- An approval lasts until it's used, and can be changed until then by approving another line.
+- An approval lasts until it's used or held, and can be changed until then by approving another line.
+- If a HOLD and the start of a run come together, either the HOLD is refused or the mill waits.
 - After a restart begins, the lines from there on have to be confirmed again.
 - A crash can lose the latest confirmations, so a restart may go further back than it had to. A
   full disk does the same, and doesn't stall a running job, though no run can begin or be marked done.
@@ -59,4 +60,4 @@
 - An operator is disconnected after 15 silent minutes, even in an upload, and after a line that isn't
   a command or is too long.
 - A run doesn't begin if one of its lines is longer than the mill's buffer.
-- Every operator may do everything. Each approval is logged with the operator's name.
+- Every operator may do everything. Each approval and HOLD is logged with the operator's name.

@@ -79,6 +79,7 @@ a change may or may not have been saved, so look before you send it again.
 | `CANCEL job` | Ends a job that isn't running |
 | `OFFER job [line]` | Shows an interrupted job's restart point and preamble. With `line`, the point is no later than that, which helps if the tool broke before the mill stopped |
 | `APPROVE job run line` | Approves the restart that an offer showed |
+| `HOLD job` | Takes back an approval that hasn't been used. The job is interrupted again, with its progress and run number as they were. One that's already interrupted gets OK too, and any other gets `ERR running`, `not_held`, `over` or `missing` |
 
 **A mill** begins with `MACHINE token bytes`, which states the size of its buffer. A line takes its
 length plus one byte, without the `LINE n ` before it. Each run numbers its lines from 1, and begins

@@ -105,6 +105,19 @@ pub fn Job.approve(edit self, run: Int, point: Point) {
   @status = :approved(point)
 }
 
+// Takes back an approval, if there is one. The run's number stays, so it can be given again.
+pub fn Job.hold(edit self) {
+  claim succeeds == (old @status is :interrupted | :approved(_))
+  claim self == if succeeds { Job { ..old self, status: :interrupted } } else { old self }
+
+  match @status {
+    :approved(_) | :interrupted => @status = :interrupted
+    :running => fail Rejection.running
+    :queued => fail Rejection.not_held
+    :done | :canceled => fail Rejection.over
+  }
+}
+
 pub fn Job.cancel(edit self) {
   if @is_over() { fail Rejection.over }
 

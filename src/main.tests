@@ -1,7 +1,7 @@
 // These tests run the real main on a simulated network, disk and clock.
 import tasks
 import server/scenarios {
-  checkpoint, close, power_loss, send_sigterm, set_disk_fault, start, wait, write_bytes,
+  checkpoint, close, kill, power_loss, send_sigterm, set_disk_fault, start, wait, write_bytes,
 }
 import ./rehearsal { Aside, Mishap, Rehearsal, Step }
 import ./samples { bracket, slot }
@@ -731,6 +731,93 @@ test "an approved job shows the line that was last approved, and no other job sh
   })
 }
 
+// Starts the server with job 1 approved for line 3, and "mill" connected but not yet ready.
+fn with_approved_job(scenario: fn()) {
+  with_two_parts(() => {
+    interrupt(1)
+    expect send("ann", "APPROVE 1 1 3") == "OK"
+    scenario()
+  })
+}
+
+test "HOLD takes back an approval, even across a crash, and the same one can be given again" {
+  with_approved_job(() => {
+    since = checkpoint()
+    expect send("ann", "HOLD 1") == "OK"
+    expect since.log_lines() == [`"ann" held job 1`]
+    expect send("ann", "HOLD 1") == "OK"
+
+    if each(true, false) { kill() } else { power_loss() }
+    start([])
+    sign_in("after")
+    connect_mill("again", 256)
+    expect send("after", "STATUS 1") == "OK 1 interrupted {stopped_slot}"
+    expect send("again", "READY 1") == "WAIT 1"
+    expect send("after", "APPROVE 1 1 3") == "OK"
+    expect receive("again").starts_with("JOB 1 slot from=3 preamble=10 lines=14\n")
+    expect send("after", "HOLD 1").starts_with("ERR running ")
+    expect send("again", "RECEIVED 14\nEXECUTED 14") == "DONE 1"
+    expect send("after", "HOLD 1").starts_with("ERR over ")
+  })
+}
+
+test "a refused HOLD is told why" {
+  with_two_parts(() => {
+    expect send("ann", "HOLD 2").starts_with("ERR not_held ")
+    expect send("ann", "HOLD 99").starts_with("ERR missing ")
+    expect send("ann", "HOLD").starts_with("ERR bad ")
+    expect send("ann", "CANCEL 2") == "OK"
+    expect send("ann", "HOLD 2").starts_with("ERR over ")
+    connect_mill("mill", 256)
+    expect send("mill", "HOLD 1").starts_with("ERR unknown ")
+  })
+}
+
+// Either the HOLD was too late, or the mill was told `while_held` and nothing else, and still
+// waits.
+fn expect_held_or_running(reply: Str, told: Str, while_held: Str) {
+  if reply == "OK" {
+    expect told == while_held
+    expect send("ann", "STATUS 1") == "OK 1 interrupted {stopped_slot}"
+    expect send("ann", "APPROVE 1 1 1") == "OK"
+    expect receive("mill").starts_with("JOB 1 slot from=1 ")
+  } else {
+    expect reply.starts_with("ERR running ") and told.starts_with("JOB 1 slot from=3 ")
+  }
+}
+
+test "when a HOLD and a READY come together, the HOLD is refused or the mill waits" {
+  with_approved_job(() => {
+    (reply, told) = simulate(only: [], () => {
+      tasks.all(() => send("ann", "HOLD 1"), () => send("mill", "READY 1"))
+    })
+
+    expect_held_or_running(reply, told, "WAIT 1")
+  })
+}
+
+test "a mill that's ready while a HOLD is still being saved is told to wait" {
+  with_approved_job(() => {
+    set_disk_fault(:slow(2s))
+    _ = write_bytes("ann", "HOLD 1\n", 0s)
+    _ = write_bytes("mill", "READY 1\n", 0s)
+    wait(10s)
+    set_disk_fault(:ok)
+    expect receive("ann") == "OK"
+    expect_held_or_running("OK", receive("mill"), "WAIT 1")
+  })
+}
+
+test "when a HOLD follows an approval at once, it's refused or the waiting mill goes on waiting" {
+  with_two_parts(() => {
+    interrupt(1)
+    expect send("mill", "READY 1") == "WAIT 1"
+    replies = simulate(only: [], () => send("ann", "APPROVE 1 1 3\nHOLD 1")).lines()
+    expect replies[0] == "OK"
+    expect_held_or_running(replies[1], receive("mill"), "")
+  })
+}
+
 // ## Whole jobs
 
 fn rehearse(steps: [Step]) {
@@ -823,5 +910,29 @@ test "whatever fails, an approval is kept until it's used, and is used once" {
 
     sign_in("after")
     if reply == "OK" { expect send("after", "STATUS 1").contains(" runs=2 ") }
+  })
+}
+
+test "whatever fails, a job doesn't move after a HOLD that got an OK" {
+  with_approved_job(() => {
+    // The second HOLD may come after the first has failed to be saved.
+    replies = simulate(() => [send("ann", "HOLD 1"), send("ann", "HOLD 1")])
+    if each(true, false) { kill() } else { power_loss() }
+    start([])
+    connect_mill("again", 256)
+    told = send("again", "READY 1")
+    expect told == "WAIT 1" or (told.starts_with("JOB 1 slot from=3 ") and not replies.has("OK"))
+  })
+}
+
+test "a HOLD that gets OK outlasts an approval whose save had failed" {
+  with_two_parts(() => {
+    interrupt(1)
+    (_, reply) = simulate(() => (send("ann", "APPROVE 1 1 3"), send("ann", "HOLD 1")))
+    if each(true, false) { kill() } else { power_loss() }
+    start([])
+    connect_mill("again", 256)
+    told = send("again", "READY 1")
+    expect told == "WAIT 1" or (told.starts_with("JOB 1 slot from=3 ") and reply != "OK")
   })
 }

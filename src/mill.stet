@@ -110,9 +110,13 @@ fn answer_ready(
     :interrupted => return :held
     :done => notify(edit connection, "DONE {id}")
     :canceled => notify(edit connection, "CANCELED {id}")
-    else => run_job(edit connection, session, id, buffer) catch Rejection(:over) {
-      // An operator got there first.
-      notify(edit connection, "CANCELED {id}")
+    // An operator may still cancel or hold the job before its run is saved as begun.
+    else => run_job(edit connection, session, id, buffer) catch Rejection(reason) {
+      match reason {
+        :held => return :held
+        :over => notify(edit connection, "CANCELED {id}")
+        else => fail reason
+      }
     }
   }
 

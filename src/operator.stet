@@ -52,6 +52,11 @@ fn respond(
     change returned _
   }
 
+  // A HOLD that gets OK has held the job that it names.
+  claim if succeeds and request is :hold(id) {
+    change returned _ and any State.hold(_, held) returned _ { held == id }
+  }
+
   match request {
     :upload(name, clearance) => upload(edit connection, name, clearance)
     :delete(name) => {
@@ -76,6 +81,11 @@ fn respond(
     :approve(id, run, line) => {
       approve(id, run, line)
       Log.line("{operator} approved restarting job {id} at line {line}, after run {run}")
+      "OK"
+    }
+    :hold(id) => {
+      change(state => state.hold(id))
+      Log.line("{operator} held job {id}")
       "OK"
     }
   }

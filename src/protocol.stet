@@ -32,6 +32,7 @@ pub type Request =
   | status(JobId)
   | offer(job: JobId, latest_line: LineNumber?)
   | approve(job: JobId, run: Int, line: LineNumber)
+  | hold(JobId)
 
 pub fn parse_request(request: Str) -> Request {
   claim if succeeds and result is :approve(id, run, line) {
@@ -40,6 +41,8 @@ pub fn parse_request(request: Str) -> Request {
       and has_number(request, 2, run)
       and has_number(request, 3, line)
   }
+
+  claim if succeeds and result is :hold(id) { says(request, "HOLD", Int(id)) }
 
   match request.words().list() {
     ["UPLOAD", program, clearance] => :upload(parse_name(program), parse_height(clearance))
@@ -52,9 +55,10 @@ pub fn parse_request(request: Str) -> Request {
     ["OFFER", id] => :offer(parse_id(id), none)
     ["OFFER", id, line] => :offer(parse_id(id), parse_line_number(line))
     ["APPROVE", id, run, line] => :approve(parse_id(id), parse_number(run), parse_line_number(line))
+    ["HOLD", id] => :hold(parse_id(id))
     [
       "UPLOAD" | "DELETE" | "PROGRAMS" | "QUEUE" | "CANCEL" | "JOBS" | "STATUS" | "OFFER"
-        | "APPROVE",
+        | "APPROVE" | "HOLD",
       ..,
     ] => fail Rejection.bad
     else => fail Rejection.unknown

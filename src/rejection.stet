@@ -17,6 +17,7 @@ pub table Rejection | explanation: Str {
   small_buffer      | "the job has a line that's longer than the buffer"
   running           | "the job is running, so stop it at the mill first"
   replaced          | "this machine has signed in on another connection"
+  held              | "the job is waiting for an approval"
   not_held          | "the job isn't interrupted"
   stale             | "that isn't the run that was last interrupted"
   skips             | "that would skip a line that wasn't confirmed as executed"

@@ -110,8 +110,8 @@ fn moves_in_order(was: Job?, now: Job?) -> Bool {
   match new_job.status {
     :queued => old_job.status is :queued
     :running => old_job.status is :queued | :approved(_) | :running
-    :interrupted =>
-      old_job.status is :running | :interrupted and new_job.progress == old_job.progress
+    :interrupted => old_job.status is :running | :interrupted | :approved(_)
+      and new_job.progress == old_job.progress
     :approved(_) => old_job.status is :interrupted | :approved(_)
     :done => old_job.status is :running | :done
     :canceled => old_job.status is not :running | :done
@@ -207,6 +207,20 @@ pub fn State.approve(edit self, id: JobId, run: Int, found: Restart) {
   job.approve(run, found.point)
   if found.program != @program(job.program) { fail Rejection.not_raised }
   @jobs.put(id, job)
+}
+
+pub fn State.hold(edit self, id: JobId) {
+  claim succeeds
+    == ((old self).jobs.row(id) is some(job) and job.status is :interrupted | :approved(_))
+  claim if succeeds {
+    (old self).jobs.row(id) is some(was)
+      and @jobs.row(id) is some(job)
+      and job.status is :interrupted
+      and job.progress == was.progress
+      and job.runs == was.runs
+  }
+
+  if not @jobs.update(id, job => job.hold()) { fail Rejection.missing }
 }
 
 // ## Mills
@@ -310,6 +324,7 @@ pub fn State.begin(edit self, session: Session, id: JobId, buffer: Buffer) -> Fe
 
   var job = @job_of(session, id)
   if job.is_over() { fail Rejection.over }
+  if job.status is :interrupted { fail Rejection.held }
   point = job.begin()
   @jobs.put(id, job)
   Feed(Script(@program(job.program), point), buffer)

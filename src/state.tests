@@ -89,6 +89,12 @@ test "an interruption confirms no line" {
   expect not may_become(running_job(12), interrupted_job(13))
 }
 
+test "taking back an approval confirms no line, and loses none" {
+  expect may_become(approved_job(10), interrupted_job(12))
+  expect not may_become(approved_job(10), interrupted_job(each(9, 13)))
+  expect not may_become(queued_job(), interrupted_job(0))
+}
+
 test "a run begins at the approved line, with a new number" {
   expect may_become(queued_job(), running_job(0))
   expect may_become(approved_job(6), restarted_job(6))
