@@ -3,6 +3,7 @@ import tasks
 import server/scenarios {
   checkpoint, close, kill, power_loss, send_sigterm, set_disk_fault, start, wait, write_bytes,
 }
+import ./day { Day, Event }
 import ./rehearsal { Aside, Mishap, Rehearsal, Step }
 import ./samples { bracket, slot }
 import ./shop { connect_mill, receive, send, shop_settings, sign_in }
@@ -856,6 +857,21 @@ test "whatever a mill says while it waits, a restart sends all that it has room 
   asides = [choices[each(0..3)], choices[each(0..3)]]
   restart: List<Step> = [:interrupt(:stop, 0, 6, asides)]
   rehearse(cutting(3) + restart)
+}
+
+type Events = List<Event> where it.size <= 16
+
+// Random events seldom leave a mill waiting, so most days begin that way.
+test "whatever a mill and the office do in turn, it's fed just the job that it last named" (
+  events: Events,
+) {
+  opening: List<Event> =
+    each([], [:ready(1), :stop, :ready(1)], [:ready(1), :finish, :ready(2), :stop, :ready(2)])
+
+  with_two_parts(() => {
+    var today = Day.begin()
+    for event in opening + events { today.perform(event) }
+  })
 }
 
 // ## Crashes and bad disks
