@@ -106,18 +106,13 @@ fn answer_ready(
   id: JobId,
   buffer: Buffer,
 ) -> Outcome {
+  claim if succeeds and result is :held { has_only_looked() }
+
   match database.state().named_job(session, id).status {
     :interrupted => return :held
     :done => notify(edit connection, "DONE {id}")
     :canceled => notify(edit connection, "CANCELED {id}")
-    // An operator may still cancel or hold the job before its run is saved as begun.
-    else => run_job(edit connection, session, id, buffer) catch Rejection(reason) {
-      match reason {
-        :held => return :held
-        :over => notify(edit connection, "CANCELED {id}")
-        else => fail reason
-      }
-    }
+    else => return run_job(edit connection, session, id, buffer)
   }
 
   :over
@@ -127,7 +122,14 @@ fn is_held(state: State, id: JobId) -> Bool { state.jobs.get(id)?.status is some
 
 // ## One run
 
-fn run_job(edit connection: listener.Connection, session: Session, id: JobId, buffer: Buffer) {
+fn run_job(
+  edit connection: listener.Connection,
+  session: Session,
+  id: JobId,
+  buffer: Buffer,
+) -> Outcome {
+  claim if succeeds and result is :held { has_only_looked() }
+
   // A line is only saved as executed if it was skipped, or the mill said EXECUTED for it in this
   // run.
   claim before save_progress(by, saved_id, progress) {
@@ -150,7 +152,14 @@ fn run_job(edit connection: listener.Connection, session: Session, id: JobId, bu
   connection.flush()
 
   // The run is on disk before its first line goes out, so a crash can't make it look unstarted.
-  var feed = begin_run(session, id, buffer)
+  var feed = begin_run(session, id, buffer) catch Rejection(reason) {
+    // An operator may have held or canceled the job since it was looked at.
+    if reason is :held { return :held }
+    if reason is not :over { fail reason }
+    notify(edit connection, "CANCELED {id}")
+    return :over
+  }
+
   script = feed.script
   notify(
     edit connection,
@@ -165,6 +174,7 @@ fn run_job(edit connection: listener.Connection, session: Session, id: JobId, bu
 
   save_progress(session, id, feed.progress())
   notify(edit connection, "DONE {id}")
+  :over
 }
 
 fn begin_run(session: Session, id: JobId, buffer: Buffer) -> Feed {
@@ -384,6 +394,9 @@ spec fn is_latest_named(id: JobId) -> Bool {
 spec fn has_unused_ready() -> Bool {
   after begin_run returned _ { has_said_ready() }
 }
+
+// Whether no run has begun, and no report has been read.
+spec fn has_only_looked() -> Bool { not begin_run returned _ and not read_report called }
 
 // Whether the run skipped the program's lines through `line`, or the mill has reported executing
 // them.
