@@ -689,6 +689,20 @@ test "only a mill's latest READY counts" {
   })
 }
 
+test "a mill that names another job while a run is being saved as begun isn't fed that run" {
+  with_two_parts(() => {
+    expect send("ann", "CANCEL 1") == "OK"
+    connect_mill("mill", 256)
+    set_disk_fault(:slow(2s))
+    _ = write_bytes("mill", "READY 2\n", 0s)
+    wait(1s)
+    _ = write_bytes("mill", "READY 1\n", 0s)
+    wait(10s)
+    expect receive("mill").lines()
+      == ["JOB 2 face from=1 preamble=6 lines=12", "ERR order that report is out of order"]
+  })
+}
+
 test "NEXT tells a mill what to set up, and begins nothing" {
   with_two_parts(() => {
     connect_mill("early", 256)
