@@ -703,6 +703,28 @@ test "a mill that names another job while a run is being saved as begun isn't fe
   })
 }
 
+test "whatever a mill says before a run's start is saved, it counts before the first line" {
+  with_two_parts(() => {
+    (report, replies) = each(
+      ("READY 2", "ERR order that report is out of order"),
+      ("STOP", "STOPPED"),
+      ("SPACE 16", "LINE 1 G17 G40 G80 G94"),
+      ("SPACE 0", ""),
+    )
+
+    // Some of it comes with the READY, and the rest during the save.
+    said = "{each("", "SPACE 200\n")}{report}\n"
+    at = each(0..=said.size)
+    connect_mill("mill", 256)
+    set_disk_fault(:slow(2s))
+    _ = write_bytes("mill", "READY 1\n{said[..at]}", 0s)
+    wait(1s)
+    _ = write_bytes("mill", said[at..], 0s)
+    wait(10s)
+    expect receive("mill") == "JOB 1 slot from=1 preamble=6 lines=12\n{replies}".trim_end()
+  })
+}
+
 test "NEXT tells a mill what to set up, and begins nothing" {
   with_two_parts(() => {
     connect_mill("early", 256)
