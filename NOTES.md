@@ -54,6 +54,8 @@
   A job whose connection ends meanwhile shows as running, and is held by itself once there's room.
 - A machine's new connection replaces its old one, and interrupts its job. The old one then gets no
   lines but those that were already being written.
+- A run has begun once it's being saved, a moment before its JOB line. A READY or a NEXT that crosses
+  with that gets `ERR order`, and interrupts the job. No line is sent if it arrives during the save.
 - A STOP or a SPACE that arrives during a write takes effect once the mill has read that write.
 - A mill may stay silent for as long as a cut takes. It's disconnected if it stops for a minute in
   the middle of a report, or reads nothing for a minute while a write to it waits.

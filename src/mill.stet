@@ -1,4 +1,5 @@
 // A mill's connection. It says which job it's ready for, is fed that job, and reports on the lines.
+import tasks
 import server/listener
 import ./feed { Buffer, BufferSize, Feed }
 import ./job { JobId, Progress }
@@ -29,6 +30,7 @@ pub fn serve(edit connection: listener.Connection, machine: Name, buffer_size: B
     listener.Connection.send_while_reading,
     listener.Connection.flush,
     listener.Connection.read_line_or,
+    listener.Connection.wait_for_more_input_or,
   ]
   claim never uses listener.Connection.send_while_reading except [send_what_fits]
   claim never uses send_what_fits except [feed_to_end]
@@ -230,6 +232,9 @@ fn feed_to_end(edit connection: listener.Connection, session: Session, id: JobId
   while not feed.is_finished() {
     invariant was_reported(feed.executed.lines)
 
+    // The mill may have said STOP, or named another job, while the run was being saved as begun.
+    if feed.sent.lines == 0 { buffer_report(edit connection) }
+
     // Reports that arrive together are answered and saved together.
     if not has_report(connection) {
       send_what_fits(edit connection, session, edit feed)
@@ -311,6 +316,18 @@ fn save_progress(session: Session, id: JobId, progress: Progress) {
 // ## Reports
 
 fn has_report(connection: listener.Connection) -> Bool { connection.buffered().has('\n') }
+
+// Lets `has_report` see a report that has arrived since the last read.
+fn buffer_report(edit connection: listener.Connection) {
+  moment = 1ms  // With no time at all, nothing would be read.
+  while not has_report(connection) and connection.buffered_size() <= max_line_size {
+    found = connection.wait_for_more_input_or(tasks.Notify(), moment, () => false) catch :closed {
+      return  // The next read finds that too.
+    }
+
+    if found is not :input { return }
+  }
+}
 
 // Reads a report between runs, and returns the job that it names if it's READY.
 fn read_ready(
