@@ -1,23 +1,7 @@
 # Notes
 
 ## Open questions
-- **Which G-code do the shop's mills speak?** The spec only says "a small subset". This takes the
-  common Fanuc-style codes, and refuses a program with any other, since it couldn't restore them.
-  Check the next three points against each mill, and run a first restart with no part on the table.
-- **Does `G91 G28 Z0.` raise the tool clear, and does M6 leave it up?** Every preamble relies on that.
-- **Does M6 leave the coolant and the length offset as they were?** This assumes so, and that it
-  stops the spindle.
-- **Does `X10` mean ten units?** It does here, and is sent as `X10.`. A program that was written in
-  a mill's smallest steps would be misread.
-- **How high is "raised"?** That depends on the part and its clamps, so the operator gives a
-  clearance height with each program.
-- **When does a line stop taking up buffer space?** Here, only once it's confirmed as executed.
-- **Does the shop use undercutting tools, such as T-slot cutters?** Every preamble goes straight up
-  from where the mill stopped, so the operator has to move such a tool clear before approving.
-- **Does G28 leave the length offset in force, and does G49 move nothing?** This assumes both.
-- **May a slow disk pause a cut?** A feed waits while its confirmations are saved, so a sync that
-  takes 8 seconds holds back lines for as long. Saving in the background would avoid that, and a
-  crash would then lose more confirmations.
+None.
 
 ## Rules that must always hold
 1. A restart never skips a line that the mill didn't confirm as executed.

@@ -62,6 +62,21 @@ encrypted, so keep it on the shop's own network. To try it, open two connections
               OK
 
 When the mill connects again and says `READY 1`, it gets that preamble, and then lines 3 to 6.
+Until then, `STATUS 1` shows the approved line, and `HOLD 1` takes the approval back.
+
+**Move an undercutting tool, such as a T-slot cutter, clear of the part before you approve a
+restart.** Every preamble goes straight up from where the mill stopped.
+
+### What to check on each mill
+
+- It takes the Fanuc-style codes that are listed under "The G-code".
+- `X10.` means ten units. The spool sends `X10` that way, so a program that was written in a mill's
+  smallest steps would be misread.
+- `G91 G28 Z0.` raises the tool clear, and leaves the length offset in force.
+- G49 moves nothing.
+- M6 leaves the tool up, stops the spindle, and leaves the coolant and the length offset as they were.
+
+Run each mill's first restart with no part on the table.
 
 ## The protocol
 
