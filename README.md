@@ -150,18 +150,22 @@ saved, so a slow or busy disk can pause it for seconds.
 
 ## What's proved
 
+- **A mill gets the job that it named.** A run only begins for the job in the latest READY that the
+  spool has read on that connection, and each READY begins one run at most.
 - **No line is skipped.** A restart can't be approved or begun past the first line that isn't
   recorded as executed. That record grows only while the job is running, and only as far as its own
   mill has said EXECUTED in that run. A preamble's lines never count as the program's.
 - **A restart waits.** No saved change sets a job running again unless it was approved, for the run
   that was last interrupted. Only APPROVE approves, on a connection whose token was accepted as an
   operator's, and only the job, run and line that it names. Nothing that a mill sends can do that.
+- **A HOLD holds.** It only gets OK once the job that it names is saved as interrupted, with its
+  progress and run number as they were. That job then waits, like any other restart.
 - **An approved point is the job's own.** Its settings are those that the earlier lines of that
   job's program leave, and the tool is at that program's clearance or above, unless it's line 1. An
   unfinished job's program never changes. The search gives the latest point that can be restored.
 - **A run** is that point's preamble, and then the job's program from that line. It's saved as begun
-  before any of it is sent. On its mill's latest connection, a queued or approved job is only
-  refused if a line doesn't fit the buffer, or if the run can't be saved.
+  before any of it is sent. On its mill's latest connection, a queued or approved job whose turn has
+  come is only refused if a line doesn't fit the buffer, or if the run can't be saved.
 - **The preamble's text** leaves exactly the point's settings, whatever state the mill was in. It
   raises the tool first, and lowers it only as its last move, to the restart's height. It makes no
   cutting move, and never ends the program. For line 1 it leaves the units, the tool and X and Y to
@@ -192,13 +196,17 @@ program may change are proved, and are also checked on every save.
 
 - What each G-code does, against a separate model of a mill, which has to cut the same part after any
   interruption.
-- That a program is saved and written out as it was meant, and which programs are refused.
+- That a program is saved and written out as it was meant, with every word outside its parentheses
+  but its O number, and which programs are refused.
 - That an offer shows the point and the preamble that its approval then sends.
-- That every report is acted on, including the space that a mill reports while it waits, and that a
-  run waits for READY.
+- That every report is acted on, including the space that a mill reports while it waits, and that one
+  that arrives while a run's start is being saved is read before the first line.
+- Whose turn it is, what a mill is told in reply to NEXT or to a READY that begins no run, and that
+  it goes on waiting if a HOLD gets there first.
+- What STATUS and JOBS show, and which refusal a HOLD gets.
 - That a job is held however its connection ends, and that a replaced connection stops being fed.
 - The order of a queue, the limits, and which mill a token belongs to.
 - Surviving crashes, power cuts and bad disks.
 
 Whole jobs are also played against the server, with generated reports, interruptions and buffer
-sizes. It hasn't been tried on a real mill.
+sizes, and so are generated turns of a mill and the office. It hasn't been tried on a real mill.

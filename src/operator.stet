@@ -19,6 +19,11 @@ pub fn serve(edit connection: listener.Connection, operator: Str, machines: conf
     last protocol.parse_request returned request and request == :approve(id, run, line)
   }
 
+  // What's answered is the request that was just read.
+  claim before respond(_, request, _, _) {
+    last protocol.parse_request returned parsed and parsed == request
+  }
+
   connection.idle_timeout = 15m  // A person may be typing, even in the middle of a request.
   connection.send("OK {operator}\n")
   loop {
