@@ -124,8 +124,13 @@ try:
     assert timed("offer", lambda: ann.ask("OFFER 1")) == "OK 10 run=1 line=999800 executed=999850"
     preamble = [ann.read() for _ in range(10)]
     assert timed("approve", lambda: ann.ask("APPROVE 1 1 999800")) == "OK"
+    assert ann.ask("STATUS 1").endswith(" executed=999850 line=999800")
+    assert timed("hold", lambda: ann.ask("HOLD 1")) == "OK"
     mill = Client(f"MACHINE {token('mill0')} {1 << 20}")
-    assert mill.ask("READY 1") == "JOB 1 large from=999800 preamble=10 lines=211"
+    assert mill.ask("NEXT") == "NEXT 1 large"
+    assert mill.ask("READY 1") == "WAIT 1"
+    assert ann.ask("APPROVE 1 1 999800") == "OK"
+    assert mill.read() == "JOB 1 large from=999800 preamble=10 lines=211"
     assert list(mill.read_run(1, 211)) == preamble + large[999_799:]
     assert mill.ask("RECEIVED 211\nEXECUTED 211") == "DONE 1"
     assert ann.ask("DELETE large") == "OK"
