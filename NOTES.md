@@ -15,17 +15,32 @@ None.
 9. A mill is only ever fed the job that its latest READY named.
 10. Once a HOLD is answered with OK, that job doesn't move until it's approved again, even after a
     crash.
+11. After any restart, the mill drills exactly the holes of the lines from there on, each as the
+    program has it. A preamble drills none.
+12. Programs, jobs and approvals that an earlier version saved go on working, with the same restart
+    lines.
 
 ## Other rules
 - Lines keep the numbers that they have in the uploaded file. They're sent in capitals, with their
   words in a fixed order and no comments. G17, G28, G40, G80, G94 or M6 is sent once if a line
   has it twice. Any other repeat is refused.
 - A length is at most 9999.9999 either way, with four decimal places, and is never rounded.
-- A program begins in G0, G49, G54 and G90, with the spindle and coolant off.
+- A program begins in G0, G49, G54, G80, G90 and G98, with the spindle and coolant off.
 - A tool change, or a change of units or work offset, makes the position unknown. So does G28 for its
   axes, and a change of length offset for Z. The program has to give it again with an absolute G0
   before it cuts, and no restart is made until then. A change of units also clears the feed rate.
-- No restart is made while G2 or G3 is in force, since most mills refuse those without a move.
+- No restart is made while G2 or G3 is in force, or while G80 would bring one back, since most mills
+  refuse those without a move.
+- Inside a cycle, a restart is only made where the tool is at the starting height. Once the cycle has
+  ended, only the clearance counts, even if the tool is still at its R.
+- A line with a cycle's code gives all of that cycle's values, even if it's already in force.
+- Every line in a cycle needs a feed rate, so F0 is refused there even by itself. A preamble couldn't
+  put a cycle back without one.
+- A line in a cycle may repeat the units, the work offset or the length offset that's in force. G0 to
+  G3 end a cycle before the rest of their line, as G80 does.
+- In G91, a line with L0 takes its step once.
+- A dwell has either P or X, and not both. An O number counts as another word on its line.
+- A refusal names an unknown code in capitals, and a whole G or M code without leading zeros.
 - A program is refused if it turns the spindle with no S, or moves in the same line as M6.
 - A program can't be replaced. Delete it first, or use another name.
 - An interrupted job holds up its machine's queue until it's finished or canceled.
