@@ -1,10 +1,12 @@
 #!/usr/bin/env python3
-"""Runs the built server: with bad settings, with the largest program, and with several mills."""
+"""Runs the built server: with bad settings, old data, the largest program, and several mills."""
 import os
 import socket
 import subprocess
 import time
+import zipfile
 from concurrent.futures import ThreadPoolExecutor
+from pathlib import Path
 
 PORT = int(os.environ["PORT"])
 MAX_LINES = 1_000_000
@@ -15,13 +17,13 @@ def token(name):
     return f"{name}-0123456789abcdef"
 
 
-def start_server():
+def start_server(data="data"):
     settings = {
         "OPERATORS": f"ann:{token('ann')}",
         "MACHINES": ",".join(f"{name}:{token(name)}" for name in MILLS),
     }
     server = subprocess.Popen(
-        [os.environ["PROGRAM"], "--listen", f"127.0.0.1:{PORT}"],
+        [os.environ["PROGRAM"], "--listen", f"127.0.0.1:{PORT}", "--data", data],
         env={**os.environ, **settings},
         stdout=subprocess.PIPE,
     )
@@ -97,6 +99,31 @@ def cut_most_of(lines):
     assert mill.ask("\n".join(reports + ["STOP"])) == "STOPPED"
 
 
+def restart_from_old_data():
+    """The last version without cycles saved README.md's slot job, approved at line 3."""
+    os.mkdir("old", 0o700)
+    with zipfile.ZipFile(Path(__file__).with_name("data_before_cycles.zip")) as saved:
+        saved.extractall("old")
+    server = start_server("old")
+    try:
+        ann = Client(f"OPERATOR {token('ann')}")
+        assert ann.ask("STATUS 1") == (
+            "OK 1 approved machine=mill0 program=slot lines=6 runs=1 received=6 executed=3 line=3"
+        )
+        assert ann.ask("OFFER 1") == "OK 10 run=1 line=3 executed=3"
+        mill = Client(f"MACHINE {token('mill0')} 256")
+        assert mill.ask("READY 1") == "JOB 1 slot from=3 preamble=10 lines=14"
+        assert list(mill.read_run(1, 14)) == [
+            *["G17 G40 G80 G94", "G91 G28 Z0.", "M5", "M9", "G0 G21 G49 G54 G90", "T1 M6"],
+            *["S900 T1 M3", "G0 X0. Y0.", "G0 G49 Z5. M9", "G0 G90 F0."],
+            *["G1 Z-1. F100.", "X40.", "G0 Z5.", "M30"],
+        ]
+        assert mill.ask("RECEIVED 14\nEXECUTED 14") == "DONE 1"
+    finally:
+        server.kill()
+        server.wait()
+
+
 def exit_code_with(machines):
     settings = {**os.environ, "OPERATORS": f"ann:{token('ann')}", "MACHINES": machines}
     command = [os.environ["PROGRAM"], "--listen", f"127.0.0.1:{PORT}"]
@@ -105,6 +132,7 @@ def exit_code_with(machines):
 
 assert exit_code_with(f"mill:{token('ann')}") == 2
 assert exit_code_with(f"old mill:{token('mill')}") == 2
+restart_from_old_data()
 
 server = start_server()
 try:
