@@ -94,12 +94,16 @@ pub table Unreadable | explanation: Str {
   character          | "has a character that isn't G-code"
   comment            | "has a comment that isn't closed"
   number             | "has a number that's missing, out of range or finer than 0.0001"
-  code               | "has a code that the spool doesn't know"
   repeat             | "says the same kind of thing twice"
   letter_o           | "has a letter O after another word, perhaps for a zero"
   line_break         | "has a line break that's only a CR"
   semicolon          | "has something after a semicolon that isn't a comment in parentheses"
 }
+
+// A word that isn't in the subset, such as "G84" or "A90".
+pub data UnknownCode { word: Text }
+
+pub fn UnknownCode.explanation(self) -> Text { "has a code that the spool doesn't know: {@word}" }
 
 // ## Reading
 
@@ -154,8 +158,8 @@ fn check_block_end(ending: [u8]) {
 
 fn Block.add_word(edit self, letter: u8, number: [u8]) {
   match letter {
-    'g' => @add_g_code(whole(number))
-    'm' => @add_m_code(whole(number))
+    'g' => @add_g_code(number)
+    'm' => @add_m_code(number)
     'x' => set_once(edit @x, Length.of(decimal(number)))
     'y' => set_once(edit @y, Length.of(decimal(number)))
     'z' => set_once(edit @z, Length.of(decimal(number)))
@@ -168,11 +172,12 @@ fn Block.add_word(edit self, letter: u8, number: [u8]) {
     'h' => set_once(edit @length_offset, Slot.of(whole(number)))
     'n' => set_once(edit @label, Label.of(whole(number)))
     'o' => _ = whole(number)  // A program's number means nothing to a mill that doesn't store it.
-    else => fail Unreadable.code
+    else => fail unknown(letter, number)
   }
 }
 
-fn Block.add_g_code(edit self, code: Int) {
+fn Block.add_g_code(edit self, number: [u8]) {
+  code = code_number('g', number)
   match code {
     0..=3 => set_once(edit @motion, Motion.all[code])
     17 => @xy_plane = true
@@ -187,12 +192,12 @@ fn Block.add_g_code(edit self, code: Int) {
     90 => set_once(edit @distance, Distance.absolute)
     91 => set_once(edit @distance, Distance.incremental)
     94 => @feed_per_minute = true
-    else => fail Unreadable.code
+    else => fail unknown('g', number)
   }
 }
 
-fn Block.add_m_code(edit self, code: Int) {
-  match code {
+fn Block.add_m_code(edit self, number: [u8]) {
+  match code_number('m', number) {
     2 => set_once(edit @ending, Ending.end)
     3 => set_once(edit @spindle, Spindle.forward)
     4 => set_once(edit @spindle, Spindle.backward)
@@ -201,8 +206,20 @@ fn Block.add_m_code(edit self, code: Int) {
     8 => set_once(edit @coolant, Coolant.on)
     9 => set_once(edit @coolant, Coolant.off)
     30 => set_once(edit @ending, Ending.rewind)
-    else => fail Unreadable.code
+    else => fail unknown('m', number)
   }
+}
+
+// Some mills have codes with a fraction, such as G84.2 for tapping.
+fn code_number(letter: u8, number: [u8]) -> Int {
+  whole(number) catch _ {
+    _ = decimal(number)  // This fails if it's no number at all.
+    fail unknown(letter, number)
+  }
+}
+
+fn unknown(letter: u8, number: [u8]) -> UnknownCode {
+  UnknownCode { word: "{Char(letter.upper_ascii())}{number.utf8_lossy()}" }
 }
 
 // `value` is none for a number that's out of range.

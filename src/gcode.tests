@@ -25,13 +25,8 @@ test "a line is sent in capitals, without comments, and with a point in each len
 
 test "a line outside the subset is refused" {
   for (line, reason) in [
-    ("G81 X1 Z-1", Unreadable.code),
-    ("G18", :code),
-    ("M98", :code),
-    ("A90", :code),
-    ("X1e2", :code),
-    ("G54.1", :number),
-    ("G", :number),
+    ("G", Unreadable.number),
+    ("G1.2.3", :number),
     ("X.", :number),
     ("X1.2.3", :number),
     ("X1-", :number),
@@ -53,14 +48,23 @@ test "a line outside the subset is refused" {
     ("X40;%", :semicolon),
     ("X40; (across", :semicolon),
   ] {
-    refused: Unreadable? = {
-      _ = parse(line)
-      none
-    } catch e {
-      e
-    }
+    expect parse(line) fails Unreadable(found) and found == reason
+  }
+}
 
-    expect refused == reason
+test "the refusal of an unknown code names it" {
+  for (line, word) in [
+    ("G84 X1 Z-1", "G84"),
+    ("x1 g 74", "G74"),
+    ("G18", "G18"),
+    ("M98", "M98"),
+    ("M07", "M07"),
+    ("A90", "A90"),
+    ("X1e2", "E2"),
+    ("G54.1", "G54.1"),
+    ("G84.2", "G84.2"),
+  ] {
+    expect parse(line) fails UnknownCode(code) and code.word == word
   }
 }
 

@@ -68,8 +68,8 @@ test "an upload that can't be saved is refused, and works later" {
 
 test "a program with a bad line isn't saved, and its other lines aren't taken for commands" {
   with_server(() => {
-    expect send("ann", "UPLOAD slot 5mm\nG21\nG81 Z-1\nG82\nM30\nEND")
-      == "ERR gcode line 2 has a code that the spool doesn't know"
+    expect send("ann", "UPLOAD slot 5mm\nG21\nG84 Z-1\nG74\nM30\nEND")
+      == "ERR gcode line 2 has a code that the spool doesn't know: G84"
     expect send("ann", "UPLOAD slot 5mm\nM30\nEND") == "OK 1"
   })
 }

@@ -1,5 +1,5 @@
 // A cutting program, and how one is put together from an upload.
-import ./gcode { Length, Units }
+import ./gcode { Length, Units, UnknownCode, Unreadable }
 import ./settings { Settings }
 
 const max_lines = 1_000_000
@@ -57,7 +57,13 @@ pub fn Draft.add(edit self, source: [u8]) {
       }
   }
 
-  block = gcode.parse(source) catch reason { fail @flaw(reason.explanation) }
+  block = gcode.parse(source) catch e {
+    match e {
+      Unreadable(reason) => fail @flaw(reason.explanation)
+      UnknownCode(code) => fail @flaw(code.explanation())
+    }
+  }
+
   line = block.text()
 
   // A mill stops at the end, so it would never confirm a line after that, even an empty one.
