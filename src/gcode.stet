@@ -8,6 +8,7 @@ pub type FeedRate = Number where 0 <= it <= 99_999.9999         // in those unit
 pub type Speed = Int where 0 <= it <= 99_999                    // in turns per minute
 pub type Slot = Int where 0 <= it <= 9_999                      // a tool or a length offset
 pub type Label = Int where 0 <= it <= 999_999_999
+pub type Milliseconds = Int where 0 <= it <= 99_999
 
 pub table Motion   | code: Str {
   rapid            | "G0"
@@ -68,6 +69,7 @@ pub data Block {
   work_offset: WorkOffset? = none,
   compensation: Compensation? = none,
   goes_home: Bool = false,         // G28
+  dwells: Bool = false,            // G4
   // These four modes are always in force, since the subset has no code that leaves them.
   xy_plane: Bool = false,          // G17
   no_cutter_offset: Bool = false,  // G40
@@ -79,6 +81,7 @@ pub data Block {
   i: Length? = none,
   j: Length? = none,
   r: Length? = none,
+  dwell: Milliseconds? = none,  // P
   length_offset: Slot? = none,  // H
   feed: FeedRate? = none,       // F
   speed: Speed? = none,         // S
@@ -94,6 +97,8 @@ pub table Unreadable | explanation: Str {
   character          | "has a character that isn't G-code"
   comment            | "has a comment that isn't closed"
   number             | "has a number that's missing, out of range or finer than 0.0001"
+  dwell_time         | "needs P to be 0 to 99999 milliseconds, with no point"
+  numbered_dwell     | "has an O number beside a dwell"
   repeat             | "says the same kind of thing twice"
   letter_o           | "has a letter O after another word, perhaps for a zero"
   line_break         | "has a line break that's only a CR"
@@ -113,7 +118,7 @@ pub fn parse(line: [u8]) -> Block {
   claim never panics
   claim terminates
 
-  var block = Block {}, rest = line.trim(), has_word = false
+  var block = Block {}, rest = line.trim(), has_word = false, has_program_number = false
   if rest == "%" { return block }  // This marks either end of a tape.
 
   // An editor shows this as two lines, which mustn't be run as one, or dropped as one comment.
@@ -124,7 +129,11 @@ pub fn parse(line: [u8]) -> Block {
       rest = rest.cut(')').1 else fail Unreadable.comment
     } else if first.is_letter() {
       // A program's number is dropped, so "Z1O0" would pass for "Z1".
-      if has_word and first is 'O' | 'o' { fail Unreadable.letter_o }
+      if first is 'O' | 'o' {
+        if has_word { fail Unreadable.letter_o }
+        has_program_number = true
+      }
+
       has_word = true
 
       rest = rest[1..].trim_start()
@@ -139,6 +148,7 @@ pub fn parse(line: [u8]) -> Block {
   }
 
   check_block_end(rest)
+  if has_program_number and block.dwells { fail Unreadable.numbered_dwell }
   block
 }
 
@@ -166,6 +176,7 @@ fn Block.add_word(edit self, letter: u8, number: [u8]) {
     'i' => set_once(edit @i, Length.of(decimal(number)))
     'j' => set_once(edit @j, Length.of(decimal(number)))
     'r' => set_once(edit @r, Length.of(decimal(number)))
+    'p' => set_once(edit @dwell, milliseconds(number))
     'f' => set_once(edit @feed, FeedRate.of(decimal(number)))
     's' => set_once(edit @speed, Speed.of(whole(number)))
     't' => set_once(edit @tool, Slot.of(whole(number)))
@@ -180,6 +191,8 @@ fn Block.add_g_code(edit self, number: [u8]) {
   code = code_number('g', number)
   match code {
     0..=3 => set_once(edit @motion, Motion.all[code])
+    4 if @dwells => fail Unreadable.repeat
+    4 => @dwells = true
     17 => @xy_plane = true
     20 => set_once(edit @units, Units.inches)
     21 => set_once(edit @units, Units.millimeters)
@@ -241,6 +254,12 @@ fn whole(number: [u8]) -> Int {
   digits.parse_digits(10) else fail Unreadable.number
 }
 
+// Some mills read "P1." as a second.
+fn milliseconds(number: [u8]) -> Milliseconds {
+  count = number.parse_digits(10) else fail Unreadable.dwell_time
+  Milliseconds.of(count) else fail Unreadable.dwell_time
+}
+
 // ## Writing
 
 // Returns the line as a mill is sent it, in capitals and without comments.
@@ -260,12 +279,14 @@ pub fn Block.text(self) -> Text {
   if @distance is some(distance) { add(edit line, distance.code) }
   if @feed_per_minute { add(edit line, "G94") }
   if @goes_home { add(edit line, "G28") }
+  if @dwells { add(edit line, "G4") }
   if @x is some(x) { add(edit line, "X{with_point(x)}") }
   if @y is some(y) { add(edit line, "Y{with_point(y)}") }
   if @z is some(z) { add(edit line, "Z{with_point(z)}") }
   if @i is some(i) { add(edit line, "I{with_point(i)}") }
   if @j is some(j) { add(edit line, "J{with_point(j)}") }
   if @r is some(r) { add(edit line, "R{with_point(r)}") }
+  if @dwell is some(time) { add(edit line, "P{time}") }
   if @length_offset is some(slot) { add(edit line, "H{slot}") }
   if @feed is some(feed) { add(edit line, "F{with_point(feed)}") }
   if @speed is some(speed) { add(edit line, "S{speed}") }

@@ -10,6 +10,8 @@ test "a line is sent in capitals, without comments, and with a point in each len
     ("(a; b) G20 M4 (é)", "G20 M4"),
     ("M5 M9 M30", "M5 M9 M30"),
     ("M2", "M2"),
+    ("n5 g04 p0500", "N5 G4 P500"),
+    ("X2 G4", "G4 X2."),
     ("X40;", "X40."),
     ("X40 ;; (across)", "X40."),
     ("X40 (across; slowly)", "X40."),
@@ -36,6 +38,12 @@ test "a line outside the subset is refused" {
     ("F-1", :number),
     ("T-1", :number),
     ("S100000", :number),
+    ("G4 P1.", :dwell_time),
+    ("G4 P0.5", :dwell_time),
+    ("G4 P-1", :dwell_time),
+    ("G4 P100000", :dwell_time),
+    ("O7 G4 P1", :numbered_dwell),
+    ("G4 G4 P1", :repeat),
     ("X1 X2", :repeat),
     ("G0 G1", :repeat),
     ("G20 G21", :repeat),

@@ -4,7 +4,7 @@
 pub data ModelMill {
   modes: Map<Text, Text> = Map(),  // The last word of each kind, such as "units" => "G21".
   at: [Int; 3] = [0, 0, top],      // In nanometers, from the mill's own origin.
-  cuts: List<Text> = [],           // Each cutting move, with all that was in force for it.
+  cuts: List<Text> = [],           // Each cutting move or dwell, with all that was in force for it.
 }
 
 pub const top = 20_000_000_000_000
@@ -35,6 +35,11 @@ fn ModelMill.zero(self, axis: Int) -> Int {
 
 pub fn ModelMill.run(edit self, line: Str) {
   words = line.words().list()
+  if words.has("G4") {
+    @cuts.push("{line} at {@at}")
+    return
+  }
+
   for word in words {
     if kind_of(word) != "" { @modes[kind_of(word)] = word }
   }

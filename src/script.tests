@@ -75,6 +75,8 @@ const repertoire: List<Text> = [
   "T2",
   "T3 M6",
   "M6",
+  "G4 P500",
+  "G4 X1.5",
   "(a comment)",
 ]
 

@@ -33,6 +33,8 @@ pub fn Settings.knows_position(self) -> Bool {
 pub fn Settings.after(self, block: Block) -> Settings {
   claim never panics
 
+  if block.dwells { return self }  // Its X is a time.
+
   var next = @before_moving(block)
   if block.goes_home {
     // Where home is depends on offsets that only the mill has.
@@ -116,9 +118,13 @@ pub table Mistake     | explanation: Str {
   no_feed             | "cuts with no feed rate"
   unknown_start       | "cuts from a position that the program hasn't given"
   lost_position       | "steps from an unknown position, or out of range"
+  unclear_dwell       | "has to write G4 with either P or an X that isn't negative, and no other word but N"
+  stray_dwell_time    | "has P outside a dwell"
 }
 
 pub fn Settings.check(self, block: Block) {
+  if block.dwells { return check_dwell(block) }
+
   modes = @before_moving(block)
   has_axis = block.x is not none or block.y is not none or block.z is not none
   has_arc_word = block.i is not none or block.j is not none or block.r is not none
@@ -127,6 +133,7 @@ pub fn Settings.check(self, block: Block) {
     fail Mistake.offset_without_slot
   }
 
+  if block.dwell is not none { fail Mistake.stray_dwell_time }
   if has_arc_word and (block.goes_home or not modes.motion.is_arc()) { fail Mistake.stray_arc_word }
   if block.changes_tool and (has_axis or has_arc_word) { fail Mistake.change_while_moving }
   if block.changes_tool and modes.tool is none { fail Mistake.no_next_tool }
@@ -140,6 +147,16 @@ pub fn Settings.check(self, block: Block) {
   } else if has_axis or has_arc_word {
     check_move(block, modes, @after(block))
   }
+}
+
+fn check_dwell(block: Block) {
+  bare = Block { label: block.label, dwells: true }
+  is_clear = match block.x {
+    some(seconds) => seconds >= 0 and block == Block { ..bare, x: seconds }
+    none => block.dwell is not none and block == Block { ..bare, dwell: block.dwell }
+  }
+
+  if not is_clear { fail Mistake.unclear_dwell }
 }
 
 fn check_move(block: Block, start: Settings, end: Settings) {

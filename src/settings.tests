@@ -65,6 +65,17 @@ test "a tool change stops the spindle, and a change of units drops the feed rate
   expect run("{ready}\nF4 G20").feed == 4
 }
 
+test "a dwell changes nothing, whatever is in force" {
+  before = each("", "{ready}\nG91", "{ready}\nG2 X20 I5", "{ready}\nG55")
+  dwell = each("G4 P0", "N7 G4 P99999", "G4 X0", "G4 X0.5")
+  expect run("{before}\n{dwell}") == run(before)
+}
+
+test "a dwell has one time, and no other word but N" {
+  words = each("", "X-1", "P5 X1", "P5 Y1", "X1 Z1", "P5 G0", "X1 G80", "P5 F9", "P5 M30")
+  expect run("{ready}\nG4 {words}") fails Mistake(:unclear_dwell)
+}
+
 test "a line is refused if a restart couldn't be sure to repeat it" {
   for (lines, mistake) in [
     ("G0 X1", Mistake.no_units),
@@ -76,6 +87,7 @@ test "a line is refused if a restart couldn't be sure to repeat it" {
     ("{ready}\nG43 Z1", :offset_without_slot),
     ("{ready}\nG49 H1", :offset_without_slot),
     ("{ready}\nG1 X1 R1", :stray_arc_word),
+    ("{ready}\nX1 P5", :stray_dwell_time),
     ("{ready}\nG2 X1", :arc_without_center),
     ("{ready}\nG2 X1 I1 R1", :arc_without_center),
     ("{ready}\nG28 Z0", :indirect_home),
