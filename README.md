@@ -51,7 +51,7 @@ encrypted, so keep it on the shop's own network. To try it, open two connections
               G17 G40 G80 G94
               G91 G28 Z0.
               M5
-              M9
+              G98 M9
               G0 G21 G49 G54 G90
               T1 M6
               S900 T1 M3

@@ -1,7 +1,7 @@
 import ./restart
 import ./samples { bracket, read }
 
-// Its preamble's lines take 16, 12, 3, 3, 15 and 7 bytes, and its longest line takes 25.
+// Its preamble's lines take 16, 12, 3, 7, 15 and 7 bytes, and its longest line takes 25.
 fn from_the_top(buffer_size: BufferSize) -> Feed {
   Feed(Script(read(bracket), restart.beginning), Buffer.empty(buffer_size))
 }
@@ -13,13 +13,13 @@ fn Feed.drain(edit self) -> List<Text> {
 }
 
 test "a buffer is filled to its last byte, and no further" {
-  var exact = from_the_top(34), short = from_the_top(33)
-  expect exact.drain() == ["G17 G40 G80 G94", "G91 G28 Z0.", "M5", "M9"]
+  var exact = from_the_top(38), short = from_the_top(37)
+  expect exact.drain() == ["G17 G40 G80 G94", "G91 G28 Z0.", "M5", "G98 M9"]
   expect short.drain().size == 3
 }
 
 test "more is sent only once lines are executed and the space is reported" {
-  var feed = from_the_top(34)
+  var feed = from_the_top(38)
   _ = feed.drain()
   feed.note_received(4)
   feed.note_executed(1)
@@ -29,31 +29,31 @@ test "more is sent only once lines are executed and the space is reported" {
 
   // The space is real only as far as lines have been executed.
   feed.note_received(5)
-  feed.note_space(34)
+  feed.note_space(38)
   expect feed.drain() == []
   feed.note_executed(2)
   expect feed.drain() == ["F0. S0", ""]
 }
 
 test "lines that are on their way count against the space that's reported" {
-  var feed = from_the_top(34)
+  var feed = from_the_top(38)
   _ = feed.drain()
   feed.note_received(2)
   feed.note_executed(2)
-  feed.note_space(20)
+  feed.note_space(24)
   expect feed.drain() == []
-  feed.note_space(21)
+  feed.note_space(25)
   expect feed.drain() == ["G0 G49 G54 G90"]
 }
 
 test "a report that can't be true is refused" {
-  var feed = from_the_top(34)
+  var feed = from_the_top(38)
   _ = feed.drain()
   feed.note_received(2)
   feed.note_executed(1)
   expect feed.note_received(each(1, 5)) fails :order
   expect feed.note_executed(each(0, 3)) fails :order
-  expect feed.note_space(35) fails :bad
+  expect feed.note_space(39) fails :bad
 }
 
 test "a run doesn't begin unless each of its lines fits the buffer" {

@@ -29,6 +29,12 @@ pub table Distance | code: Str {
   incremental      | "G91"
 }
 
+// Where a hole leaves the tool.
+pub table Retract | code: Str {
+  to_start        | "G98"
+  to_r            | "G99"
+}
+
 // for the tool's length
 pub table Compensation | code: Str {
   on                   | "G43"
@@ -66,6 +72,7 @@ pub data Block {
   motion: Motion? = none,
   units: Units? = none,
   distance: Distance? = none,
+  retract: Retract? = none,
   work_offset: WorkOffset? = none,
   compensation: Compensation? = none,
   goes_home: Bool = false,         // G28
@@ -205,6 +212,8 @@ fn Block.add_g_code(edit self, number: [u8]) {
     90 => set_once(edit @distance, Distance.absolute)
     91 => set_once(edit @distance, Distance.incremental)
     94 => @feed_per_minute = true
+    98 => set_once(edit @retract, Retract.to_start)
+    99 => set_once(edit @retract, Retract.to_r)
     else => fail unknown('g', number)
   }
 }
@@ -278,6 +287,7 @@ pub fn Block.text(self) -> Text {
   if @no_canned_cycle { add(edit line, "G80") }
   if @distance is some(distance) { add(edit line, distance.code) }
   if @feed_per_minute { add(edit line, "G94") }
+  if @retract is some(retract) { add(edit line, retract.code) }
   if @goes_home { add(edit line, "G28") }
   if @dwells { add(edit line, "G4") }
   if @x is some(x) { add(edit line, "X{with_point(x)}") }

@@ -47,6 +47,7 @@ test "a line outside the subset is refused" {
     ("X1 X2", :repeat),
     ("G0 G1", :repeat),
     ("G20 G21", :repeat),
+    ("G98 G99", :repeat),
     ("G0 (to the start", :comment),
     ("/G0 X1", :character),
     ("X1 0", :character),

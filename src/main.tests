@@ -216,14 +216,14 @@ fn status(id: Int) -> Text {
 
 test "a mill is fed as it reports space, and the next job waits for it to be ready again" {
   with_jobs(() => {
-    connect_mill("mill", 34)
+    connect_mill("mill", 38)
     expect receive("mill") == ""
     expect send("mill", "READY 1").lines() == [
       "JOB 1 bracket from=1 preamble=6 lines=26",
       "LINE 1 G17 G40 G80 G94",
       "LINE 2 G91 G28 Z0.",
       "LINE 3 M5",
-      "LINE 4 M9",
+      "LINE 4 G98 M9",
     ]
     expect send("mill", "RECEIVED 4\nEXECUTED 1") == ""
     expect send("mill", "SPACE 16") == "LINE 5 G0 G49 G54 G90"
@@ -231,12 +231,12 @@ test "a mill is fed as it reports space, and the next job waits for it to be rea
 
     var sent = 5
     while sent < 26 {
-      lines = send("mill", "RECEIVED {sent}\nEXECUTED {sent}\nSPACE 34").lines()
+      lines = send("mill", "RECEIVED {sent}\nEXECUTED {sent}\nSPACE 38").lines()
       expect lines[0].starts_with("LINE {sent + 1}")
       sent += lines.size
     }
 
-    expect send("mill", "RECEIVED 26\nEXECUTED 26\nSPACE 34") == "DONE 1"
+    expect send("mill", "RECEIVED 26\nEXECUTED 26\nSPACE 38") == "DONE 1"
     expect status(1) == "done received=20 executed=20"
     expect status(2) == "queued received=0 executed=0"
     expect send("mill", "READY 2").starts_with("JOB 2 ")

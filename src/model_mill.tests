@@ -14,6 +14,7 @@ fn kind_of(word: Str) -> Text {
     "G0" | "G1" | "G2" | "G3" => "motion"
     "G20" | "G21" => "units"
     "G90" | "G91" => "distance"
+    "G98" | "G99" => "retract"
     "G43" | "G49" => "length"
     "G54" | "G55" | "G56" | "G57" | "G58" | "G59" => "offset"
     "M3" | "M4" | "M5" => "spindle"

@@ -51,7 +51,8 @@ fn blocks(wanted: Settings) -> List<Block> {
     usual_modes,
     raise,
     Block { spindle: :stopped },
-    Block { coolant: :off },
+    // G98 or G99 goes on a short line, so that it never makes a job need a larger buffer.
+    Block { retract: wanted.retract, coolant: :off },
     Block {
       motion: :rapid,
       units: wanted.units,

@@ -5,7 +5,7 @@ test "a preamble raises the tool, and then restores the settings one by one" {
     "G17 G40 G80 G94",
     "G91 G28 Z0.",
     "M5",
-    "M9",
+    "G98 M9",
     "G0 G21 G49 G55 G90",
     "T1 M6",
     "S1200 T2 M3",
@@ -17,7 +17,7 @@ test "a preamble raises the tool, and then restores the settings one by one" {
 
 test "the beginning's preamble only raises the tool and clears what an earlier job left" {
   expect lines(restart.beginning)
-    == ["G17 G40 G80 G94", "G91 G28 Z0.", "M5", "M9", "G0 G49 G54 G90", "F0. S0"]
+    == ["G17 G40 G80 G94", "G91 G28 Z0.", "M5", "G98 M9", "G0 G49 G54 G90", "F0. S0"]
 }
 
 test "as text, a preamble restores the settings too" (left: Settings, given: Settings) {

@@ -38,7 +38,7 @@ pub type Rehearsal {
 }
 
 const first_preamble: List<Text> = [
-  "G17 G40 G80 G94", "G91 G28 Z0.", "M5", "M9", "G0 G49 G54 G90", "F0. S0",
+  "G17 G40 G80 G94", "G91 G28 Z0.", "M5", "G98 M9", "G0 G49 G54 G90", "F0. S0",
 ]
 
 // The longest of the sample's lines takes this much.

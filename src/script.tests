@@ -95,3 +95,9 @@ test "wherever any program is interrupted, a restart cuts the same part" (seed: 
     expect_same_part(sample, rng.below(sample.lines.size), rng.below(20))
   }
 }
+
+test "restoring G98 or G99 doesn't make a run need a larger buffer" {
+  small = read("G21 T1 M6\nG0 X0 Y0 Z5\n{each("G98", "G99")}\nM30")
+  expect Script(small, restart.beginning).longest_line() == room_for("G17 G40 G80 G94")
+  expect Script(small, restart.find(small, 4)).longest_line() == room_for("G0 G21 G49 G54 G90")
+}

@@ -2,7 +2,8 @@
 must only panic explicitly
 
 import ./gcode {
-  Block, Coolant, Distance, FeedRate, Length, Motion, Slot, Speed, Spindle, Units, WorkOffset,
+  Block, Coolant, Distance, FeedRate, Length, Motion, Retract, Slot, Speed, Spindle, Units,
+  WorkOffset,
 }
 
 // A program begins with `Settings {}`. None means that the lines so far don't tell, except in
@@ -22,6 +23,7 @@ pub data Settings {
   x: Length? = none,
   y: Length? = none,
   z: Length? = none,
+  retract: Retract = :to_start,
 }
 
 pub fn Settings.knows_position(self) -> Bool {
@@ -78,6 +80,7 @@ fn Settings.before_moving(self, block: Block) -> Settings {
   }
 
   next.distance = block.distance else next.distance
+  next.retract = block.retract else next.retract
   next.motion = block.motion else next.motion
   next.feed = block.feed else next.feed
   next.speed = block.speed else next.speed

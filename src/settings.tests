@@ -65,6 +65,12 @@ test "a tool change stops the spindle, and a change of units drops the feed rate
   expect run("{ready}\nF4 G20").feed == 4
 }
 
+test "a program begins in G98, and G99 stays until G98" {
+  expect run(ready).retract == :to_start
+  expect run("G99\n{ready}\nG80 T2 M6").retract == :to_r
+  expect run("G99\nG98").retract == :to_start
+}
+
 test "a dwell changes nothing, whatever is in force" {
   before = each("", "{ready}\nG91", "{ready}\nG2 X20 I5", "{ready}\nG55")
   dwell = each("G4 P0", "N7 G4 P99999", "G4 X0", "G4 X0.5")

@@ -114,7 +114,7 @@ def restart_from_old_data():
         mill = Client(f"MACHINE {token('mill0')} 256")
         assert mill.ask("READY 1") == "JOB 1 slot from=3 preamble=10 lines=14"
         assert list(mill.read_run(1, 14)) == [
-            *["G17 G40 G80 G94", "G91 G28 Z0.", "M5", "M9", "G0 G21 G49 G54 G90", "T1 M6"],
+            *["G17 G40 G80 G94", "G91 G28 Z0.", "M5", "G98 M9", "G0 G21 G49 G54 G90", "T1 M6"],
             *["S900 T1 M3", "G0 X0. Y0.", "G0 G49 Z5. M9", "G0 G90 F0."],
             *["G1 Z-1. F100.", "X40.", "G0 Z5.", "M30"],
         ]
