@@ -4,9 +4,10 @@ must only panic explicitly
 
 pub type Number = Decimal(4)
 pub type Length = Number where -9_999.9999 <= it <= 9_999.9999  // in the units in force
-pub type FeedRate = Number where 0 <= it <= 99_999.9999         // in those units per minute
-pub type Speed = Int where 0 <= it <= 99_999                    // in turns per minute
-pub type Slot = Int where 0 <= it <= 9_999                      // a tool or a length offset
+pub type Peck = Length where it > 0
+pub type FeedRate = Number where 0 <= it <= 99_999.9999  // in those units per minute
+pub type Speed = Int where 0 <= it <= 99_999             // in turns per minute
+pub type Slot = Int where 0 <= it <= 9_999               // a tool or a length offset
 pub type Label = Int where 0 <= it <= 999_999_999
 pub type Milliseconds = Int where 0 <= it <= 99_999
 
@@ -18,6 +19,14 @@ pub table Motion   | code: Str {
 }
 
 pub fn Motion.is_arc(self) -> Bool { self is :clockwise | :counterclockwise }
+
+pub table CycleKind | code: Str | dwells: Bool | pecks: Bool {
+  drill             | "G81"     | false        | false
+  drill_and_dwell   | "G82"     | true         | false
+  peck              | "G83"     | false        | true
+  break_chips       | "G73"     | false        | true
+  ream              | "G85"     | false        | false
+}
 
 pub table Units | code: Str {
   inches        | "G20"
@@ -70,6 +79,7 @@ pub table WorkOffset | code: Str {
 pub data Block {
   label: Label? = none,  // N
   motion: Motion? = none,
+  cycle: CycleKind? = none,
   units: Units? = none,
   distance: Distance? = none,
   retract: Retract? = none,
@@ -77,10 +87,10 @@ pub data Block {
   compensation: Compensation? = none,
   goes_home: Bool = false,         // G28
   dwells: Bool = false,            // G4
-  // These four modes are always in force, since the subset has no code that leaves them.
+  no_canned_cycle: Bool = false,   // G80
+  // These three modes are always in force, since the subset has no code that leaves them.
   xy_plane: Bool = false,          // G17
   no_cutter_offset: Bool = false,  // G40
-  no_canned_cycle: Bool = false,   // G80
   feed_per_minute: Bool = false,   // G94
   x: Length? = none,
   y: Length? = none,
@@ -89,6 +99,7 @@ pub data Block {
   j: Length? = none,
   r: Length? = none,
   dwell: Milliseconds? = none,  // P
+  peck: Peck? = none,           // Q
   length_offset: Slot? = none,  // H
   feed: FeedRate? = none,       // F
   speed: Speed? = none,         // S
@@ -98,6 +109,11 @@ pub data Block {
   coolant: Coolant? = none,
   ending: Ending? = none,
 }
+
+pub fn Block.ends_cycle(self) -> Bool { @no_canned_cycle or @motion is not none }
+
+// Whether the line says where to drill, if it's in a cycle.
+pub fn Block.names_hole(self) -> Bool { @cycle is not none or @x is not none or @y is not none }
 
 // Why a line can't be read.
 pub table Unreadable | explanation: Str {
@@ -184,6 +200,7 @@ fn Block.add_word(edit self, letter: u8, number: [u8]) {
     'j' => set_once(edit @j, Length.of(decimal(number)))
     'r' => set_once(edit @r, Length.of(decimal(number)))
     'p' => set_once(edit @dwell, milliseconds(number))
+    'q' => set_once(edit @peck, Peck.of(decimal(number)))
     'f' => set_once(edit @feed, FeedRate.of(decimal(number)))
     's' => set_once(edit @speed, Speed.of(whole(number)))
     't' => set_once(edit @tool, Slot.of(whole(number)))
@@ -208,7 +225,12 @@ fn Block.add_g_code(edit self, number: [u8]) {
     43 => set_once(edit @compensation, Compensation.on)
     49 => set_once(edit @compensation, Compensation.off)
     54..=59 => set_once(edit @work_offset, WorkOffset.all[code - 54])
+    73 => set_once(edit @cycle, CycleKind.break_chips)
     80 => @no_canned_cycle = true
+    81 => set_once(edit @cycle, CycleKind.drill)
+    82 => set_once(edit @cycle, CycleKind.drill_and_dwell)
+    83 => set_once(edit @cycle, CycleKind.peck)
+    85 => set_once(edit @cycle, CycleKind.ream)
     90 => set_once(edit @distance, Distance.absolute)
     91 => set_once(edit @distance, Distance.incremental)
     94 => @feed_per_minute = true
@@ -288,6 +310,7 @@ pub fn Block.text(self) -> Text {
   if @distance is some(distance) { add(edit line, distance.code) }
   if @feed_per_minute { add(edit line, "G94") }
   if @retract is some(retract) { add(edit line, retract.code) }
+  if @cycle is some(kind) { add(edit line, kind.code) }
   if @goes_home { add(edit line, "G28") }
   if @dwells { add(edit line, "G4") }
   if @x is some(x) { add(edit line, "X{with_point(x)}") }
@@ -297,6 +320,7 @@ pub fn Block.text(self) -> Text {
   if @j is some(j) { add(edit line, "J{with_point(j)}") }
   if @r is some(r) { add(edit line, "R{with_point(r)}") }
   if @dwell is some(time) { add(edit line, "P{time}") }
+  if @peck is some(depth) { add(edit line, "Q{with_point(depth)}") }
   if @length_offset is some(slot) { add(edit line, "H{slot}") }
   if @feed is some(feed) { add(edit line, "F{with_point(feed)}") }
   if @speed is some(speed) { add(edit line, "S{speed}") }

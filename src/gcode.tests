@@ -12,6 +12,8 @@ test "a line is sent in capitals, without comments, and with a point in each len
     ("M2", "M2"),
     ("n5 g04 p0500", "N5 G4 P500"),
     ("X2 G4", "G4 X2."),
+    ("G98 G83 X10 Y10 Z-8 R2 Q3 F100", "G98 G83 X10. Y10. Z-8. R2. Q3. F100."),
+    ("p200 r2 z-8 g82 g99", "G99 G82 Z-8. R2. P200"),
     ("X40;", "X40."),
     ("X40 ;; (across)", "X40."),
     ("X40 (across; slowly)", "X40."),
@@ -36,6 +38,8 @@ test "a line outside the subset is refused" {
     ("X10000", :number),
     ("X99999999999999999999999", :number),
     ("F-1", :number),
+    ("Q0", :number),
+    ("Q-1", :number),
     ("T-1", :number),
     ("S100000", :number),
     ("G4 P1.", :dwell_time),
@@ -48,6 +52,7 @@ test "a line outside the subset is refused" {
     ("G0 G1", :repeat),
     ("G20 G21", :repeat),
     ("G98 G99", :repeat),
+    ("G81 G85", :repeat),
     ("G0 (to the start", :comment),
     ("/G0 X1", :character),
     ("X1 0", :character),

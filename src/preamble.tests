@@ -30,6 +30,7 @@ test "as text, a preamble restores the settings too" (left: Settings, given: Set
     x: given.x else 1.5,
     y: given.y else -2,
     z: given.z else 3,
+    cycle: none,
   }
 
   var mill = left

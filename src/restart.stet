@@ -108,4 +108,5 @@ pub fn is_restorable(settings: Settings) -> Bool {
     and settings.tool is not none
     and settings.next_tool is not none
     and not settings.motion.is_arc()
+    and settings.cycle is none
 }

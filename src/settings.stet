@@ -2,18 +2,18 @@
 must only panic explicitly
 
 import ./gcode {
-  Block, Coolant, Distance, FeedRate, Length, Motion, Retract, Slot, Speed, Spindle, Units,
-  WorkOffset,
+  Block, Coolant, CycleKind, Distance, FeedRate, Length, Milliseconds, Motion, Peck, Retract, Slot,
+  Speed, Spindle, Units, WorkOffset,
 }
 
 // A program begins with `Settings {}`. None means that the lines so far don't tell, except in
-// `length_offset`, where it means that there isn't one.
+// `length_offset` and `cycle`, where it means that there isn't one.
 pub data Settings {
   units: Units? = none,
   distance: Distance = :absolute,
   work_offset: WorkOffset = :g54,
   length_offset: Slot? = none,
-  motion: Motion = :rapid,
+  motion: Motion = :rapid,  // In a cycle, this is the one that G80 brings back.
   feed: FeedRate = 0,
   speed: Speed = 0,
   spindle: Spindle = :stopped,
@@ -24,6 +24,17 @@ pub data Settings {
   y: Length? = none,
   z: Length? = none,
   retract: Retract = :to_start,
+  cycle: Cycle? = none,
+}
+
+// A canned cycle, with the values that its next hole would have.
+pub data Cycle {
+  kind: CycleKind,
+  start: Length,  // the tool's Z when a cycle came into force
+  bottom: Length,
+  r: Length,  // where feeding begins
+  dwell: Milliseconds?,
+  peck: Peck?,
 }
 
 pub fn Settings.knows_position(self) -> Bool {
@@ -38,7 +49,13 @@ pub fn Settings.after(self, block: Block) -> Settings {
   if block.dwells { return self }  // Its X is a time.
 
   var next = @before_moving(block)
-  if block.goes_home {
+  if next.cycle is some(cycle) {
+    next.x = moved(next.x, block.x, next.distance)
+    next.y = moved(next.y, block.y, next.distance)
+    if @drills(block) {
+      next.z = if next.retract is :to_r { cycle.r } else { cycle.start }
+    }
+  } else if block.goes_home {
     // Where home is depends on offsets that only the mill has.
     if block.x is not none { next.x = none }
     if block.y is not none { next.y = none }
@@ -50,6 +67,34 @@ pub fn Settings.after(self, block: Block) -> Settings {
   }
 
   next
+}
+
+pub fn Settings.drills(self, block: Block) -> Bool {
+  @cycle_for(block) is not none and block.names_hole() and not block.dwells
+}
+
+// Returns the cycle that's in force for a line, with any values that the line gives.
+fn Settings.cycle_for(self, block: Block) -> Cycle? {
+  if block.cycle is some(kind) {
+    return Cycle {
+      kind,
+      start: try (@cycle?.start else @z),
+      bottom: try block.z,
+      r: try block.r,
+      dwell: block.dwell,
+      peck: block.peck,
+    }
+  }
+
+  if block.ends_cycle() { return none }
+  cycle = try @cycle
+  Cycle {
+    ..cycle,
+    bottom: block.z else cycle.bottom,
+    r: block.r else cycle.r,
+    dwell: block.dwell else cycle.dwell,
+    peck: block.peck else cycle.peck,
+  }
 }
 
 // A line's other codes take effect before its move, in whatever order they're written.
@@ -80,6 +125,7 @@ fn Settings.before_moving(self, block: Block) -> Settings {
   }
 
   next.distance = block.distance else next.distance
+  next.cycle = @cycle_for(block)
   next.retract = block.retract else next.retract
   next.motion = block.motion else next.motion
   next.feed = block.feed else next.feed
@@ -108,21 +154,29 @@ fn moved(from: Length?, word: Length?, distance: Distance) -> Length? {
 
 // Each of these would leave the outcome to the make of the mill, or to what it did earlier. A
 // restart couldn't then be sure to repeat it.
-pub table Mistake     | explanation: Str {
-  offset_without_slot | "needs G43 and H together"
-  stray_arc_word      | "has I, J or R outside an arc"
-  arc_without_center  | "needs either I and J or else R for its arc"
-  indirect_home       | "has to write G28 as in G91 G28 Z0"
-  change_while_moving | "moves and changes the tool at once"
-  no_next_tool        | "changes the tool before T has chosen one"
-  no_speed            | "turns the spindle with no speed"
-  no_units            | "needs G20 or G21 first"
-  no_tool             | "moves before M6 has loaded a tool"
-  no_feed             | "cuts with no feed rate"
-  unknown_start       | "cuts from a position that the program hasn't given"
-  lost_position       | "steps from an unknown position, or out of range"
-  unclear_dwell       | "has to write G4 with either P or an X that isn't negative, and no other word but N"
-  stray_dwell_time    | "has P outside a dwell"
+pub table Mistake      | explanation: Str {
+  offset_without_slot  | "needs G43 and H together"
+  stray_arc_word       | "has I, J or R outside an arc"
+  arc_without_center   | "needs either I and J or else R for its arc"
+  indirect_home        | "has to write G28 as in G91 G28 Z0"
+  change_while_moving  | "moves and changes the tool at once"
+  no_next_tool         | "changes the tool before T has chosen one"
+  no_speed             | "turns the spindle with no speed"
+  no_units             | "needs G20 or G21 first"
+  no_tool              | "moves before M6 has loaded a tool"
+  no_feed              | "cuts with no feed rate"
+  unknown_start        | "cuts from a position that the program hasn't given"
+  lost_position        | "steps from an unknown position, or out of range"
+  unclear_dwell        | "has to write G4 with either P or an X that isn't negative, and no other word but N"
+  stray_cycle_word     | "has P or Q outside a cycle"
+  cycle_and_its_end    | "has a cycle's code with G80, G0, G1, G2 or G3"
+  not_in_cycle         | "has M6, G28, I or J in a cycle"
+  change_in_cycle      | "changes the units, the work offset or the length offset in a cycle"
+  no_heights           | "needs Z and R with its cycle's code"
+  wrong_cycle_word     | "needs P for G82 and Q for G83 or G73, and may not have them otherwise"
+  heights_out_of_order | "needs R above the bottom Z, and no higher than the starting height"
+  incremental_height   | "gives a cycle's Z or R in G91"
+  no_hole              | "has Z, R, P or Q in a cycle, with no X, Y or cycle's code"
 }
 
 pub fn Settings.check(self, block: Block) {
@@ -130,13 +184,20 @@ pub fn Settings.check(self, block: Block) {
 
   modes = @before_moving(block)
   has_axis = block.x is not none or block.y is not none or block.z is not none
-  has_arc_word = block.i is not none or block.j is not none or block.r is not none
+  in_cycle = block.cycle is not none or modes.cycle is not none
+  has_arc_word =
+    block.i is not none or block.j is not none or (block.r is not none and not in_cycle)
 
   if (block.compensation is some(:on)) != (block.length_offset is not none) {
     fail Mistake.offset_without_slot
   }
 
-  if block.dwell is not none { fail Mistake.stray_dwell_time }
+  if in_cycle {
+    check_cycle(block, self, modes)
+  } else if has_cycle_word(block) {
+    fail Mistake.stray_cycle_word
+  }
+
   if has_arc_word and (block.goes_home or not modes.motion.is_arc()) { fail Mistake.stray_arc_word }
   if block.changes_tool and (has_axis or has_arc_word) { fail Mistake.change_while_moving }
   if block.changes_tool and modes.tool is none { fail Mistake.no_next_tool }
@@ -147,7 +208,7 @@ pub fn Settings.check(self, block: Block) {
     is_direct = modes.distance is :incremental
       and [block.x, block.y, block.z].all(word => word is none or word == 0)
     if not has_axis or not is_direct { fail Mistake.indirect_home }
-  } else if has_axis or has_arc_word {
+  } else if not in_cycle and (has_axis or has_arc_word) {
     check_move(block, modes, @after(block))
   }
 }
@@ -160,6 +221,38 @@ fn check_dwell(block: Block) {
   }
 
   if not is_clear { fail Mistake.unclear_dwell }
+}
+
+fn has_cycle_word(block: Block) -> Bool { block.dwell is not none or block.peck is not none }
+
+// `modes` is what's in force for the line's move.
+fn check_cycle(block: Block, before: Settings, modes: Settings) {
+  if block.ends_cycle() { fail Mistake.cycle_and_its_end }
+  if block.changes_tool or block.goes_home or block.i is not none or block.j is not none {
+    fail Mistake.not_in_cycle
+  }
+
+  if modes.units != before.units
+      or modes.work_offset != before.work_offset
+      or modes.length_offset != before.length_offset {
+    fail Mistake.change_in_cycle
+  }
+
+  // This holds even for a line that drills nothing, since a preamble has to give the cycle again.
+  if modes.feed == 0 { fail Mistake.no_feed }
+  if not modes.knows_position() { fail Mistake.unknown_start }
+
+  cycle = modes.cycle else fail Mistake.no_heights
+  has_height = block.z is not none or block.r is not none
+  if has_height and modes.distance is :incremental { fail Mistake.incremental_height }
+  if (has_height or has_cycle_word(block)) and not block.names_hole() { fail Mistake.no_hole }
+  if not (cycle.bottom < cycle.r <= cycle.start) { fail Mistake.heights_out_of_order }
+  if (cycle.dwell is not none) != cycle.kind.dwells
+      or (cycle.peck is not none) != cycle.kind.pecks {
+    fail Mistake.wrong_cycle_word
+  }
+
+  if not before.after(block).knows_position() { fail Mistake.lost_position }
 }
 
 fn check_move(block: Block, start: Settings, end: Settings) {

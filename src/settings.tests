@@ -93,7 +93,7 @@ test "a line is refused if a restart couldn't be sure to repeat it" {
     ("{ready}\nG43 Z1", :offset_without_slot),
     ("{ready}\nG49 H1", :offset_without_slot),
     ("{ready}\nG1 X1 R1", :stray_arc_word),
-    ("{ready}\nX1 P5", :stray_dwell_time),
+    ("{ready}\nX1 P5", :stray_cycle_word),
     ("{ready}\nG2 X1", :arc_without_center),
     ("{ready}\nG2 X1 I1 R1", :arc_without_center),
     ("{ready}\nG28 Z0", :indirect_home),
@@ -104,6 +104,84 @@ test "a line is refused if a restart couldn't be sure to repeat it" {
     ("{ready}\nG55 G1 X1 Y1 Z1", :unknown_start),
     ("{ready}\nG91 G28 Z0\nZ-1", :lost_position),
     ("{ready}\nG91 X9990", :lost_position),
+  ] {
+    expect run(lines) fails Mistake(found) and found == mistake
+  }
+}
+
+// ## Cycles
+
+// The tool is at X10 Y20 Z5, the starting height.
+const pecking = "{ready}\nG83 Z-8 R2 Q3"
+
+test "a hole leaves the tool at the starting height under G98, and at R under G99" {
+  for (lines, position) in [
+    ("G81 X1 Z-8 R2", "1 20 5"),
+    ("G99 G85 Z-8 R2", "10 20 2"),
+    ("G99 G81 Z-8 R2\nG98", "10 20 2"),
+    ("G99 G81 Z-8 R2\nG98 Y1", "10 1 5"),
+    ("G99 G81 Z-8 R2\nX1 R3\nG91 X1", "2 20 3"),
+    ("G81 Z-8 R2\nG99 M8\nG4 X1", "10 20 5"),
+    ("G99 G81 Z-8 R2\nG98 G73 Z-8 R4 Q1", "10 20 5"),
+    ("G99 G81 Z-8 R2\nG80\nG98 G81 Z-8 R1", "10 20 2"),
+    ("G99 G81 Z-8 R2\nG0 Z9\nG81 Z-8 R1", "10 20 1"),
+  ] {
+    expect position_after(lines) == position
+  }
+}
+
+test "a cycle's values stay until a line changes them, and a dwell leaves its P alone" {
+  expect run("{pecking}\nX1 Z-9\nX2 R1\nG91 X1 Q0.5\nX1").cycle
+    == Cycle { kind: :peck, start: 5, bottom: -9, r: 1, dwell: none, peck: 0.5 }
+  expect run("{pecking}\nG82 Z-1 R5 P0\nX1 P200\nG4 P500").cycle
+    == Cycle { kind: :drill_and_dwell, start: 5, bottom: -1, r: 5, dwell: 200, peck: none }
+}
+
+test "a cycle ends before the rest of its line, and G80 brings back the earlier move" {
+  expect run("{ready}\nG1\nG81 Z-8 R2\nG80 Z-1") == run("{ready}\nG1 Z-1")
+  expect run("{ready}\nG2\nG81 Z-8 R2\nG80 X20 R5") == run("{ready}\nG2 X20 R5")
+  line = each("G80 T2 M6", "G80 G91 G28 Z0", "G0 G55 X1", "G1 Z-1", "G2 X20 I5", "G3 X20 R5")
+  expect run("{pecking}\n{line}") == run("{ready}\n{line}")
+}
+
+test "a line in a cycle may repeat what's in force" {
+  expect run("{pecking}\nG17 G21 G49 G54 X1") == run("{pecking}\nX1")
+  expect run("{ready}\nG43 H1 Z5\nG81 Z-8 R2\nG43 H1").cycle is not none
+}
+
+test "a line that breaks a cycle's rules is refused" {
+  for (lines, mistake) in [
+    ("{ready}\nX1 Q1", Mistake.stray_cycle_word),
+    ("{pecking}\nG80 Q1", :stray_cycle_word),
+    ("{pecking}\nG80 X1 R1", :stray_arc_word),
+    ("{ready}\nG80 G81 Z-8 R2", :cycle_and_its_end),
+    ("{pecking}\nG1 G81 Z-8 R2", :cycle_and_its_end),
+    ("{pecking}\nT2 M6", :not_in_cycle),
+    ("{pecking}\nG91 G28 X0", :not_in_cycle),
+    ("{ready}\nG2\nG81 Z-8 R2 I1", :not_in_cycle),
+    ("{pecking}\nX1 J1", :not_in_cycle),
+    ("{pecking}\nG20 F4", :change_in_cycle),
+    ("{pecking}\nG55", :change_in_cycle),
+    ("{ready}\nG43 H1 G81 Z-8 R2", :change_in_cycle),
+    ("{ready}\nG43 H1 Z5\nG81 Z-8 R2\nG49", :change_in_cycle),
+    ("{ready}\nG81 Z-8 R2 F0", :no_feed),
+    ("{pecking}\nF0", :no_feed),
+    ("{pecking}\nX1 S0", :no_speed),
+    ("{ready}\nG55 Z5\nG81 X1 Y1 Z-8 R2", :unknown_start),
+    ("{ready}\nG43 H1\nG81 Z-8 R2", :unknown_start),
+    ("{ready}\nG81 R2", :no_heights),
+    ("{pecking}\nG83 Z-9 Q3", :no_heights),
+    ("{ready}\nG82 Z-8 R2", :wrong_cycle_word),
+    ("{pecking}\nG73 Z-8 R2", :wrong_cycle_word),
+    ("{ready}\nG85 Z-8 R2 Q1", :wrong_cycle_word),
+    ("{pecking}\nX1 P5", :wrong_cycle_word),
+    ("{pecking}\nX1 Z2", :heights_out_of_order),
+    ("{pecking}\nX1 R-8", :heights_out_of_order),
+    ("{pecking}\nX1 R5.0001", :heights_out_of_order),
+    ("{pecking}\nG91 X1 R1", :incremental_height),
+    ("{pecking}\nR1", :no_hole),
+    ("{pecking}\nQ1", :no_hole),
+    ("{pecking}\nG91 Y9990", :lost_position),
   ] {
     expect run(lines) fails Mistake(found) and found == mistake
   }
