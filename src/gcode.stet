@@ -10,6 +10,7 @@ pub type Speed = Int where 0 <= it <= 99_999             // in turns per minute
 pub type Slot = Int where 0 <= it <= 9_999               // a tool or a length offset
 pub type Label = Int where 0 <= it <= 999_999_999
 pub type Milliseconds = Int where 0 <= it <= 99_999
+pub type Repeats = Int where 0 <= it <= 9_999
 
 pub table Motion   | code: Str {
   rapid            | "G0"
@@ -100,6 +101,7 @@ pub data Block {
   r: Length? = none,
   dwell: Milliseconds? = none,  // P
   peck: Peck? = none,           // Q
+  repeats: Repeats? = none,     // L
   length_offset: Slot? = none,  // H
   feed: FeedRate? = none,       // F
   speed: Speed? = none,         // S
@@ -201,6 +203,7 @@ fn Block.add_word(edit self, letter: u8, number: [u8]) {
     'r' => set_once(edit @r, Length.of(decimal(number)))
     'p' => set_once(edit @dwell, milliseconds(number))
     'q' => set_once(edit @peck, Peck.of(decimal(number)))
+    'l' => set_once(edit @repeats, Repeats.of(whole(number)))
     'f' => set_once(edit @feed, FeedRate.of(decimal(number)))
     's' => set_once(edit @speed, Speed.of(whole(number)))
     't' => set_once(edit @tool, Slot.of(whole(number)))
@@ -321,6 +324,7 @@ pub fn Block.text(self) -> Text {
   if @r is some(r) { add(edit line, "R{with_point(r)}") }
   if @dwell is some(time) { add(edit line, "P{time}") }
   if @peck is some(depth) { add(edit line, "Q{with_point(depth)}") }
+  if @repeats is some(count) { add(edit line, "L{count}") }
   if @length_offset is some(slot) { add(edit line, "H{slot}") }
   if @feed is some(feed) { add(edit line, "F{with_point(feed)}") }
   if @speed is some(speed) { add(edit line, "S{speed}") }

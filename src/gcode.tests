@@ -13,6 +13,7 @@ test "a line is sent in capitals, without comments, and with a point in each len
     ("n5 g04 p0500", "N5 G4 P500"),
     ("X2 G4", "G4 X2."),
     ("G98 G83 X10 Y10 Z-8 R2 Q3 F100", "G98 G83 X10. Y10. Z-8. R2. Q3. F100."),
+    ("G98 G91 Y10 L3", "G91 G98 Y10. L3"),
     ("p200 r2 z-8 g82 g99", "G99 G82 Z-8. R2. P200"),
     ("X40;", "X40."),
     ("X40 ;; (across)", "X40."),
@@ -40,6 +41,9 @@ test "a line outside the subset is refused" {
     ("F-1", :number),
     ("Q0", :number),
     ("Q-1", :number),
+    ("L-1", :number),
+    ("L1.5", :number),
+    ("L10000", :number),
     ("T-1", :number),
     ("S100000", :number),
     ("G4 P1.", :dwell_time),

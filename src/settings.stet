@@ -2,8 +2,8 @@
 must only panic explicitly
 
 import ./gcode {
-  Block, Coolant, CycleKind, Distance, FeedRate, Length, Milliseconds, Motion, Peck, Retract, Slot,
-  Speed, Spindle, Units, WorkOffset,
+  Block, Coolant, CycleKind, Distance, FeedRate, Length, Milliseconds, Motion, Peck, Repeats,
+  Retract, Slot, Speed, Spindle, Units, WorkOffset,
 }
 
 // A program begins with `Settings {}`. None means that the lines so far don't tell, except in
@@ -50,9 +50,11 @@ pub fn Settings.after(self, block: Block) -> Settings {
 
   var next = @before_moving(block)
   if next.cycle is some(cycle) {
-    next.x = moved(next.x, block.x, next.distance)
-    next.y = moved(next.y, block.y, next.distance)
-    if @drills(block) {
+    holes = @hole_count(block)
+    steps = max(holes, 1)  // L0 still moves across.
+    next.x = moved(next.x, block.x, next.distance, steps)
+    next.y = moved(next.y, block.y, next.distance, steps)
+    if holes > 0 {
       next.z = if next.retract is :to_r { cycle.r } else { cycle.start }
     }
   } else if block.goes_home {
@@ -69,8 +71,10 @@ pub fn Settings.after(self, block: Block) -> Settings {
   next
 }
 
-pub fn Settings.drills(self, block: Block) -> Bool {
-  @cycle_for(block) is not none and block.names_hole() and not block.dwells
+// Returns how many holes a line drills.
+pub fn Settings.hole_count(self, block: Block) -> Repeats {
+  if @cycle_for(block) is none or not block.names_hole() or block.dwells { return 0 }
+  block.repeats else 1
 }
 
 // Returns the cycle that's in force for a line, with any values that the line gives.
@@ -142,11 +146,11 @@ fn Settings.forget_position(edit self) {
 }
 
 // Returns none for a step that starts at an unknown place, or ends out of range.
-fn moved(from: Length?, word: Length?, distance: Distance) -> Length? {
+fn moved(from: Length?, word: Length?, distance: Distance, steps: Repeats = 1) -> Length? {
   amount = word else return from
   match distance {
     :absolute => amount
-    :incremental => Length.of(try from + amount)
+    :incremental => Length.of(try from + amount * steps)
   }
 }
 
@@ -168,7 +172,7 @@ pub table Mistake      | explanation: Str {
   unknown_start        | "cuts from a position that the program hasn't given"
   lost_position        | "steps from an unknown position, or out of range"
   unclear_dwell        | "has to write G4 with either P or an X that isn't negative, and no other word but N"
-  stray_cycle_word     | "has P or Q outside a cycle"
+  stray_cycle_word     | "has P, Q or L outside a cycle"
   cycle_and_its_end    | "has a cycle's code with G80, G0, G1, G2 or G3"
   not_in_cycle         | "has M6, G28, I or J in a cycle"
   change_in_cycle      | "changes the units, the work offset or the length offset in a cycle"
@@ -176,7 +180,8 @@ pub table Mistake      | explanation: Str {
   wrong_cycle_word     | "needs P for G82 and Q for G83 or G73, and may not have them otherwise"
   heights_out_of_order | "needs R above the bottom Z, and no higher than the starting height"
   incremental_height   | "gives a cycle's Z or R in G91"
-  no_hole              | "has Z, R, P or Q in a cycle, with no X, Y or cycle's code"
+  no_hole              | "has Z, R, P, Q or L in a cycle, with no X, Y or cycle's code"
+  absolute_repeat      | "repeats a hole in G90, which allows only L0 and L1"
 }
 
 pub fn Settings.check(self, block: Block) {
@@ -223,7 +228,9 @@ fn check_dwell(block: Block) {
   if not is_clear { fail Mistake.unclear_dwell }
 }
 
-fn has_cycle_word(block: Block) -> Bool { block.dwell is not none or block.peck is not none }
+fn has_cycle_word(block: Block) -> Bool {
+  block.dwell is not none or block.peck is not none or block.repeats is not none
+}
 
 // `modes` is what's in force for the line's move.
 fn check_cycle(block: Block, before: Settings, modes: Settings) {
@@ -246,6 +253,7 @@ fn check_cycle(block: Block, before: Settings, modes: Settings) {
   has_height = block.z is not none or block.r is not none
   if has_height and modes.distance is :incremental { fail Mistake.incremental_height }
   if (has_height or has_cycle_word(block)) and not block.names_hole() { fail Mistake.no_hole }
+  if (block.repeats else 1) > 1 and modes.distance is :absolute { fail Mistake.absolute_repeat }
   if not (cycle.bottom < cycle.r <= cycle.start) { fail Mistake.heights_out_of_order }
   if (cycle.dwell is not none) != cycle.kind.dwells
       or (cycle.peck is not none) != cycle.kind.pecks {

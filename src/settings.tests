@@ -130,6 +130,22 @@ test "a hole leaves the tool at the starting height under G98, and at R under G9
   }
 }
 
+test "L repeats a step and its hole, and L0 moves across and leaves the tool's height" {
+  for (lines, position) in [
+    ("G91 X1 Y-2 L3", "13 14 5"),
+    ("G91 X1 L3\nX1", "14 20 5"),
+    ("G91 G99 X0.0001 L9999", "10.9999 20 2"),
+    ("G99 X1 L1", "1 20 2"),
+    ("G99 X1 L0", "1 20 5"),
+    ("G91 G99 X1 L0", "11 20 5"),
+    ("G99 X1\nG98 X2 R4 L0", "2 20 2"),
+    ("G99 X1 R4 L0\nX2", "2 20 4"),
+    ("G99 G81 Z-1 R1 L0", "10 20 5"),
+  ] {
+    expect position_after("G81 Z-8 R2\n{lines}") == position
+  }
+}
+
 test "a cycle's values stay until a line changes them, and a dwell leaves its P alone" {
   expect run("{pecking}\nX1 Z-9\nX2 R1\nG91 X1 Q0.5\nX1").cycle
     == Cycle { kind: :peck, start: 5, bottom: -9, r: 1, dwell: none, peck: 0.5 }
@@ -182,6 +198,13 @@ test "a line that breaks a cycle's rules is refused" {
     ("{pecking}\nR1", :no_hole),
     ("{pecking}\nQ1", :no_hole),
     ("{pecking}\nG91 Y9990", :lost_position),
+    ("{ready}\nX1 L1", :stray_cycle_word),
+    ("{pecking}\nL0", :no_hole),
+    ("{pecking}\nX1 L2", :absolute_repeat),
+    ("{ready}\nG81 Z-8 R2 L2", :absolute_repeat),
+    ("{ready}\nG81 Z-8 R2 L0 F0", :no_feed),
+    ("{pecking}\nG91 X5000 L2", :lost_position),
+    ("{pecking}\nG91 X-9999.9999 L9999", :lost_position),
   ] {
     expect run(lines) fails Mistake(found) and found == mistake
   }
