@@ -4,8 +4,9 @@ import server/scenarios {
   checkpoint, close, kill, power_loss, send_sigterm, set_disk_fault, start, wait, write_bytes,
 }
 import ./day { Day, Event }
+import ./model_mill { ModelMill }
 import ./rehearsal { Aside, Mishap, Rehearsal, Step }
-import ./samples { bracket, slot }
+import ./samples { bracket, plate, plate_with, slot }
 import ./shop { connect_mill, receive, send, shop_settings, sign_in }
 
 with scenarios
@@ -852,6 +853,96 @@ test "when a HOLD follows an approval at once, it's refused or the waiting mill 
     replies = simulate(only: [], () => send("ann", "APPROVE 1 1 3\nHOLD 1")).lines()
     expect replies[0] == "OK"
     expect_held_or_running(replies[1], receive("mill"), "")
+  })
+}
+
+// ## Holes
+
+const plate_holes: List<Text> = [
+  "X10 Y10 Z-8", "X20 Y10 Z-8", "X30 Y10 Z-4", "X40 Y10 Z-4", "X40 Y20 Z-4", "X40 Y30 Z-4",
+  "X40 Y40 Z-4", "X35 Y40 Z-4",
+]
+
+// Returns the text of each line in a run.
+fn lines_in(run: Str) -> List<Text> {
+  run.lines()[1..].map(message => message.words().list()[2..].join(" "))
+}
+
+// Queues a program of ten lines as job 1, and returns its first run, with 6 lines of preamble.
+fn begin_plate(source: Str, clearance: Str = "5mm") -> List<Text> {
+  expect send("ann", "UPLOAD plate {clearance}\n{source}\nEND\nQUEUE plate mill") == "OK 10\nOK 1"
+  connect_mill("mill")
+  run = send("mill", "READY 1")
+  expect run.starts_with("JOB 1 plate from=1 preamble=6 lines=16\n")
+  lines_in(run)
+}
+
+// Returns a mill that was left in another cycle, once it has run these lines.
+fn mill_after(lines: [Text]) -> ModelMill {
+  var mill = ModelMill.left_drilling()
+  for line in lines { mill.run(line) }
+  mill
+}
+
+test "cycles are sent a line for a line, and the mill drills the program's holes" {
+  with_server(() => {
+    run = begin_plate(plate)
+    expect run[8] == "G98 G83 X10. Y10. Z-8. R2. Q3. F100." and run[12] == "G91 G98 Y10. L3"
+    mill = mill_after(run)
+    expect mill.holes == plate_holes and mill.cuts.size == 8
+    expect mill.position() == "X35 Y40 Z20"
+  })
+}
+
+test "a cycle's code with no X or Y drills where the tool is" {
+  with_server(() => {
+    run = begin_plate(plate_with(4, "G81 Z-9 R2"))
+    expect mill_after(run[..10]).holes == ["X10 Y10 Z-8", "X10 Y10 Z-9"]
+  })
+}
+
+test "a program begins in G98 on a mill that was left in G99, and P is sent with no point" {
+  with_server(() => {
+    run = begin_plate(plate_with(3, "G82 X10 Y10 Z-8 R2 P200 F100\nG4 P500"))
+    expect run[8..10] == ["G82 X10. Y10. Z-8. R2. P200 F100.", "G4 P500"]
+    expect mill_after(run[..9]).position() == "X10 Y10 Z10"
+  })
+}
+
+fn expect_refused(number: Int, line: Str) {
+  reply = send("ann", "UPLOAD plate 5mm\n{plate_with(number, line)}\nEND")
+  expect reply.starts_with("ERR gcode line {number} ")
+}
+
+test "a line that can't begin a cycle is refused by its number" {
+  with_server(() => {
+    for line in [
+      "G81 X10 Z-8 F100",
+      "G83 X10 Z-8 R2 F100",
+      "G81 X10 Z-8 R2 Q3 F100",
+      "G81 X10 Z2 R2 F100",
+      "G81 X10 Z-8 R11 F100",
+      "G81 X10 Z-8 R2",
+      "G91 G81 X10 Z-8 R2 F100",
+      "G0 G81 X10 Z-8 R2 F100",
+      "X10 L1",
+    ] {
+      expect_refused(3, line)
+    }
+
+    expect send("ann", "UPLOAD plate 5mm\n{plate_with(3, "G84 X10 Z-8 R2 F100")}\nEND")
+      == "ERR gcode line 3 has a code that the spool doesn't know: G84"
+  })
+}
+
+test "a line that can't be in a cycle is refused by its number" {
+  with_server(() => {
+    for line in [
+      "Z-9", "X20 Q0", "X20 L2", "G91 X10 Z-1", "G91 X5000 L2", "T2 M6", "G91 G28 Z0", "G55 X20",
+      "G4 P1.", "G4 P500 Y1",
+    ] {
+      expect_refused(4, line)
+    }
   })
 }
 

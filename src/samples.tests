@@ -35,6 +35,27 @@ pub const slot = """
   M30
   """
 
+// Eight holes. With a clearance of 5 mm, it can restart at lines 3, 4, 5, 8, 9 and 10.
+pub const plate = """
+  G21 T1 M6
+  G0 X0 Y0 Z10 S900 M3
+  G98 G83 X10 Y10 Z-8 R2 Q3 F100
+  X20
+  G99 X30 Z-4
+  X40
+  G98 G91 Y10 L3
+  X-5
+  G80 G90 Z20
+  M30
+  """
+
+// Returns `plate` with other text in place of its lines from `first` on, a line for a line.
+pub fn plate_with(first: Int, text: Str) -> Text {
+  var lines = plate.lines()
+  for at, line in text.lines() { lines[first - 1 + at] = line }
+  lines.join("\n")
+}
+
 pub fn read(source: Str, clearance: Str = "5mm") -> Program {
   var draft = Draft()
   for line in source.lines() { draft.add(line) }

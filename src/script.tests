@@ -77,6 +77,21 @@ const repertoire: List<Text> = [
   "M6",
   "G4 P500",
   "G4 X1.5",
+  "G90 G81 X2 Y2 Z-1 R0.2",
+  "G90 G99 G82 Z-2 R5 P200",
+  "G90 G98 G83 Y6 Z-3 R0.1 Q0.5 L0",
+  "G90 G73 X4 Z-0.5 R0.3 Q1 F70",
+  "G90 G85 Z-4 R6",
+  "X1",
+  "X3 Z-0.75",
+  "Y2 R0.25 L0",
+  "X2 P50",
+  "Y1 Q2",
+  "G91 X0.5 Y-1 L3",
+  "G98",
+  "G99",
+  "G80",
+  "G80 Z6",
   "(a comment)",
 ]
 
@@ -85,7 +100,7 @@ test "wherever any program is interrupted, a restart cuts the same part" (seed: 
   for line in ["G21", "T1 M6"] { draft.add(line) }
 
   // A line that the spool refuses is left out.
-  for _ in 0..60 {
+  for _ in 0..90 {
     draft.add(repertoire[rng.below(repertoire.size)]) catch _ {}
   }
 
