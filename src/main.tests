@@ -946,6 +946,94 @@ test "a line that can't be in a cycle is refused by its number" {
   })
 }
 
+// Stops job 1 after `done` of its program's lines, and expects an offer of `line`. Returns its
+// preamble.
+fn stop_and_offer(done: Int, line: Int) -> List<Text> {
+  expect send("mill", "RECEIVED 16\nEXECUTED {6 + done}\nSTOP") == "STOPPED"
+  offer = send("ann", "OFFER 1").lines().map(text => Text(text))
+  expect offer[0] == "OK {offer.size - 1} run=1 line={line} executed={done}"
+  offer[1..]
+}
+
+// Approves job 1's restart, and returns the holes that its run drills after a power cut.
+fn holes_from(line: Int, preamble: [Text]) -> List<Text> {
+  expect send("ann", "APPROVE 1 1 {line}") == "OK"
+  power_loss()
+  start([])
+  connect_mill("again")
+  run = lines_in(send("again", "READY 1"))
+  expect run[..preamble.size] == preamble
+  mill_after(run).holes
+}
+
+test "a restart between two holes restores the cycle, and drills only the holes that are left" {
+  with_server(() => {
+    _ = begin_plate(plate)
+    preamble = stop_and_offer(4, 5)
+    mill = mill_after(preamble)
+    expect mill.cuts == [] and mill.position() == "X20 Y10 Z10"
+    expect mill.in_force("distance retract cycle Z R Q F motion")
+      == "G90 G98 G83 Z-8. R2. Q3. F100. G0"
+    expect mill.starting_height == mill.at[2]
+
+    earlier = send("ann", "OFFER 1 4").lines().map(text => Text(text))
+    expect earlier[0].contains(" line=4 ") and mill_after(earlier[1..]).position() == "X10 Y10 Z10"
+    expect holes_from(5, preamble) == plate_holes[2..]
+  })
+}
+
+test "a restart at a lower R is neither offered nor approved, even above the clearance" {
+  with_server(() => {
+    _ = begin_plate(plate, each("5mm", "1mm"))
+    _ = stop_and_offer(6, 5)
+    for line in [6, 7] {
+      expect send("ann", "APPROVE 1 1 {line}").starts_with("ERR not_raised")
+    }
+  })
+}
+
+test "a restart is made in G99 where R is the starting height" {
+  with_server(() => {
+    _ = begin_plate(plate.replace("R2", "R10"))
+    preamble = stop_and_offer(6, 7)
+    expect mill_after(preamble).in_force("retract") == "G99"
+    expect holes_from(7, preamble) == plate_holes[4..]
+  })
+}
+
+test "no restart is made in a cycle that starts below the clearance" {
+  with_server(() => {
+    _ = begin_plate(plate, "15mm")
+    (done, line) = each((8, 1), (9, 10))
+    expect mill_after(stop_and_offer(done, line)).in_force("cycle retract") == "G80 G98"
+  })
+}
+
+test "a restart after repeated steps has the position, G91 and the values that were last given" {
+  with_server(() => {
+    _ = begin_plate(plate)
+    preamble = stop_and_offer(7, 8)
+    mill = mill_after(preamble)
+    expect mill.position() == "X40 Y40 Z10"
+    expect mill.in_force("distance retract Z R") == "G91 G98 Z-4. R2."
+    expect holes_from(8, preamble) == ["X35 Y40 Z-4"]
+  })
+}
+
+test "a restart after a dwell or L0 has the cycle's own P, and the tool where it was left" {
+  with_server(() => {
+    (line, position, retract) = each(
+      ("G4 P500", "X10 Y10 Z10", "G98"),
+      ("G4 X1.5", "X10 Y10 Z10", "G98"),
+      ("G99 X20 L0", "X20 Y10 Z10", "G99"),
+    )
+    run = begin_plate(plate_with(3, "G82 X10 Y10 Z-8 R2 P200 F100\n{line}"))
+    expect mill_after(run[..10]).holes == ["X10 Y10 Z-8"]
+    mill = mill_after(stop_and_offer(4, 5))
+    expect mill.position() == position and mill.in_force("cycle P retract") == "G82 P200 {retract}"
+  })
+}
+
 // ## Whole jobs
 
 fn rehearse(steps: [Step]) {

@@ -1,7 +1,7 @@
 // The lines that take a mill from whatever state it was left in to the settings of a restart point.
 import ./gcode { Block }
 import ./restart { is_restorable, Point }
-import ./settings { Settings }
+import ./settings { Cycle, Settings }
 
 // A first run gets one too, so that it has the same settings as a restart would restore.
 pub fn lines(point: Point) -> List<Text> {
@@ -74,13 +74,35 @@ fn blocks(wanted: Settings) -> List<Block> {
         z: wanted.z,
         coolant: wanted.coolant,
       },
-      Block { motion: wanted.motion, distance: wanted.distance, feed: wanted.feed },
     ])
+
+    if wanted.cycle is some(cycle) {
+      // The move that G80 brings back has to come first, and Z and R have to be given in G90.
+      steps.extend([
+        Block { motion: wanted.motion, feed: wanted.feed },
+        without_drilling(cycle),
+        Block { distance: wanted.distance },
+      ])
+    } else {
+      steps.push(Block { motion: wanted.motion, distance: wanted.distance, feed: wanted.feed })
+    }
   } else {
     steps.push(Block { feed: 0, speed: 0 })
   }
 
   steps
+}
+
+// Puts a cycle in force, with the tool's height as its starting height.
+fn without_drilling(cycle: Cycle) -> Block {
+  Block {
+    cycle: cycle.kind,
+    z: cycle.bottom,
+    r: cycle.r,
+    dwell: cycle.dwell,
+    peck: cycle.peck,
+    repeats: 0,
+  }
 }
 
 // ## Terms for the claims

@@ -1,4 +1,4 @@
-import ./samples { bracket, read }
+import ./samples { bracket, plate, read }
 
 test "a preamble raises the tool, and then restores the settings one by one" {
   expect lines(restart.find(read(bracket), 12)) == [
@@ -13,6 +13,11 @@ test "a preamble raises the tool, and then restores the settings one by one" {
     "G0 G43 Z5. H1 M8",
     "G0 G90 F250.",
   ]
+}
+
+test "inside a cycle, a preamble gives the cycle with L0 once the tool is at its starting height" {
+  expect lines(restart.find(read(plate), 8))[7..]
+    == ["G0 X40. Y40.", "G0 G49 Z10. M9", "G0 F100.", "G83 Z-4. R2. Q3. L0", "G91"]
 }
 
 test "the beginning's preamble only raises the tool and clears what an earlier job left" {
@@ -30,7 +35,7 @@ test "as text, a preamble restores the settings too" (left: Settings, given: Set
     x: given.x else 1.5,
     y: given.y else -2,
     z: given.z else 3,
-    cycle: none,
+    cycle: given.cycle.map(cycle => Cycle { ..cycle, start: given.z else 3 }),
   }
 
   var mill = left

@@ -1,4 +1,4 @@
-import ./samples { bracket, read }
+import ./samples { bracket, plate, plate_with, read }
 
 fn restart_lines(source: Str, clearance: Str) -> List<Int> {
   sample = read(source, clearance)
@@ -24,4 +24,21 @@ test "a program that never rises to its clearance restarts from the beginning" {
 test "a restart isn't made while an arc is in force" {
   helix = "G21\nT1 M6\nG0 X0 Y0 Z5\nG1 Z-1 F50\nG3 Z6 I4\nG0 X9\nM2"
   expect restart_lines(helix, "5mm") == [1, 1, 1, 4, 4, 4, 7]
+}
+
+test "inside a cycle, a restart is made at the starting height, and never at a lower R" {
+  expect restart_lines(plate, each("5mm", "1mm")) == [1, 1, 3, 4, 5, 5, 5, 8, 9, 10]
+  expect restart_lines(plate.replace("R2", "R10"), "5mm") == [1, 1, 3, 4, 5, 6, 7, 8, 9, 10]
+  expect restart_lines(plate, "15mm") == [1, 1, 1, 1, 1, 1, 1, 1, 1, 10]
+}
+
+test "once a cycle has ended at R, only the clearance counts" {
+  ended = plate_with(6, "G80\nM8\nM9")
+  expect restart_lines(ended, "2mm")[5..7] == [5, 7]
+  expect restart_lines(ended, "3mm")[5..7] == [5, 5]
+}
+
+test "a restart isn't made while G80 would bring back an arc" {
+  holes = "G21 T1 M6\nG0 X0 Y0 Z5 F50\nG2 I4\nG81 Z-1 R1\nX5\nG80\nG0\nM2"
+  expect restart_lines(holes, "5mm") == [1, 1, 3, 3, 3, 3, 3, 8]
 }

@@ -1,7 +1,7 @@
 import random
 import ./model_mill { ModelMill, top }
 import ./program { Draft, Height }
-import ./samples { bracket, read }
+import ./samples { bracket, plate, read }
 
 fn run_lines(edit mill: ModelMill, run: Script, count: Int) {
   for index in 0..count { mill.run(run.line(index)) }
@@ -19,6 +19,9 @@ fn expect_same_part(sample: Program, confirmed: Int, overrun: Int) {
   run_lines(edit trusted, whole, whole.preamble.size + confirmed)
 
   again = Script(sample, restart.find(sample, confirmed + 1))
+  var skipped = ModelMill {}
+  run_lines(edit skipped, whole, whole.preamble.size + again.skipped)
+
   broken.cuts = []
   for line in again.preamble {
     from = broken.at
@@ -28,12 +31,12 @@ fn expect_same_part(sample: Program, confirmed: Int, overrun: Int) {
 
   expect broken.cuts == []
   for index in again.preamble.size..again.size() { broken.run(again.line(index)) }
-  expect broken.cuts == unbroken.cuts.last_items(broken.cuts.size)
+  expect broken.cuts == unbroken.cuts[skipped.cuts.size..]
   expect trusted.cuts.size + broken.cuts.size >= unbroken.cuts.size
 }
 
-test "wherever the sample is interrupted, a restart cuts the same part" {
-  sample = read(bracket)
+test "wherever a sample is interrupted, a restart cuts the same part" {
+  sample = read(each(bracket, plate))
   for confirmed in 0..sample.lines.size {
     for overrun in 0..=sample.lines.size - confirmed {
       expect_same_part(sample, confirmed, overrun)
