@@ -97,6 +97,9 @@ fn ModelMill.move_along(edit self, axes: Str, words: [Str]) {
 // Returns where the tool is in millimeters from the program's zero, such as "X10 Y10 Z2".
 pub fn ModelMill.position(self) -> Text { @describe(@at) }
 
+// Returns how far the tool is above the program's zero, in nanometers.
+pub fn ModelMill.height(self) -> Int { @at[2] - @zero(2) }
+
 fn ModelMill.describe(self, place: [Int; 3]) -> Text {
   List
     .filled_by(3, axis => "{"XYZ"[axis..axis + 1]}{F64(place[axis] - @zero(axis)) / 1e6}")

@@ -1,7 +1,9 @@
 import random
+import ./gcode
 import ./model_mill { ModelMill, top }
 import ./program { Draft, Height }
 import ./samples { bracket, plate, read }
+import ./settings { Settings }
 
 fn run_lines(edit mill: ModelMill, run: Script, count: Int) {
   for index in 0..count { mill.run(run.line(index)) }
@@ -111,6 +113,59 @@ test "wherever any program is interrupted, a restart cuts the same part" (seed: 
   sample = draft.finish(Height { amount: 5, units: :millimeters })
   for _ in 0..4 {
     expect_same_part(sample, rng.below(sample.lines.size), rng.below(20))
+  }
+}
+
+// Each row is a group of words that a line may have, and "" leaves that group out.
+const hole_words: List<List<Text>> = [
+  ["", "", "", "", "G80", "G0", "G1", "G2", "G81 Z-3 R2", "G82 Z-2 R10 P7", "G83 Z-8 R6 Q3"],
+  ["", "", "G90", "G91"],
+  ["", "", "G98", "G99"],
+  ["", "X1", "X-4 Y2", "Y3"],
+  ["", "", "", "Z-5", "Z10", "R10", "R1", "P90", "Q0.5", "G4"],
+  ["", "", "", "L0", "L1", "L3", "F0", "F60"],
+]
+
+// Returns a program that keeps its units and its offsets, and so always knows its position.
+fn draw_holes(seed: u64) -> Program {
+  var rng = random.new(seed), draft = Draft()
+  for line in ["G21 T1 M6", "G0 X0 Y0 Z10 F100"] { draft.add(line) }
+  for _ in 0..200 {
+    draft.add(hole_words.map(group => group[rng.below(group.size)]).join(" ")) catch _ {}
+  }
+
+  draft.add("M30")
+  draft.finish(Height { amount: 5, units: :millimeters })
+}
+
+test "among any holes, a restart is made just where the model allows, and drills the rest" (
+  seed: u64,
+) {
+  sample = draw_holes(seed)
+  var mill = ModelMill.left_drilling()
+  for line in preamble.lines(restart.beginning) { mill.run(line) }
+  mill.run(sample.lines[0])
+  for done in 2..sample.lines.size {
+    mill.run(sample.lines[done - 1])
+    is_allowed = mill.height() >= 5_000_000
+      and mill.in_force("motion") is "G0" | "G1"
+      and (mill.in_force("cycle") == "G80" or mill.at[2] == mill.starting_height)
+    point = restart.find(sample, done + 1)
+    expect (point.line == done + 1) == is_allowed
+    if not is_allowed { continue }
+
+    expect_same_part(sample, done, done % 4)
+    expect_acceptable(preamble.lines(point))
+  }
+}
+
+// A preamble keeps to the rules that a program has to.
+fn expect_acceptable(lines: [Text]) {
+  var settings = Settings {}
+  for line in lines {
+    block = gcode.parse(line)
+    settings.check(block)
+    settings = settings.after(block)
   }
 }
 
