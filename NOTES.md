@@ -40,7 +40,7 @@ None.
   G3 end a cycle before the rest of their line, as G80 does.
 - In G91, a line with L0 takes its step once.
 - A dwell has either P or X, and not both. An O number counts as another word on its line.
-- A refusal names an unknown code as it was written, but in capitals. That includes one with a
+- A refusal names an unknown code in capitals, with no leading zeros. That includes one with a
   fraction, such as G84.2, and a word with an unknown letter, such as A90.
 - A program is refused if it turns the spindle with no S, or moves in the same line as M6.
 - A program can't be replaced. Delete it first, or use another name.

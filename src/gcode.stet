@@ -130,10 +130,14 @@ pub table Unreadable | explanation: Str {
   semicolon          | "has something after a semicolon that isn't a comment in parentheses"
 }
 
-// A word that isn't in the subset, such as "G84" or "A90".
-pub data UnknownCode { word: Text }
+// A word that isn't in the subset, such as "G84" or "A90". It holds no text, since the proofs
+// about saved jobs need `parse` to return, which code that allocates may not.
+pub data UnknownCode { letter: u8, number: Number? }
 
-pub fn UnknownCode.explanation(self) -> Text { "has a code that the spool doesn't know: {@word}" }
+pub fn UnknownCode.explanation(self) -> Text {
+  digits = if @number is some(number) { number.text().without_trailing_zeros() } else { "" }
+  "has a code that the spool doesn't know: {Char(@letter.upper_ascii())}{digits}"
+}
 
 // ## Reading
 
@@ -259,14 +263,11 @@ fn Block.add_m_code(edit self, number: [u8]) {
 
 // Some mills have codes with a fraction, such as G84.2 for tapping.
 fn code_number(letter: u8, number: [u8]) -> Int {
-  whole(number) catch _ {
-    _ = decimal(number)  // This fails if it's no number at all.
-    fail unknown(letter, number)
-  }
+  whole(number) catch _ { fail UnknownCode { letter, number: decimal(number) } }
 }
 
 fn unknown(letter: u8, number: [u8]) -> UnknownCode {
-  UnknownCode { word: "{Char(letter.upper_ascii())}{number.utf8_lossy()}" }
+  UnknownCode { letter, number: decimal(number) catch _ { none } }
 }
 
 // `value` is none for a number that's out of range.

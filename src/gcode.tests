@@ -76,13 +76,16 @@ test "the refusal of an unknown code names it" {
     ("x1 g 74", "G74"),
     ("G18", "G18"),
     ("M98", "M98"),
-    ("M07", "M07"),
+    ("M07", "M7"),
+    ("M100", "M100"),
+    ("M0", "M0"),
+    ("K", "K"),
     ("A90", "A90"),
     ("X1e2", "E2"),
     ("G54.1", "G54.1"),
     ("G84.2", "G84.2"),
   ] {
-    expect parse(line) fails UnknownCode(code) and code.word == word
+    expect parse(line) fails UnknownCode(code) and code.explanation().ends_with(": {word}")
   }
 }
 
