@@ -9,6 +9,7 @@ pub fn lines(point: Point) -> List<Text> {
   claim every left: Settings { is_restored(restart.run(left, result), point.settings) }
   claim stays_clear(readings(result), point.settings)
   claim only_sets_up(readings(result))
+  claim every left: Settings { drills_nothing(left, readings(result)) }
 
   steps = blocks(point.settings)
   written = steps.map(block => write(block))
@@ -46,6 +47,7 @@ fn blocks(wanted: Settings) -> List<Block> {
   claim every left: Settings { is_restored(run(left, result), wanted) }
   claim stays_clear(result, wanted)
   claim only_sets_up(result)
+  claim every left: Settings { drills_nothing(left, result) }
 
   var steps: List<Block> = [
     usual_modes,
@@ -123,16 +125,16 @@ spec fn stays_clear(steps: [Block], wanted: Settings) -> Bool {
     and steps[0].z is none
     and steps[1] == Block { distance: :incremental, goes_home: true, z: 0 }
     and every at in 2..steps.size {
-      if steps[at].z is not none {
+      if moves_z(steps[at]) {
         steps[at].z == wanted.z and not crosses(steps[at]) and every later in at + 1..steps.size {
-          not crosses(steps[later]) and steps[later].z is none
+          not crosses(steps[later]) and not moves_z(steps[later])
         }
       }
     }
 }
 
-// These are the effects that `Settings` doesn't show. The four fixed modes come first, every move
-// but going home is a rapid, and nothing ends the program.
+// These are the effects that `Settings` doesn't show. The fixed modes and G80 come first, every
+// move but going home is a rapid, and nothing ends the program.
 spec fn only_sets_up(steps: [Block]) -> Bool {
   steps.first() is some(first)
     and first.xy_plane
@@ -140,15 +142,31 @@ spec fn only_sets_up(steps: [Block]) -> Bool {
     and first.no_canned_cycle
     and first.feed_per_minute
     and every step in steps {
-      step.ending is none
-        and step.i is none
-        and step.j is none
-        and step.r is none
-        and if step.x is not none or step.y is not none or step.z is not none {
-          step.goes_home or step.motion is some(:rapid)
-        }
+      only_sets_cycle(step)
+        or (step.ending is none
+          and step.cycle is none
+          and step.i is none
+          and step.j is none
+          and step.r is none
+          and if step.x is not none or step.y is not none or step.z is not none {
+            step.goes_home or step.motion is some(:rapid)
+          })
     }
 }
+
+// The mill may have been left in a cycle, where any X or Y would drill.
+spec fn drills_nothing(left: Settings, steps: [Block]) -> Bool {
+  every at in 0..steps.size { run(left, steps[..at]).hole_count(steps[at]) == 0 }
+}
+
+// Whether a line has a cycle's code and values, L0, and nothing else. Its Z and R aren't moves.
+spec fn only_sets_cycle(block: Block) -> Bool {
+  block.cycle is not none
+    and Block { ..block, cycle: none, z: none, r: none, dwell: none, peck: none }
+      == Block { repeats: 0 }
+}
+
+spec fn moves_z(block: Block) -> Bool { block.z is not none and not only_sets_cycle(block) }
 
 spec fn readings(written: [Text]) -> [Block] { written.map(line => restart.reading(line)) }
 
@@ -163,5 +181,6 @@ spec fn run(start: Settings, steps: [Block]) -> Settings {
 
 // Whether a line may move the tool sideways, as a tool change does.
 spec fn crosses(block: Block) -> Bool {
+  if only_sets_cycle(block) { return false }
   block.changes_tool or [block.x, block.y, block.i, block.j, block.r].any(word => word is not none)
 }

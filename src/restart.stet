@@ -42,6 +42,9 @@ pub fn find(program: Program, latest: Int) -> Point {
   claim result.settings == settings_after(program.lines[..result.line - 1])
   claim result.line == 1 or can_restart(result.settings, program.clearance)
 
+  // Inside a cycle, the tool is never at a lower R.
+  claim if result.settings.cycle is some(cycle) { result.settings.z == cycle.start }
+
   // No more is cut again than has to be.
   claim every done in result.line..latest {
     not can_restart(settings_after(program.lines[..done]), program.clearance)

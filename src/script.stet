@@ -1,7 +1,8 @@
 // The lines of one run of a job: a preamble, and then the program from a restart point on.
 import ./preamble
 import ./program { Program }
-import ./restart { Point }
+import ./restart { is_point_in, Point }
+import ./settings { Settings }
 
 pub type Script {
   pub readonly preamble: List<Text>,
@@ -24,6 +25,33 @@ pub fn Script.new(program: Program, from: Point) -> Script {
   claim is_script_for(result, program, from)
 
   Script { preamble: preamble.lines(from), program: program.lines, skipped: from.line - 1 }
+}
+
+// Whatever a mill was left in, it meets each line after a restart with the settings that an
+// unbroken run has there. So that line makes the same move, or drills the same holes.
+pub proof fn resumes_as_written(program: Program, from: Point, left: Settings, done: Int) {
+  require is_point_in(program, from) and 1 < from.line <= done + 1 <= program.lines.size
+
+  claim if preamble.lines(from) returns lead_in {
+    restart.run(left, lead_in + program.lines[from.line - 1..done])
+      == restart.run(Settings {}, program.lines[..done])
+  }
+
+  skipped = program.lines[..from.line - 1]
+  rest = program.lines[from.line - 1..done]
+  runs_in_turn(Settings {}, skipped, rest)
+  prove skipped + rest == program.lines[..done]
+  prove restart.run(Settings {}, skipped) == from.settings
+  if preamble.lines(from) returns lead_in {
+    runs_in_turn(left, lead_in, rest)
+    prove restart.run(left, lead_in) == from.settings
+  }
+}
+
+proof fn runs_in_turn(start: Settings, first: [Text], rest: [Text]) {
+  claim restart.run(start, first + rest) == restart.run(restart.run(start, first), rest)
+
+  if rest.size > 0 { runs_in_turn(start, first, rest[..rest.size - 1]) }
 }
 
 pub fn Script.size(self) -> Int {

@@ -185,6 +185,20 @@ pub table Mistake      | explanation: Str {
 }
 
 pub fn Settings.check(self, block: Block) {
+  // A hole is drilled at a known place and feed, and never leaves the tool down at its bottom.
+  claim if succeeds and @hole_count(block) > 0 {
+    @after(block).knows_position()
+      and @after(block).feed > 0
+      and @after(block).cycle is some(cycle)
+      and @after(block).z is some(z)
+      and cycle.bottom < z <= cycle.start
+  }
+
+  // In a cycle, nothing but a hole changes the tool's height.
+  claim if succeeds and @after(block).cycle is not none and @hole_count(block) == 0 {
+    @after(block).z == @z
+  }
+
   if block.dwells { return check_dwell(block) }
 
   modes = @before_moving(block)
