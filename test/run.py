@@ -67,6 +67,16 @@ def make_program(size):
     return lines + ["M30"]
 
 
+def make_holes(size):
+    """Each line drills 9,999 holes, and only each 100th goes back to the starting height."""
+    lines = ["G21 T1 M6", "G0 X0. Y0. Z5. F200. S900 M3", "G83 Z-8. R2. Q3. L0"]
+    for number in range(4, size):
+        retract = "G98" if number % 100 == 99 else "G99"
+        step = "-0.5001" if number % 2 else "0.5001"
+        lines.append(f"N{number} G91 {retract} X{step} Y{step} Q0.125 L9999")
+    return lines + ["M30"]
+
+
 def timed(label, work):
     began = time.monotonic()
     result = work()
@@ -90,10 +100,10 @@ def cut_with_small_buffer(name, job, lines):
     assert mill.ask(f"RECEIVED {len(lines) + 6}\nEXECUTED {len(lines) + 6}").startswith("DONE ")
 
 
-def cut_most_of(lines):
+def cut_most_of(job, name, lines):
     """Takes the whole program into one buffer, and confirms all but 150 lines, one by one."""
     mill = Client(f"MACHINE {token('mill0')} {1 << 30}")
-    assert mill.ask("READY 1") == f"JOB 1 large from=1 preamble=6 lines={len(lines) + 6}"
+    assert mill.ask(f"READY {job}") == f"JOB {job} {name} from=1 preamble=6 lines={len(lines) + 6}"
     assert list(mill.read_run(1, len(lines) + 6))[6:] == lines
     reports = [f"RECEIVED {n}\nEXECUTED {n}" for n in range(1, len(lines) + 6 - 149)]
     assert mill.ask("\n".join(reports + ["STOP"])) == "STOPPED"
@@ -143,7 +153,7 @@ try:
     assert ann.upload("wide", wide).endswith(" makes the program too big")
     assert timed("upload", lambda: ann.upload("large", large)) == f"OK {MAX_LINES}"
     assert ann.ask("QUEUE large mill0") == "OK 1"
-    timed("feed", lambda: cut_most_of(large))
+    timed("feed", lambda: cut_most_of(1, "large", large))
 
     server.kill()
     server.wait()
@@ -169,6 +179,21 @@ try:
         assert ann.ask(f"QUEUE small {name}") == f"OK {jobs[name]}"
     with ThreadPoolExecutor(len(MILLS)) as pool:
         list(pool.map(lambda name: cut_with_small_buffer(name, jobs[name], small), MILLS))
+
+    holes = make_holes(MAX_LINES)
+    assert timed("upload holes", lambda: ann.upload("holes", holes)) == f"OK {MAX_LINES}"
+    assert ann.ask("QUEUE holes mill0") == "OK 10"
+    timed("feed holes", lambda: cut_most_of(10, "holes", holes))
+    reply = timed("offer holes", lambda: ann.ask("OFFER 10"))
+    assert reply == "OK 12 run=1 line=999800 executed=999850"
+    preamble = [ann.read() for _ in range(12)]
+    assert preamble[7:9] == ["G0 X0. Y0.", "G0 G49 Z5. M9"]
+    assert preamble[9:] == ["G0 F200.", "G83 Z-8. R2. Q0.125 L0", "G91"]
+    assert timed("approve holes", lambda: ann.ask("APPROVE 10 1 999800")) == "OK"
+    mill = Client(f"MACHINE {token('mill0')} {1 << 20}")
+    assert mill.ask("READY 10") == "JOB 10 holes from=999800 preamble=12 lines=213"
+    assert list(mill.read_run(1, 213)) == preamble + holes[999_799:]
+    assert mill.ask("RECEIVED 213\nEXECUTED 213") == "DONE 10"
 
     server.terminate()
     assert server.wait(10) == 0
