@@ -67,6 +67,13 @@ Until then, `STATUS 1` shows the approved line, and `HOLD 1` takes the approval 
 **Move an undercutting tool, such as a T-slot cutter, clear of the part before you approve a
 restart.** Every preamble goes straight up from where the mill stopped.
 
+A job can restart between two holes, wherever the tool is at the cycle's starting height and the
+clearance or above. **G98 gives the closest restarts,** since each hole ends at that height. Under
+G99 with a lower R, a restart goes back to before that stretch of holes, and drills them again.
+
+Data that an earlier version saved still opens. To go back to a version without cycles, you need a
+copy of the data from before the upgrade.
+
 ### What to check on each mill
 
 - It takes the Fanuc-style codes that are listed under "The G-code".
@@ -75,6 +82,12 @@ restart.** Every preamble goes straight up from where the mill stopped.
 - `G91 G28 Z0.` raises the tool clear, and leaves the length offset in force.
 - G49 moves nothing.
 - M6 leaves the tool up, stops the spindle, and leaves the coolant and the length offset as they were.
+- **L0 drills nothing.** With the tool at Z10, `G81 Z-8. R2. L0` puts the cycle in force and moves
+  nothing, and the next hole under G98 ends at Z10. Every restart inside a cycle relies on this. With
+  X or Y, an L0 line moves across, by one step in G91.
+- G80 brings back the G0 or G1 from before the cycle, and changing straight to another cycle keeps
+  the starting height.
+- `P500` is half a second, and a G4 in a cycle drills nothing and leaves the cycle's P alone.
 
 Run each mill's first restart with no part on the table.
 
@@ -134,14 +147,30 @@ is interrupted, and the mill has to discard what's in its buffer.
     T M6  G43 H  G49               tools and their lengths
     S M3 M4 M5  M8 M9              spindle and coolant
     G91 G28 Z0 (or X0, Y0)         going home
-    G17 G40 G80 G94                accepted, and always in force
+    G81 G82 G83 G73 G85  G80       cycles, with Z R P Q L, and their end
+    G98 G99                        where a hole leaves the tool
+    G4 P500 (or G4 X0.5)           a dwell, with no other word but N
+    G17 G40 G94                    accepted, and always in force
     M2 M30                         the end, which is required
     N O % ; (comments)             N is sent on, and the rest are dropped
 
 A program has to give its units and load a tool before it moves, and give a feed rate and a position
 before it cuts. An O has to be its line's first word, and lines end with LF or CR LF. A `;` outside
 parentheses ends a block, so only blanks, more semicolons and comments in parentheses may follow it
-on its line. A refusal names the line. NOTES.md has the finer points.
+on its line. A refusal names the line, and any unknown code. NOTES.md has the finer points.
+
+G81 drills, G82 drills and dwells for P, G83 and G73 peck by Q, and G85 reams. Tapping is refused.
+
+- A line with a cycle's code drills a hole, and gives the bottom Z, the height R where feeding begins,
+  and its P or Q. Q is above zero, and P is 0 to 99999 milliseconds, with no point.
+- The starting height is the tool's Z when a cycle comes into force, and changing straight to another
+  cycle keeps it. R has to be above the bottom, and no higher than the starting height.
+- Each later line with X or Y drills another hole, and may change Z, R, P or Q from then on. A hole
+  leaves the tool at the starting height under G98, and at R under G99.
+- Z and R may only be given in G90. In G91, L1 to L9999 repeats a line's step and its hole. With L0, a
+  line does everything but drill. Z, R, P, Q and L need X, Y or a cycle's code on their line.
+- G80 ends the cycle and brings back the earlier G0, G1, G2 or G3. Any of those four also ends it.
+  Until then, M6, G28, I, J and a change of units, work offset or length offset are refused.
 
 A program may have a million lines and 48 MiB, and a line 1,024 bytes. The spool holds 10,000
 programs, all in memory, and 1,000 unfinished jobs for each machine. Saving a program of the largest
@@ -161,16 +190,24 @@ saved, so a slow or busy disk can pause it for seconds.
 - **A HOLD holds.** It only gets OK once the job that it names is saved as interrupted, with its
   progress and run number as they were. That job then waits, like any other restart.
 - **An approved point is the job's own.** Its settings are those that the earlier lines of that
-  job's program leave, and the tool is at that program's clearance or above, unless it's line 1. An
-  unfinished job's program never changes. The search gives the latest point that can be restored.
+  job's program leave, and the tool is at that program's clearance or above, unless it's line 1.
+  Inside a cycle, it's at the starting height. An unfinished job's program never changes. The search
+  gives the latest point that can be restored.
 - **A run** is that point's preamble, and then the job's program from that line. It's saved as begun
   before any of it is sent. On its mill's latest connection, a queued or approved job whose turn has
   come is only refused if a line doesn't fit the buffer, or if the run can't be saved.
-- **The preamble's text** leaves exactly the point's settings, whatever state the mill was in. It
-  raises the tool first, and lowers it only as its last move, to the restart's height. It makes no
-  cutting move, and never ends the program. For line 1 it leaves the units, the tool and X and Y to
-  the program. This rests on a check at run time: each of its lines is read back as it's written,
-  and if one differs, nothing is offered or begun.
+- **The preamble's text** leaves exactly the point's settings, whatever state the mill was in. That
+  includes G98 or G99, and any cycle with its values, its starting height and the move that G80 brings
+  back. It raises the tool first, and lowers it only as its last move, to the restart's height. It
+  makes no cutting move, drills no hole, and never ends the program. For line 1 it leaves the units,
+  the tool and X and Y to the program. This rests on a check at run time: each of its lines is read
+  back as it's written, and if one differs, nothing is offered or begun.
+- **The same holes.** After a restart past line 1, each of the program's lines is met with the same
+  position, cycle and other settings as in an unbroken run. Which holes a line then drills is only
+  tested.
+- **A hole ends above its bottom.** A hole that passes the check of a line has a known place and a
+  feed rate, and leaves the tool above its bottom and no higher than the starting height. That an
+  upload checks every line is only tested.
 - **The lines.** A mill's connection is given the run's lines in order, numbered, and once each.
   Nothing else that a run or a wait writes there begins with LINE.
 - **The buffer.** The lines that were sent and aren't confirmed as executed always fit the size in
@@ -194,8 +231,9 @@ program may change are proved, and are also checked on every save.
 
 ### Only tested
 
-- What each G-code does, against a separate model of a mill, which has to cut the same part after any
-  interruption.
+- What each G-code does, against a separate model of a mill, which has to cut the same part, and
+  drill the same holes, after any interruption.
+- That data from the version before cycles opens, and restarts its job from the approved line.
 - That a program is saved and written out as it was meant, with every word outside its parentheses
   but its O number, and which programs are refused.
 - That an offer shows the point and the preamble that its approval then sends.
