@@ -42,10 +42,7 @@ pub proof fn resumes_as_written(program: Program, from: Point, left: Settings, d
   runs_in_turn(Settings {}, skipped, rest)
   prove skipped + rest == program.lines[..done]
   prove restart.run(Settings {}, skipped) == from.settings
-  if preamble.lines(from) returns lead_in {
-    runs_in_turn(left, lead_in, rest)
-    prove restart.run(left, lead_in) == from.settings
-  }
+  if preamble.lines(from) returns lead_in { runs_in_turn(left, lead_in, rest) }
 }
 
 proof fn runs_in_turn(start: Settings, first: [Text], rest: [Text]) {
