@@ -1,7 +1,10 @@
 # Notes
 
 ## Open questions
-None.
+- Should a job restart after an M1 that came with the spindle or the coolant on? The spool can't see
+  the optional-stop switch, so it can't tell whether they're still on, and a guess could break rule 3.
+  For now it doesn't restart there until the program has set them again. It goes back to the M1 or
+  earlier, and cuts that stretch again.
 
 ## Rules that must always hold
 1. A restart never skips a line that the mill didn't confirm as executed.
@@ -19,6 +22,7 @@ None.
     program has it. A preamble drills none.
 12. Programs, jobs and approvals that an earlier version saved go on working, with the same restart
     lines.
+13. A run has every M0 and M1 from its restart line on, each in its place. A preamble has none.
 
 ## Other rules
 - Lines keep the numbers that they have in the uploaded file. They're sent in capitals, with their
@@ -39,10 +43,15 @@ None.
 - A line in a cycle may repeat the units, the work offset or the length offset that's in force. G0 to
   G3 end a cycle before the rest of their line, as G80 does.
 - In G91, a line with L0 takes its step once.
-- A dwell has either P or X, and not both. An O number counts as another word on its line.
+- A dwell has either P or X, and not both. An O number counts as another word on its line, and on a
+  stop's.
+- After an M1, a spindle that was turning is unknown until M3, M4, M5, M6 or M0, and coolant that was
+  on is unknown until M8, M9 or M0. No restart is made while either is unknown.
+- A program may cut after a stop without turning the spindle on again, as it may after M5.
 - A refusal names an unknown code in capitals, with no leading zeros. That includes one with a
   fraction, such as G84.2, and a word with an unknown letter, such as A90.
-- A program is refused if it turns the spindle with no S, or moves in the same line as M6.
+- A program is refused if it turns the spindle with no S, or moves in the same line as M6. That
+  includes S0 while an M1 may have left the spindle turning.
 - A program can't be replaced. Delete it first, or use another name.
 - An interrupted job holds up its machine's queue until it's finished or canceled.
 - A mill is told WAIT once. Another READY for the job that it waits for gets no reply.
@@ -57,8 +66,8 @@ None.
 - A run has begun once it's being saved, a moment before its JOB line. A READY or a NEXT that crosses
   with that gets `ERR order`, and interrupts the job. No line is sent if it arrives during the save.
 - A STOP or a SPACE that arrives during a write takes effect once the mill has read that write.
-- A mill may stay silent for as long as a cut takes. It's disconnected if it stops for a minute in
-  the middle of a report, or reads nothing for a minute while a write to it waits.
+- A mill may stay silent for as long as a cut or a pause takes. It's disconnected if it stops for a
+  minute in the middle of a report, or reads nothing for a minute while a write to it waits.
 - An operator is disconnected after 15 silent minutes, even in an upload, and after a line that isn't
   a command or is too long.
 - A run doesn't begin if one of its lines is longer than the mill's buffer.
