@@ -62,6 +62,11 @@ pub table Coolant | code: Str {
   off             | "M9"
 }
 
+// A pause, until the mill's start button is pressed.
+pub table Stop | code: Str {
+  always       | "M0"
+}
+
 pub table Ending | code: Str {
   end            | "M2"
   rewind         | "M30"
@@ -109,6 +114,7 @@ pub data Block {
   changes_tool: Bool = false,   // M6
   spindle: Spindle? = none,
   coolant: Coolant? = none,
+  stop: Stop? = none,
   ending: Ending? = none,
 }
 
@@ -124,6 +130,7 @@ pub table Unreadable | explanation: Str {
   number             | "has a number that's missing, out of range or finer than 0.0001"
   dwell_time         | "needs P to be 0 to 99999 milliseconds, with no point"
   numbered_dwell     | "has an O number beside a dwell"
+  numbered_stop      | "has an O number beside M0 or M1"
   repeat             | "says the same kind of thing twice"
   letter_o           | "has a letter O after another word, perhaps for a zero"
   line_break         | "has a line break that's only a CR"
@@ -178,6 +185,7 @@ pub fn parse(line: [u8]) -> Block {
 
   check_block_end(rest)
   if has_program_number and block.dwells { fail Unreadable.numbered_dwell }
+  if has_program_number and block.stop is not none { fail Unreadable.numbered_stop }
   block
 }
 
@@ -249,6 +257,7 @@ fn Block.add_g_code(edit self, number: [u8]) {
 
 fn Block.add_m_code(edit self, number: [u8]) {
   match code_number('m', number) {
+    0 => set_once(edit @stop, Stop.always)
     2 => set_once(edit @ending, Ending.end)
     3 => set_once(edit @spindle, Spindle.forward)
     4 => set_once(edit @spindle, Spindle.backward)
@@ -333,6 +342,7 @@ pub fn Block.text(self) -> Text {
   if @changes_tool { add(edit line, "M6") }
   if @spindle is some(spindle) { add(edit line, spindle.code) }
   if @coolant is some(coolant) { add(edit line, coolant.code) }
+  if @stop is some(stop) { add(edit line, stop.code) }
   if @ending is some(ending) { add(edit line, ending.code) }
   line
 }

@@ -10,6 +10,8 @@ test "a line is sent in capitals, without comments, and with a point in each len
     ("(a; b) G20 M4 (é)", "G20 M4"),
     ("M5 M9 M30", "M5 M9 M30"),
     ("M2", "M2"),
+    ("M00 (clear the chips)", "M0"),
+    ("m0 n5;", "N5 M0"),
     ("n5 g04 p0500", "N5 G4 P500"),
     ("X2 G4", "G4 X2."),
     ("G98 G83 X10 Y10 Z-8 R2 Q3 F100", "G98 G83 X10. Y10. Z-8. R2. Q3. F100."),
@@ -51,7 +53,9 @@ test "a line outside the subset is refused" {
     ("G4 P-1", :dwell_time),
     ("G4 P100000", :dwell_time),
     ("O7 G4 P1", :numbered_dwell),
+    ("O7 M0", :numbered_stop),
     ("G4 G4 P1", :repeat),
+    ("M0 M00", :repeat),
     ("X1 X2", :repeat),
     ("G0 G1", :repeat),
     ("G20 G21", :repeat),
@@ -78,7 +82,7 @@ test "the refusal of an unknown code names it" {
     ("M98", "M98"),
     ("M07", "M7"),
     ("M100", "M100"),
-    ("M0", "M0"),
+    ("M0.1", "M0.1"),
     ("K", "K"),
     ("A90", "A90"),
     ("X1e2", "E2"),

@@ -4,7 +4,7 @@
 pub data ModelMill {
   modes: Map<Text, Text> = Map(),  // The last word of each kind, such as "units" => "G21".
   at: [Int; 3] = [0, 0, top],  // In nanometers, from the mill's own origin.
-  cuts: List<Text> = [],  // Each cutting move or dwell, with all that was in force for it.
+  cuts: List<Text> = [],  // Each cutting move, dwell or pause, with all that was in force for it.
   holes: List<Text> = [],  // The bottom of each hole, such as "X10 Y10 Z-8". Each is a cut too.
   starting_height: Int = 0,
 }
@@ -45,6 +45,8 @@ pub fn ModelMill.run(edit self, line: Str) {
     return
   }
 
+  if words.has("M0") { @pause(line) }
+
   for word in words {
     if kind_of(word) != "" { @modes[kind_of(word)] = word }
   }
@@ -67,6 +69,12 @@ pub fn ModelMill.run(edit self, line: Str) {
   if @at != from and @mode("motion") != "G0" and not words.has("G28") {
     @cuts.push("{from} to {@at} by {line} with {@mode("motion")} {@in_force(used_to_cut)}")
   }
+}
+
+fn ModelMill.pause(edit self, line: Str) {
+  @cuts.push("{line} at {@at}")
+  @modes["spindle"] = "M5"
+  @modes["coolant"] = "M9"
 }
 
 const used_to_cut = "units tool F S spindle coolant"

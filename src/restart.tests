@@ -42,3 +42,11 @@ test "a restart isn't made while G80 would bring back an arc" {
   holes = "G21 T1 M6\nG0 X0 Y0 Z5 F50\nG2 I4\nG81 Z-1 R1\nX5\nG80\nG0\nM2"
   expect restart_lines(holes, "5mm") == [1, 1, 3, 3, 3, 3, 3, 8]
 }
+
+test "a restart is made at M0 with the spindle and the coolant on, and after it with both off" {
+  paused = read("G21 T1 M6\nG0 X0 Y0 Z5 S900 M3\nM8\nM0\nM30")
+  expect find(paused, 4)
+    is Point { line: 4, settings: Settings { spindle: :forward, coolant: :on, .. } }
+  expect find(paused, 5)
+    is Point { line: 5, settings: Settings { spindle: :stopped, coolant: :off, .. } }
+}

@@ -82,6 +82,7 @@ const repertoire: List<Text> = [
   "M6",
   "G4 P500",
   "G4 X1.5",
+  "M0",
   "G90 G81 X2 Y2 Z-1 R0.2",
   "G90 G99 G82 Z-2 R5 P200",
   "G90 G98 G83 Y6 Z-3 R0.1 Q0.5 L0",

@@ -3,7 +3,7 @@ must only panic explicitly
 
 import ./gcode {
   Block, Coolant, CycleKind, Distance, FeedRate, Length, Milliseconds, Motion, Peck, Repeats,
-  Retract, Slot, Speed, Spindle, Units, WorkOffset,
+  Retract, Slot, Speed, Spindle, Stop, Units, WorkOffset,
 }
 
 // A program begins with `Settings {}`. None means that the lines so far don't tell, except in
@@ -47,6 +47,7 @@ pub fn Settings.after(self, block: Block) -> Settings {
   claim never panics
 
   if block.dwells { return self }  // Its X is a time.
+  if block.stop is some(stop) { return @after_stop(stop) }
 
   var next = @before_moving(block)
   if next.cycle is some(cycle) {
@@ -69,6 +70,12 @@ pub fn Settings.after(self, block: Block) -> Settings {
   }
 
   next
+}
+
+fn Settings.after_stop(self, stop: Stop) -> Settings {
+  match stop {
+    :always => Settings { ..self, spindle: :stopped, coolant: :off }
+  }
 }
 
 // Returns how many holes a line drills.
@@ -172,6 +179,7 @@ pub table Mistake      | explanation: Str {
   unknown_start        | "cuts from a position that the program hasn't given"
   lost_position        | "steps from an unknown position, or out of range"
   unclear_dwell        | "has to write G4 with either P or an X that isn't negative, and no other word but N"
+  crowded_stop         | "has to write M0 or M1 with no other word but N"
   stray_cycle_word     | "has P, Q or L outside a cycle"
   cycle_and_its_end    | "has a cycle's code with G80, G0, G1, G2 or G3"
   not_in_cycle         | "has M6, G28, I or J in a cycle"
@@ -199,6 +207,7 @@ pub fn Settings.check(self, block: Block) {
     @after(block).z == @z
   }
 
+  if block.stop is not none { return check_stop(block) }
   if block.dwells { return check_dwell(block) }
 
   modes = @before_moving(block)
@@ -230,6 +239,10 @@ pub fn Settings.check(self, block: Block) {
   } else if not in_cycle and (has_axis or has_arc_word) {
     check_move(block, modes, @after(block))
   }
+}
+
+fn check_stop(block: Block) {
+  if block != (Block { label: block.label, stop: block.stop }) { fail Mistake.crowded_stop }
 }
 
 fn check_dwell(block: Block) {

@@ -209,3 +209,15 @@ test "a line that breaks a cycle's rules is refused" {
     expect run(lines) fails Mistake(found) and found == mistake
   }
 }
+
+// ## Stops
+
+test "M0 does what M5 and M9 do, whatever is in force" {
+  before = each("", "{ready} M8", "{ready}\nG91 M4", "{ready}\nG2 X20 I5", "{pecking} G99 M8")
+  expect run("{before}\n{each("M0", "N7 M0")}") == run("{before}\nM5 M9")
+}
+
+test "a stop has no other word but N" {
+  words = each("X1", "Z1", "G0", "G17", "G80", "G4 P5", "F9", "S9", "T2", "M5", "M6", "M9", "M30")
+  expect run("{each(ready, pecking)}\nM0 {words}") fails Mistake(:crowded_stop)
+}
