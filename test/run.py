@@ -109,12 +109,16 @@ def cut_most_of(job, name, lines):
     assert mill.ask("\n".join(reports + ["STOP"])) == "STOPPED"
 
 
-def restart_from_old_data():
+def start_on_old_data(name):
+    os.mkdir(name, 0o700)
+    with zipfile.ZipFile(Path(__file__).with_name(f"{name}.zip")) as saved:
+        saved.extractall(name)
+    return start_server(name)
+
+
+def restart_from_data_before_cycles():
     """The last version without cycles saved README.md's slot job, approved at line 3."""
-    os.mkdir("old", 0o700)
-    with zipfile.ZipFile(Path(__file__).with_name("data_before_cycles.zip")) as saved:
-        saved.extractall("old")
-    server = start_server("old")
+    server = start_on_old_data("data_before_cycles")
     try:
         ann = Client(f"OPERATOR {token('ann')}")
         assert ann.ask("STATUS 1") == (
@@ -134,6 +138,28 @@ def restart_from_old_data():
         server.wait()
 
 
+def restart_from_data_before_stops():
+    """The last version without stops saved two approved jobs, and sent just these runs for them."""
+    server = start_on_old_data("data_before_stops")
+    try:
+        opening = ["G17 G40 G80 G94", "G91 G28 Z0.", "M5", "G98 M9", "G0 G21 G49 G54 G90", "T1 M6"]
+        idle = Client(f"MACHINE {token('mill0')} 256")
+        assert idle.ask("READY 1") == "JOB 1 row from=3 preamble=10 lines=14"
+        assert list(idle.read_run(1, 14)) == opening + [
+            *["S0 T1 M5", "G0 X0. Y0.", "G0 G49 Z10. M9", "G0 G90 F0."],
+            *["S900 M4 M8", "G81 Z-8. R2. F100.", "X20.", "M30"],
+        ]
+        drilling = Client(f"MACHINE {token('mill1')} 256")
+        assert drilling.ask("READY 2") == "JOB 2 row from=5 preamble=12 lines=14"
+        assert list(drilling.read_run(1, 14)) == opening + [
+            *["S900 T1 M4", "G0 X0. Y0.", "G0 G49 Z10. M8", "G0 F100.", "G81 Z-8. R2. L0", "G90"],
+            *["X20.", "M30"],
+        ]
+    finally:
+        server.kill()
+        server.wait()
+
+
 def exit_code_with(machines):
     settings = {**os.environ, "OPERATORS": f"ann:{token('ann')}", "MACHINES": machines}
     command = [os.environ["PROGRAM"], "--listen", f"127.0.0.1:{PORT}"]
@@ -142,7 +168,8 @@ def exit_code_with(machines):
 
 assert exit_code_with(f"mill:{token('ann')}") == 2
 assert exit_code_with(f"old mill:{token('mill')}") == 2
-restart_from_old_data()
+restart_from_data_before_cycles()
+restart_from_data_before_stops()
 
 server = start_server()
 try:
