@@ -65,6 +65,7 @@ pub table Coolant | code: Str {
 // A pause, until the mill's start button is pressed.
 pub table Stop | code: Str {
   always       | "M0"
+  optional     | "M1"  // only if a switch on the mill's panel is on
 }
 
 pub table Ending | code: Str {
@@ -258,6 +259,7 @@ fn Block.add_g_code(edit self, number: [u8]) {
 fn Block.add_m_code(edit self, number: [u8]) {
   match code_number('m', number) {
     0 => set_once(edit @stop, Stop.always)
+    1 => set_once(edit @stop, Stop.optional)
     2 => set_once(edit @ending, Ending.end)
     3 => set_once(edit @spindle, Spindle.forward)
     4 => set_once(edit @spindle, Spindle.backward)

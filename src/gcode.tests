@@ -12,6 +12,7 @@ test "a line is sent in capitals, without comments, and with a point in each len
     ("M2", "M2"),
     ("M00 (clear the chips)", "M0"),
     ("m0 n5;", "N5 M0"),
+    ("N80 M01", "N80 M1"),
     ("n5 g04 p0500", "N5 G4 P500"),
     ("X2 G4", "G4 X2."),
     ("G98 G83 X10 Y10 Z-8 R2 Q3 F100", "G98 G83 X10. Y10. Z-8. R2. Q3. F100."),
@@ -56,6 +57,7 @@ test "a line outside the subset is refused" {
     ("O7 M0", :numbered_stop),
     ("G4 G4 P1", :repeat),
     ("M0 M00", :repeat),
+    ("M0 M1", :repeat),
     ("X1 X2", :repeat),
     ("G0 G1", :repeat),
     ("G20 G21", :repeat),

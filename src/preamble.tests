@@ -30,6 +30,8 @@ test "as text, a preamble restores the settings too" (left: Settings, given: Set
     ..given,
     units: given.units else :inches,
     motion: if given.motion.is_arc() { :straight } else { given.motion },
+    spindle: given.spindle else :backward,
+    coolant: given.coolant else :on,
     tool: given.tool else 1,
     next_tool: given.next_tool else 2,
     x: given.x else 1.5,

@@ -106,11 +106,15 @@ spec fn is_raised(settings: Settings, clearance: Height) -> Bool {
 
 // Most mills refuse G2 or G3 without a move, so a preamble can't leave one of those in force.
 // A cycle can only be put back with the tool at its starting height, since no word gives that.
+// After an M1, a guess at the spindle or the coolant could start one that had stopped, or cut
+// without one that hadn't.
 pub fn is_restorable(settings: Settings) -> Bool {
   settings.knows_position()
     and settings.units is not none
     and settings.tool is not none
     and settings.next_tool is not none
+    and settings.spindle is not none
+    and settings.coolant is not none
     and not settings.motion.is_arc()
     and if settings.cycle is some(cycle) { settings.z == cycle.start } else { true }
 }

@@ -45,8 +45,23 @@ test "a restart isn't made while G80 would bring back an arc" {
 
 test "a restart is made at M0 with the spindle and the coolant on, and after it with both off" {
   paused = read("G21 T1 M6\nG0 X0 Y0 Z5 S900 M3\nM8\nM0\nM30")
-  expect find(paused, 4)
-    is Point { line: 4, settings: Settings { spindle: :forward, coolant: :on, .. } }
-  expect find(paused, 5)
-    is Point { line: 5, settings: Settings { spindle: :stopped, coolant: :off, .. } }
+  (at, past) = (find(paused, 4), find(paused, 5))
+  expect at.line == 4 and at.settings.spindle == :forward and at.settings.coolant == :on
+  expect past.line == 5 and past.settings.spindle == :stopped and past.settings.coolant == :off
+}
+
+test "after M1, a restart goes back to it until the spindle and the coolant are known again" {
+  for (before, later, lines) in [
+    ("M5 M9", "X1\nX2", [5, 6, 7]),
+    ("M3 M9", "X1\nM3", [4, 4, 7]),
+    ("M5 M8", "M3\nM9", [4, 4, 7]),
+    ("M4 M8", "M5\nM8", [4, 4, 7]),
+    ("M3 M8", "M8\nS500", [4, 4, 4]),
+    ("M3 M8", "M1\nM0", [4, 4, 7]),
+    ("M3 M9", "M6\nX0 Y0 Z5", [4, 4, 7]),
+    ("M3 M8", "M6\nX0 Y0 Z5 M3", [4, 4, 4]),
+  ] {
+    source = "G21 T1 M6\nG0 X0 Y0 Z5 S900\n{before}\nM1\n{later}\nM30"
+    expect restart_lines(source, "5mm")[4..] == lines
+  }
 }

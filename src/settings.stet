@@ -16,8 +16,8 @@ pub data Settings {
   motion: Motion = :rapid,  // In a cycle, this is the one that G80 brings back.
   feed: FeedRate = 0,
   speed: Speed = 0,
-  spindle: Spindle = :stopped,
-  coolant: Coolant = :off,
+  spindle: Spindle? = :stopped,
+  coolant: Coolant? = :off,
   tool: Slot? = none,       // the one in the spindle
   next_tool: Slot? = none,  // the one that M6 would load
   x: Length? = none,
@@ -75,6 +75,12 @@ pub fn Settings.after(self, block: Block) -> Settings {
 fn Settings.after_stop(self, stop: Stop) -> Settings {
   match stop {
     :always => Settings { ..self, spindle: :stopped, coolant: :off }
+    // The spool can't see the switch, so it only knows about what was already off.
+    :optional => Settings {
+      ..self,
+      spindle: if @spindle is some(:stopped) { @spindle } else { none },
+      coolant: if @coolant is some(:off) { @coolant } else { none },
+    }
   }
 }
 
@@ -229,7 +235,7 @@ pub fn Settings.check(self, block: Block) {
   if has_arc_word and (block.goes_home or not modes.motion.is_arc()) { fail Mistake.stray_arc_word }
   if block.changes_tool and (has_axis or has_arc_word) { fail Mistake.change_while_moving }
   if block.changes_tool and modes.tool is none { fail Mistake.no_next_tool }
-  if modes.spindle is not :stopped and modes.speed == 0 { fail Mistake.no_speed }
+  if modes.spindle is not some(:stopped) and modes.speed == 0 { fail Mistake.no_speed }
   if modes.feed != 0 and modes.units is none { fail Mistake.no_units }
 
   if block.goes_home {

@@ -60,7 +60,8 @@ test "the position is followed exactly, and forgotten when it can't be known" {
 }
 
 test "a tool change stops the spindle, and a change of units drops the feed rate" {
-  expect run("{ready}\nT2 M6") is Settings { tool: some(2), spindle: :stopped, speed: 900, .. }
+  expect run("{ready}\nT2 M6")
+    is Settings { tool: some(2), spindle: some(:stopped), speed: 900, .. }
   expect run("{ready}\nG20").feed == 0
   expect run("{ready}\nF4 G20").feed == 4
 }
@@ -217,7 +218,20 @@ test "M0 does what M5 and M9 do, whatever is in force" {
   expect run("{before}\n{each("M0", "N7 M0")}") == run("{before}\nM5 M9")
 }
 
+test "M1 makes a turning spindle and running coolant unknown, and changes nothing else" {
+  before = each(ready, "{ready}\nG91 M4", "{ready}\nG2 X20 I5", "{pecking} G99")
+  expect run("{before}\nM8\nM1") == Settings { ..run(before), spindle: none, coolant: none }
+  expect run("{before}\nM1") == Settings { ..run(before), spindle: none }
+  expect run("{before}\nM5 M8\nM1") == Settings { ..run("{before}\nM5"), coolant: none }
+  expect run("{before}\nM5\nM1") == run("{before}\nM5")
+}
+
+test "S0 is refused while M1 may have left the spindle turning" {
+  expect run("{ready}\nM1\nS0") fails Mistake(:no_speed)
+  expect run("{ready}\n{each("M0", "M1\nM5", "M5\nM1")}\nS0").speed == 0
+}
+
 test "a stop has no other word but N" {
   words = each("X1", "Z1", "G0", "G17", "G80", "G4 P5", "F9", "S9", "T2", "M5", "M6", "M9", "M30")
-  expect run("{each(ready, pecking)}\nM0 {words}") fails Mistake(:crowded_stop)
+  expect run("{each(ready, pecking)}\n{each("M0", "M1")} {words}") fails Mistake(:crowded_stop)
 }
