@@ -7,6 +7,7 @@ pub data ModelMill {
   cuts: List<Text> = [],  // Each cutting move, dwell or pause, with all that was in force for it.
   holes: List<Text> = [],  // The bottom of each hole, such as "X10 Y10 Z-8". Each is a cut too.
   starting_height: Int = 0,
+  optional_stop: Bool = false,  // The switch on the panel.
 }
 
 pub const top = 20_000_000_000_000
@@ -45,7 +46,7 @@ pub fn ModelMill.run(edit self, line: Str) {
     return
   }
 
-  if words.has("M0") { @pause(line) }
+  if words.has("M0") or (words.has("M1") and @optional_stop) { @pause(line) }
 
   for word in words {
     if kind_of(word) != "" { @modes[kind_of(word)] = word }

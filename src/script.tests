@@ -5,24 +5,28 @@ import ./program { Draft, Height }
 import ./samples { bracket, plate, read }
 import ./settings { Settings }
 
-fn run_lines(edit mill: ModelMill, run: Script, count: Int) {
-  for index in 0..count { mill.run(run.line(index)) }
+// The bits of `flips` say, over and over, at which of the program's lines the optional stop is on.
+fn run_lines(edit mill: ModelMill, run: Script, flips: u64, end: Int, first: Int = 0) {
+  for index in first..end {
+    mill.optional_stop = ((flips >> (run.program_line(index) % 64)) & 1) == 1
+    mill.run(run.line(index))
+  }
 }
 
 // Interrupts the program after `confirmed` lines, when the mill has really done `overrun` more, and
 // expects the restart to finish the part just as an unbroken run would.
-fn expect_same_part(sample: Program, confirmed: Int, overrun: Int) {
+fn expect_same_part(sample: Program, confirmed: Int, overrun: Int, flips: u64 = 0) {
   whole = Script(sample, restart.beginning)
   var unbroken = ModelMill {}, broken = ModelMill {}
-  run_lines(edit unbroken, whole, whole.size())
-  run_lines(edit broken, whole, min(whole.preamble.size + confirmed + overrun, whole.size()))
+  run_lines(edit unbroken, whole, flips, whole.size())
+  run_lines(edit broken, whole, flips, min(whole.preamble.size + confirmed + overrun, whole.size()))
 
   var trusted = ModelMill {}
-  run_lines(edit trusted, whole, whole.preamble.size + confirmed)
+  run_lines(edit trusted, whole, flips, whole.preamble.size + confirmed)
 
   again = Script(sample, restart.find(sample, confirmed + 1))
   var skipped = ModelMill {}
-  run_lines(edit skipped, whole, whole.preamble.size + again.skipped)
+  run_lines(edit skipped, whole, flips, whole.preamble.size + again.skipped)
 
   broken.cuts = []
   for line in again.preamble {
@@ -32,7 +36,7 @@ fn expect_same_part(sample: Program, confirmed: Int, overrun: Int) {
   }
 
   expect broken.cuts == []
-  for index in again.preamble.size..again.size() { broken.run(again.line(index)) }
+  run_lines(edit broken, again, flips, again.size(), first: again.preamble.size)
   expect broken.cuts == unbroken.cuts[skipped.cuts.size..]
   expect trusted.cuts.size + broken.cuts.size >= unbroken.cuts.size
 }
@@ -83,6 +87,7 @@ const repertoire: List<Text> = [
   "G4 P500",
   "G4 X1.5",
   "M0",
+  "M1",
   "G90 G81 X2 Y2 Z-1 R0.2",
   "G90 G99 G82 Z-2 R5 P200",
   "G90 G98 G83 Y6 Z-3 R0.1 Q0.5 L0",
@@ -101,7 +106,7 @@ const repertoire: List<Text> = [
   "(a comment)",
 ]
 
-test "wherever any program is interrupted, a restart cuts the same part" (seed: u64) {
+test "wherever any program is interrupted, a restart cuts the same part" (seed: u64, flips: u64) {
   var rng = random.new(seed), draft = Draft()
   for line in ["G21", "T1 M6"] { draft.add(line) }
 
@@ -113,7 +118,7 @@ test "wherever any program is interrupted, a restart cuts the same part" (seed: 
   draft.add("M30")
   sample = draft.finish(Height { amount: 5, units: :millimeters })
   for _ in 0..4 {
-    expect_same_part(sample, rng.below(sample.lines.size), rng.below(20))
+    expect_same_part(sample, rng.below(sample.lines.size), rng.below(20), flips)
   }
 }
 
@@ -174,4 +179,52 @@ test "restoring G98 or G99 doesn't make a run need a larger buffer" {
   small = read("G21 T1 M6\nG0 X0 Y0 Z5\n{each("G98", "G99")}\nM30")
   expect Script(small, restart.beginning).longest_line() == room_for("G17 G40 G80 G94")
   expect Script(small, restart.find(small, 4)).longest_line() == room_for("G0 G21 G49 G54 G90")
+}
+
+const around_stops: List<Text> = [
+  "M0",
+  "M1",
+  "N7 M1",
+  "M3",
+  "M4",
+  "M5",
+  "M8",
+  "M9",
+  "M3 M8",
+  "M5 M9",
+  "S500",
+  "X1",
+  "Y2",
+  "G81 Z-8 R2",
+  "G80",
+  "G80 T2 M6\nG0 X0 Y0 Z10",
+]
+
+test "among any stops, a restart is made just where the switch makes no difference" (
+  seed: u64,
+  flips: u64,
+) {
+  var rng = random.new(seed), source = "G21 T1 M6\nG0 X0 Y0 Z10 F100 S900\n"
+  for _ in 0..30 { source.add("{around_stops[rng.below(around_stops.size)]}\n") }
+  sample = read("{source}M30")
+
+  var pausing = ModelMill { optional_stop: true }, passing = ModelMill {}
+  for line in preamble.lines(restart.beginning) + sample.lines[..1] {
+    pausing.run(line)
+    passing.run(line)
+  }
+
+  for done in 2..sample.lines.size {
+    pausing.run(sample.lines[done - 1])
+    passing.run(sample.lines[done - 1])
+    is_allowed = pausing.modes == passing.modes and passing.at[2] != top
+    point = restart.find(sample, done + 1)
+    expect (point.line == done + 1) == is_allowed
+    expect_same_part(sample, done, done % 4, flips)
+    if not is_allowed { continue }
+
+    var restored = ModelMill.left_drilling()
+    for line in preamble.lines(point) { restored.run(line) }
+    expect restored.in_force("S spindle coolant") == passing.in_force("S spindle coolant")
+  }
 }
