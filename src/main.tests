@@ -6,7 +6,7 @@ import server/scenarios {
 import ./day { Day, Event }
 import ./model_mill { ModelMill }
 import ./rehearsal { Aside, Mishap, Rehearsal, Step }
-import ./samples { bracket, plate, plate_with, slot }
+import ./samples { bracket, pair, plate, plate_with, slot }
 import ./shop { connect_mill, receive, send, shop_settings, sign_in }
 
 with scenarios
@@ -955,15 +955,19 @@ fn stop_and_offer(done: Int, line: Int) -> List<Text> {
   offer[1..]
 }
 
-// Approves job 1's restart, and returns the holes that its run drills after a power cut.
-fn holes_from(line: Int, preamble: [Text]) -> List<Text> {
+// Approves job 1's restart, and returns its run after a power cut.
+fn run_from(line: Int, preamble: [Text]) -> List<Text> {
   expect send("ann", "APPROVE 1 1 {line}") == "OK"
   power_loss()
   start([])
   connect_mill("again")
   run = lines_in(send("again", "READY 1"))
   expect run[..preamble.size] == preamble
-  mill_after(run).holes
+  run
+}
+
+fn holes_from(line: Int, preamble: [Text]) -> List<Text> {
+  mill_after(run_from(line, preamble)).holes
 }
 
 test "a restart between two holes restores the cycle, and drills only the holes that are left" {
@@ -1031,6 +1035,97 @@ test "a restart after a dwell or L0 has the cycle's own P, and the tool where it
     expect mill_after(run[..10]).holes == ["X10 Y10 Z-8"]
     mill = mill_after(stop_and_offer(4, 5))
     expect mill.position() == position and mill.in_force("cycle P retract") == "G82 P200 {retract}"
+  })
+}
+
+// ## Stops
+
+const pair_as_sent: List<Text> = [
+  "G21 T1 M6",
+  "G0 X0. Y0. Z10. S900 M3 M8",
+  "G81 Z-8. R2. F100.",
+  "M0",
+  "M3 M8",
+  "X20.",
+  "G80 M5 M9",
+  "N80 M1",
+  "T2 M6",
+  "M30",
+]
+
+test "stops are sent in their places, and drill nothing in a cycle" {
+  with_server(() => {
+    run = begin_plate(pair)
+    expect run[6..] == pair_as_sent
+    expect mill_after(run).holes == ["X0 Y0 Z-8", "X20 Y0 Z-8"]
+  })
+}
+
+test "a pause holds back no lines, and the job is running for as long as it lasts" {
+  with_server(() => {
+    expect send("ann", "UPLOAD pair 5mm\n{pair}\nEND\nQUEUE pair mill") == "OK 10\nOK 1"
+    connect_mill("mill", 256)
+    expect lines_in(send("mill", "READY 1"))[6..] == pair_as_sent
+    expect send("mill", "RECEIVED 16\nEXECUTED 9") == ""
+    wait(2h)
+    expect status(1) == "running received=10 executed=3"
+    expect send("mill", "EXECUTED 16") == "DONE 1"
+  })
+}
+
+test "a stop that wasn't confirmed is sent again, with the spindle and the coolant on before it" {
+  with_server(() => {
+    _ = begin_plate(pair)
+    preamble = stop_and_offer(3, 4)
+    expect mill_after(preamble).in_force("S spindle coolant") == "S900 M3 M8"
+    expect run_from(4, preamble) == preamble + pair_as_sent[3..]
+  })
+}
+
+test "a restart just after M0 leaves the spindle and the coolant off, and doesn't pause again" {
+  with_server(() => {
+    _ = begin_plate(pair)
+    preamble = stop_and_offer(4, 5)
+    mill = mill_after(preamble)
+    expect mill.position() == "X0 Y0 Z10"
+    expect mill.in_force("cycle S spindle coolant") == "G81 S900 M5 M9"
+
+    run = run_from(5, preamble)
+    expect not run.has("M0") and run == preamble + pair_as_sent[4..]
+    expect mill_after(run).holes == ["X20 Y0 Z-8"]
+  })
+}
+
+test "a restart is made just after an M1 that came with the spindle and the coolant off" {
+  with_server(() => {
+    _ = begin_plate(pair)
+    mill = mill_after(stop_and_offer(8, 9))
+    expect mill.position() == "X20 Y0 Z10"
+    expect mill.in_force("tool cycle spindle coolant") == "T1 G80 M5 M9"
+  })
+}
+
+test "a restart just after an M1 that may have stopped the spindle is neither offered nor approved" {
+  with_server(() => {
+    _ = begin_plate(pair.replace("M00", "M01"))
+    preamble = stop_and_offer(4, 4)
+    expect send("ann", "APPROVE 1 1 5").starts_with("ERR not_raised")
+    expect mill_after(preamble).in_force("spindle coolant") == "M3 M8"
+    expect run_from(4, preamble)[preamble.size] == "M1"
+  })
+}
+
+test "a stop with another word is refused by its number, and a stop doesn't end a program" {
+  with_server(() => {
+    for line in ["M0 M1", "M0 M0", "M0 X20", "M0 M5", "M0 M30", "G4 P500 M0", "O7 M1"] {
+      reply = send("ann", "UPLOAD pair 5mm\n{pair.replace("M00", line)}\nEND")
+      expect reply.starts_with("ERR gcode line 4 ")
+    }
+
+    for stop in ["M0", "M1"] {
+      reply = send("ann", "UPLOAD pair 5mm\n{pair.replace("M30", stop)}\nEND")
+      expect reply.starts_with("ERR gcode line 11 ")
+    }
   })
 }
 

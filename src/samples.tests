@@ -49,6 +49,20 @@ pub const plate = """
   M30
   """
 
+// Two holes and two stops. Its M1 comes with the spindle and the coolant off.
+pub const pair = """
+  G21 T1 M6
+  G0 X0 Y0 Z10 S900 M3 M8
+  G81 Z-8 R2 F100
+  M00 (clear the chips)
+  M3 M8
+  X20
+  G80 M5 M9
+  N80 M01
+  T2 M6
+  M30
+  """
+
 // Returns `plate` with other text in place of its lines from `first` on, a line for a line.
 pub fn plate_with(first: Int, text: Str) -> Text {
   var lines = plate.lines()
