@@ -134,7 +134,7 @@ spec fn stays_clear(steps: [Block], wanted: Settings) -> Bool {
 }
 
 // These are the effects that `Settings` doesn't show. The fixed modes and G80 come first, every
-// move but going home is a rapid, and nothing ends the program.
+// move but going home is a rapid, and nothing pauses or ends the program.
 spec fn only_sets_up(steps: [Block]) -> Bool {
   steps.first() is some(first)
     and first.xy_plane
@@ -144,6 +144,7 @@ spec fn only_sets_up(steps: [Block]) -> Bool {
     and every step in steps {
       only_sets_cycle(step)
         or (step.ending is none
+          and step.stop is none
           and step.cycle is none
           and step.i is none
           and step.j is none

@@ -118,3 +118,42 @@ pub fn is_restorable(settings: Settings) -> Bool {
     and not settings.motion.is_arc()
     and if settings.cycle is some(cycle) { settings.z == cycle.start } else { true }
 }
+
+// ## The optional-stop switch
+
+// However the switch was flipped, a point has the settings that the mill really had there.
+// `switched_on` has the numbers of the lines at which it was on.
+pub proof fn holds_for_any_switch(program: Program, point: Point, switched_on: Set<Int>) {
+  require is_point_in(program, point)
+
+  claim point.settings == switched_run(program.lines[..point.line - 1], switched_on)
+
+  knows_only_the_truth(program.lines[..point.line - 1], switched_on)
+}
+
+proof fn knows_only_the_truth(lines: [Text], switched_on: Set<Int>) {
+  claim is_true_of(settings_after(lines), switched_run(lines, switched_on))
+
+  if lines.size > 0 { knows_only_the_truth(lines[..lines.size - 1], switched_on) }
+}
+
+// Returns a mill's own settings. A stop that pauses it does what M5 and M9 do, and any other does
+// nothing.
+spec fn switched_run(lines: [Text], switched_on: Set<Int>) -> Settings {
+  last = lines.last() else return Settings {}
+  before = switched_run(lines[..lines.size - 1], switched_on)
+  match reading(last).stop {
+    none => before.after(reading(last))
+    some(:optional) if not switched_on.has(lines.size) => before
+    some(_) => before.after(Block { spindle: :stopped, coolant: :off })
+  }
+}
+
+// Whether these are the mill's settings, though the spindle or the coolant may be unknown.
+spec fn is_true_of(known: Settings, mill: Settings) -> Bool {
+  mill == Settings {
+    ..known,
+    spindle: known.spindle else mill.spindle,
+    coolant: known.coolant else mill.coolant,
+  }
+}

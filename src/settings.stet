@@ -46,8 +46,8 @@ pub fn Settings.knows_position(self) -> Bool {
 pub fn Settings.after(self, block: Block) -> Settings {
   claim never panics
 
-  if block.dwells { return self }  // Its X is a time.
   if block.stop is some(stop) { return @after_stop(stop) }
+  if block.dwells { return self }  // Its X is a time.
 
   var next = @before_moving(block)
   if next.cycle is some(cycle) {
@@ -212,6 +212,13 @@ pub fn Settings.check(self, block: Block) {
   claim if succeeds and @after(block).cycle is not none and @hole_count(block) == 0 {
     @after(block).z == @z
   }
+
+  // Whatever is in force, a stop is allowed just if it's alone with its N. It then drills nothing.
+  claim if block.stop is not none {
+    succeeds == (Block { ..block, label: none, stop: none } == Block {})
+  }
+
+  claim if succeeds and block.stop is not none { @hole_count(block) == 0 }
 
   if block.stop is not none { return check_stop(block) }
   if block.dwells { return check_dwell(block) }
