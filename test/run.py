@@ -77,6 +77,14 @@ def make_holes(size):
     return lines + ["M30"]
 
 
+def make_stops(size):
+    """Nearly every line is an M1, and only each 100th turns the spindle and the coolant on again."""
+    lines = ["G21 T1 M6", "G0 X0. Y0. Z5. F200. S900 M3 M8", "M0"]
+    for number in range(4, size):
+        lines.append("M3 M8" if number % 100 == 99 else f"N{number} M1")
+    return lines + ["M30"]
+
+
 def timed(label, work):
     began = time.monotonic()
     result = work()
@@ -221,6 +229,23 @@ try:
     assert mill.ask("READY 10") == "JOB 10 holes from=999800 preamble=12 lines=213"
     assert list(mill.read_run(1, 213)) == preamble + holes[999_799:]
     assert mill.ask("RECEIVED 213\nEXECUTED 213") == "DONE 10"
+
+    stops = make_stops(MAX_LINES)
+    assert timed("upload stops", lambda: ann.upload("stops", stops)) == f"OK {MAX_LINES}"
+    assert ann.ask("QUEUE stops mill0") == "OK 11"
+    mill = Client(f"MACHINE {token('mill0')} {1 << 30}")
+    assert mill.ask("READY 11") == f"JOB 11 stops from=1 preamble=6 lines={MAX_LINES + 6}"
+    assert timed("feed stops", lambda: list(mill.read_run(1, MAX_LINES + 6)))[6:] == stops
+    assert mill.ask("RECEIVED 999856\nEXECUTED 999856\nSTOP") == "STOPPED"
+    reply = timed("offer stops", lambda: ann.ask("OFFER 11"))
+    assert reply == "OK 10 run=1 line=999800 executed=999850"
+    preamble = [ann.read() for _ in range(10)]
+    assert preamble[6:9] == ["S900 T1 M3", "G0 X0. Y0.", "G0 G49 Z5. M8"]
+    assert timed("approve stops", lambda: ann.ask("APPROVE 11 1 999800")) == "OK"
+    mill = Client(f"MACHINE {token('mill0')} {1 << 20}")
+    assert mill.ask("READY 11") == "JOB 11 stops from=999800 preamble=10 lines=211"
+    assert list(mill.read_run(1, 211)) == preamble + stops[999_799:]
+    assert mill.ask("RECEIVED 211\nEXECUTED 211") == "DONE 11"
 
     server.terminate()
     assert server.wait(10) == 0
