@@ -71,7 +71,11 @@ A job can restart between two holes, wherever the tool is at the cycle's startin
 clearance or above. **G98 gives the closest restarts,** since each hole ends at that height. Under
 G99 with a lower R, a restart goes back to before that stretch of holes, and drills them again.
 
-Data that an earlier version saved still opens. To go back to a version without cycles, you need a
+**Put M5 and M9 before an M1, or give the spindle and the coolant again after it.** The spool can't
+see the optional-stop switch, so it doesn't know whether an M1 turned them off. Until the program has
+set whichever was on, a restart goes back to the M1 or earlier, and cuts that stretch again.
+
+Data that an earlier version saved still opens. To go back to a version without M0 and M1, you need a
 copy of the data from before the upgrade.
 
 ### What to check on each mill
@@ -88,6 +92,11 @@ copy of the data from before the upgrade.
 - G80 brings back the G0 or G1 from before the cycle, and changing straight to another cycle keeps
   the starting height.
 - `P500` is half a second, and a G4 in a cycle drills nothing and leaves the cycle's P alone.
+- **M0 stops the spindle and the coolant,** and they stay off after the start button is pressed,
+  until the program turns them on. It changes nothing else, and in a cycle it drills nothing.
+- M1 does the same when the optional-stop switch is on, and nothing when it's off.
+- While it's paused, the mill keeps its connection and takes the lines that it has room for. It only
+  confirms the stop's line as executed once it has gone past it.
 
 Run each mill's first restart with no part on the table.
 
@@ -150,6 +159,7 @@ is interrupted, and the mill has to discard what's in its buffer.
     G81 G82 G83 G73 G85  G80       cycles, with Z R P Q L, and their end
     G98 G99                        where a hole leaves the tool
     G4 P500 (or G4 X0.5)           a dwell, with no other word but N
+    M0 M1                          a stop and an optional stop, with no other word but N
     G17 G40 G94                    accepted, and always in force
     M2 M30                         the end, which is required
     N O % ; (comments)             N is sent on, and the rest are dropped
@@ -158,6 +168,11 @@ A program has to give its units and load a tool before it moves, and give a feed
 before it cuts. An O has to be its line's first word, and lines end with LF or CR LF. A `;` outside
 parentheses ends a block, so only blanks, more semicolons and comments in parentheses may follow it
 on its line. A refusal names the line, and any unknown code. NOTES.md has the finer points.
+
+M0 pauses the mill, and stops the spindle and the coolant. M1 does so only if the mill's optional-stop
+switch is on. Either may come anywhere before the end, even in a cycle. A pause isn't an
+interruption: the job shows as running, and needs no approval. A stop at or after a restart's line is
+sent again.
 
 G81 drills, G82 drills and dwells for P, G83 and G73 peck by Q, and G85 reams. Tapping is refused.
 
@@ -193,21 +208,25 @@ saved, so a slow or busy disk can pause it for seconds.
   job's program leave, and the tool is at that program's clearance or above, unless it's line 1.
   Inside a cycle, it's at the starting height. An unfinished job's program never changes. The search
   gives the latest point that can be restored.
+- **The switch can't make a point wrong.** Its settings, with the spindle and the coolant, are those
+  of a mill whose optional-stop switch was flipped in any way during the earlier lines.
 - **A run** is that point's preamble, and then the job's program from that line. It's saved as begun
   before any of it is sent. On its mill's latest connection, a queued or approved job whose turn has
   come is only refused if a line doesn't fit the buffer, or if the run can't be saved.
 - **The preamble's text** leaves exactly the point's settings, whatever state the mill was in. That
   includes G98 or G99, and any cycle with its values, its starting height and the move that G80 brings
   back. It raises the tool first, and lowers it only as its last move, to the restart's height. It
-  makes no cutting move, drills no hole, and never ends the program. For line 1 it leaves the units,
-  the tool and X and Y to the program. This rests on a check at run time: each of its lines is read
-  back as it's written, and if one differs, nothing is offered or begun.
+  makes no cutting move, drills no hole, has no stop, and never ends the program. For line 1 it
+  leaves the units, the tool and X and Y to the program. This rests on a check at run time: each of
+  its lines is read back as it's written, and if one differs, nothing is offered or begun.
 - **The same holes.** After a restart past line 1, each of the program's lines is met with the same
   position, cycle and other settings as in an unbroken run. Which holes a line then drills is only
   tested.
 - **A hole ends above its bottom.** A hole that passes the check of a line has a known place and a
   feed rate, and leaves the tool above its bottom and no higher than the starting height. That an
   upload checks every line is only tested.
+- **A stop stands alone.** Whatever is in force, it passes the check of a line just if it has no other
+  word but N, and it then drills nothing. Refusing a second stop or an O number there is only tested.
 - **The lines.** A mill's connection is given the run's lines in order, numbered, and once each.
   Nothing else that a run or a wait writes there begins with LINE.
 - **The buffer.** The lines that were sent and aren't confirmed as executed always fit the size in
@@ -233,7 +252,9 @@ program may change are proved, and are also checked on every save.
 
 - What each G-code does, against a separate model of a mill, which has to cut the same part, and
   drill the same holes, after any interruption.
-- That data from the version before cycles opens, and restarts its job from the approved line.
+- That an M1 only rules out a restart where the switch would make a difference.
+- That data from the versions before cycles and before stops opens, and restarts its jobs from the
+  approved lines.
 - That a program is saved and written out as it was meant, with every word outside its parentheses
   but its O number, and which programs are refused.
 - That an offer shows the point and the preamble that its approval then sends.
