@@ -194,69 +194,80 @@ saved, so a slow or busy disk can pause it for seconds.
 
 ## What's proved
 
+A restart point is a line that a job can begin again at, with the settings in force just before it.
+
 - **A mill gets the job that it named.** A run only begins for the job in the latest READY that the
   spool has read on that connection, and each READY begins one run at most.
 - **No line is skipped.** A restart can't be approved or begun past the first line that isn't
   recorded as executed. That record grows only while the job is running, and only as far as its own
   mill has said EXECUTED in that run. A preamble's lines never count as the program's.
-- **A restart waits.** No saved change sets a job running again unless it was approved, for the run
-  that was last interrupted. Only APPROVE approves, on a connection whose token was accepted as an
-  operator's, and only the job, run and line that it names. Nothing that a mill sends can do that.
+- **A restart waits.** An interrupted job only runs again once that interruption has been approved.
+  Only an operator's APPROVE does that, and only for the job, run and line that it names. Nothing
+  that a mill sends can.
 - **A HOLD holds.** It only gets OK once the job that it names is saved as interrupted, with its
   progress and run number as they were. That job then waits, like any other restart.
-- **An approved point is the job's own.** Its settings are those that the earlier lines of that
-  job's program leave, and the tool is at that program's clearance or above, unless it's line 1.
-  Inside a cycle, it's at the starting height. An unfinished job's program never changes. The search
-  gives the latest point that can be restored.
-- **The switch can't make a point wrong.** Its settings, with the spindle and the coolant, are those
-  of a mill whose optional-stop switch was flipped in any way during the earlier lines.
-- **A run** is that point's preamble, and then the job's program from that line. It's saved as begun
-  before any of it is sent. On its mill's latest connection, a queued or approved job whose turn has
-  come is only refused if a line doesn't fit the buffer, or if the run can't be saved.
-- **The preamble's text** leaves exactly the point's settings, whatever state the mill was in. That
-  includes G98 or G99, and any cycle with its values, its starting height and the move that G80 brings
-  back. It raises the tool first, and lowers it only as its last move, to the restart's height. It
-  makes no cutting move, drills no hole, has no stop, and never ends the program. For line 1 it
-  leaves the units, the tool and X and Y to the program. This rests on a check at run time: each of
-  its lines is read back as it's written, and if one differs, nothing is offered or begun.
-- **The same holes.** After a restart past line 1, each of the program's lines is met with the same
-  position, cycle and other settings as in an unbroken run. Which holes a line then drills is only
-  tested.
-- **A hole ends above its bottom.** A hole that passes the check of a line has a known place and a
-  feed rate, and leaves the tool above its bottom and no higher than the starting height. That an
-  upload checks every line is only tested.
-- **A stop stands alone.** Whatever is in force, it passes the check of a line just if it has no other
-  word but N, and it then drills nothing. Refusing a second stop or an O number there is only tested.
-- **The lines.** A mill's connection is given the run's lines in order, numbered, and once each.
-  Nothing else that a run or a wait writes there begins with LINE.
-- **The buffer.** The lines that were sent and aren't confirmed as executed always fit the size in
-  the mill's greeting. The spool sends all that there's room for, but begins no write while a report
-  that it has read is waiting to be acted on.
-- **OK follows the save.** An upload, a deletion, a job, a cancellation or an approval is only
-  answered with OK once the store has reported it saved.
+- **An approved restart point fits its job.** It has the settings that the earlier lines of that
+  job's program leave. Unless it's line 1, the tool is at the program's saved clearance or above, and
+  inside a cycle it's at the starting height. An unfinished job's program never changes.
+- **The optional-stop switch can't make those settings wrong.** However it was flipped during the
+  earlier lines, the mill had just those settings there, including the spindle and the coolant.
+- **A run is the preamble, and then the saved program from the restart point.** It's saved as begun
+  before any of it is sent.
+- **A preamble restores the restart point's settings,** whatever settings the mill was left with.
+  That includes G98 or G99, and any cycle with its values, its starting height and the move that G80
+  brings back. For line 1, it leaves the units, the tool and X and Y to the program.
+- **A preamble cuts nothing.** It raises the tool first, and lowers it only as its last move, to the
+  restart's height. It has no cutting move, hole or stop, and never ends the program.
+- **Later lines meet the same settings.** After a restart past line 1, each line begins with the same
+  position, cycle and other settings as in an unbroken run.
+- **A hole ends above its bottom.** The check of an uploaded line only passes a hole that has a known
+  place and a feed rate, and leaves the tool above its bottom and no higher than the starting height.
+- **A stop stands alone.** That check passes M0 or M1 whenever the line has no other word but N, and
+  never otherwise. Such a line drills nothing.
+- **Lines go out in order,** numbered, and once each in a run. Nothing else that a mill is sent during
+  a run or a wait begins with LINE.
+- **The buffer is never exceeded.** The lines that were sent and aren't confirmed as executed always
+  fit the size in the mill's greeting. No more lines are written while a report that the spool has
+  read is waiting to be acted on.
+- **OK follows a save.** An upload, a deletion, a job, a cancellation or an approval is only answered
+  with OK once a change has been saved. That UPLOAD, DELETE, QUEUE and CANCEL save just what was asked
+  for is only tested.
 
 ### Where the proofs stop
 
 - They take the spool's own reading of G-code as given, and assume that the store works and that a
   connection delivers what it's given.
-- That every approved point is its job's own is proved of an empty spool, and of each change to one
-  where it holds. Data that's already on disk isn't checked again at startup.
-- They say what may be sent or saved, and not that a job ever ends.
+- They only know the settings that are listed under "The G-code". A preamble doesn't undo anything
+  else that was set at the mill, such as a G92 shift or a G68 rotation. They know nothing of the part
+  or its clamps, so the clearance has to be right.
+- They say what may be sent or saved, and not that a job begins, goes on or ends.
+- The rules about holes and stops are proved of the check of one line. That an upload puts every line
+  through it, and refuses a second stop or an O number on a stop's line, is only tested.
+- That restart points fit their jobs is proved from an empty spool on, a change at a time. Data that's
+  already on disk isn't checked again at startup.
 
 ### Checked at run time
 
-The preamble's lines are read back, as above. The rules in `State.rules` about how a job or a
-program may change are proved, and are also checked on every save.
+The rules about a preamble rest on a check: each of its lines is read back as it's written, and if
+one differs, nothing is offered or begun. The rules in `State.rules` about how a job or a program may
+change are proved, and are also checked on every save.
 
 ### Only tested
 
 - What each G-code does, against a separate model of a mill, which has to cut the same part, and
   drill the same holes, after any interruption.
-- That an M1 only rules out a restart where the switch would make a difference.
+- That an offer goes back no further than it has to, and that an M1 only rules out a restart where
+  the switch would make a difference. The search is proved to find the latest line that the spool's
+  rules allow, but not which line OFFER searches back from, or that those rules aren't too strict.
 - That data from the versions before cycles and before stops opens, and restarts its jobs from the
   approved lines.
-- That a program is saved and written out as it was meant, with every word outside its parentheses
-  but its O number, and which programs are refused.
+- That a program is saved and written out as it was meant, with the clearance that its UPLOAD gave
+  and every word outside its parentheses but its O number, and which programs are refused.
+- That a queued or approved job begins when its turn has come and its mill is ready, unless a line
+  doesn't fit the buffer or the run can't be saved. That's proved of the step that saves the run, but
+  not of the steps before it.
+- That the spool sends more whenever a report makes room. Once it's sending, it's proved to go on
+  until nothing more fits or a report arrives.
 - That an offer shows the point and the preamble that its approval then sends.
 - That every report is acted on, including the space that a mill reports while it waits, and that one
   that arrives while a run's start is being saved is read before the first line.
