@@ -6,7 +6,7 @@ import server/scenarios {
 import ./day { Day, Event }
 import ./model_mill { ModelMill }
 import ./rehearsal { Aside, Mishap, Rehearsal, Step }
-import ./samples { bracket, pair, plate, plate_with, slot }
+import ./samples { bracket, flip, pair, plate, plate_with, slot }
 import ./shop { connect_mill, receive, send, shop_settings, sign_in }
 
 with scenarios
@@ -1126,6 +1126,51 @@ test "a stop with another word is refused by its number, and a stop doesn't end 
       reply = send("ann", "UPLOAD pair 5mm\n{pair.replace("M30", stop)}\nEND")
       expect reply.starts_with("ERR gcode line 11 ")
     }
+  })
+}
+
+// ## Going back before an M0
+
+// Queues a program as job 1, and stops it after `done` of its lines.
+fn stop_after(source: Str, done: Int) {
+  expect send("ann", "UPLOAD part 5mm\n{source}\nEND\nQUEUE part mill").ends_with("\nOK 1")
+  connect_mill("mill")
+  expect send("mill", "READY 1").starts_with("JOB 1 part from=1 preamble=6 ")
+  expect send("mill", "RECEIVED {6 + done}\nEXECUTED {6 + done}\nSTOP") == "STOPPED"
+}
+
+fn heading(request: Str) -> Text { send("ann", request).cut('\n').0 }
+
+test "an offer that goes back before an M0 that the mill reached says so, and can be approved" {
+  with_server(() => {
+    (done, warning) = each((8, " before_m0=7"), (6, " before_m0=7"), (5, ""))
+    stop_after(flip, done)
+    expect heading("OFFER 1") == "OK 10 run=1 line=3 executed={done}{warning}"
+    expect send("ann", "APPROVE 1 1 3") == "OK"
+    expect heading("OFFER 1") == "OK 10 run=1 line=3 executed={done}{warning}"
+  })
+}
+
+test "an operator who asks to go back before an M0 is warned too" {
+  with_server(() => {
+    stop_after(flip, 10)
+    expect heading("OFFER 1") == "OK 10 run=1 line=11 executed=10"
+    expect heading("OFFER 1 5") == "OK 10 run=1 line=3 executed=10 before_m0=7"
+  })
+}
+
+test "going back before an M1 brings no warning" {
+  with_server(() => {
+    stop_after(flip.replace("M0", "M1"), 8)
+    expect heading("OFFER 1") == "OK 10 run=1 line=3 executed=8"
+  })
+}
+
+test "the warning names the first M0 after the offered line" {
+  with_server(() => {
+    stop_after("G21 T1 M6\nG0 X0 Y0 Z10\nM0\nM0\nM0\nM30", 5)
+    expect heading("OFFER 1 3") == "OK 10 run=1 line=3 executed=5 before_m0=4"
+    expect heading("OFFER 1") == "OK 10 run=1 line=6 executed=5"
   })
 }
 

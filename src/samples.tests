@@ -63,6 +63,22 @@ pub const pair = """
   M30
   """
 
+// The part is turned over at line 7. It can restart at lines 3 and 11.
+pub const flip = """
+  G21 T1 M6
+  G0 X0 Y0 Z10 S900 M3 M8
+  G1 Z-3 F100
+  X40
+  G91 G28 Z0
+  G91 G28 Y0
+  M0
+  G90 S900 M3 M8
+  G0 X5 Y5
+  G0 Z10
+  G1 Z-1
+  M30
+  """
+
 // Returns `plate` with other text in place of its lines from `first` on, a line for a line.
 pub fn plate_with(first: Int, text: Str) -> Text {
   var lines = plate.lines()
