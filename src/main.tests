@@ -1174,6 +1174,43 @@ test "the warning names the first M0 after the offered line" {
   })
 }
 
+table Deed      | written: Str      | frees_the_part: Bool {
+  rise          | "G0 Z10"          | false
+  descend       | "G0 Z-1"          | false
+  stop          | "M0"              | true
+  labeled_stop  | "m00 n5 (turn)"   | true
+  optional_stop | "M01"             | false
+  coolant       | "M08"             | false
+  remark        | "N10 (before M0)" | false
+}
+
+type Deeds = List<Deed> where it.size <= 8
+
+test "any offer names the first later line at which the part may already have been moved" (
+  deeds: Deeds,
+  place: u8,
+) {
+  lines: List<Text> = ["G21 T1 M6", "G0 X0 Y0 Z10"]
+  source = (lines + deeds.map(deed => Text(deed.written))).join("\n")
+  done = 2 + Int(place) % (deeds.size + 1)
+
+  // The mill has finished `done` lines, and may be paused at the next.
+  var reached = List<Int>()
+  for at, deed in deeds.first_items(done - 1) {
+    if deed.frees_the_part { reached.push(at + 3) }
+  }
+
+  with_server(() => {
+    stop_after("{source}\nM30", done)
+    for latest in 1..=done + 2 {
+      words = heading("OFFER 1 {latest}").words().list()
+      line = words[3].trim_prefix("line=").to_int() else panic("an offer has a line")
+      warnings = reached.filter(stop => stop > line).map(stop => "before_m0={stop}")
+      expect words[5..].join(" ") == (warnings.first() else "")
+    }
+  })
+}
+
 // ## Whole jobs
 
 fn rehearse(steps: [Step]) {
