@@ -23,6 +23,7 @@
 12. Programs, jobs and approvals that an earlier version saved go on working, with the same restart
     lines.
 13. A run has every M0 and M1 from its restart line on, each in its place. A preamble has none.
+14. An offer always says when it goes back before an M0 that the mill is recorded as having reached.
 
 ## Other rules
 - Lines keep the numbers that they have in the uploaded file. They're sent in capitals, with their

@@ -67,6 +67,16 @@ Until then, `STATUS 1` shows the approved line, and `HOLD 1` takes the approval 
 **Move an undercutting tool, such as a T-slot cutter, clear of the part before you approve a
 restart.** Every preamble goes straight up from where the mill stopped.
 
+**If an offer ends with `before_m0=N`, check the part before you approve.** The restart goes back
+before the M0 at line N, which the mill has passed or may be paused at. The spool can't know what was
+done there. If the part was turned over, or it or its clamps were moved, at that stop or a later one,
+put them back as they were at the offered line, or cancel the job. Otherwise the earlier cuts are made
+in the wrong place. An M1 brings no warning.
+
+**Lost confirmations can hide that warning,** since it goes by the offer's `executed`. That can be too
+low after a crash, a full disk or a replaced connection, or if the mill stopped before it reported. It
+also starts again from the restart line in each run. So compare it with how far the part really got.
+
 A job can restart between two holes, wherever the tool is at the cycle's starting height and the
 clearance or above. **G98 gives the closest restarts,** since each hole ends at that height. Under
 G99 with a lower R, a restart goes back to before that stretch of holes, and drills them again.
@@ -114,7 +124,7 @@ a change may or may not have been saved, so look before you send it again.
 | `QUEUE name machine` | Adds a job to a machine's queue, and gives its id |
 | `JOBS machine`, `STATUS job` | Shows a machine's unfinished jobs, or any one job. An approved job's line ends with `line=L`, the line that was approved |
 | `CANCEL job` | Ends a job that isn't running |
-| `OFFER job [line]` | Shows an interrupted job's restart point and preamble. With `line`, the point is no later than that, which helps if the tool broke before the mill stopped |
+| `OFFER job [line]` | Shows an interrupted job's restart point and preamble. With `line`, the point is no later than that, which helps if the tool broke before the mill stopped. The first line ends with `before_m0=N` if there's an M0 after the offered line, and no later than the first line that isn't recorded as executed. N is the first such line |
 | `APPROVE job run line` | Approves the restart that an offer showed |
 | `HOLD job` | Takes back an approval that hasn't been used. The job is interrupted again, with its progress and run number as they were. One that's already interrupted gets OK too, and any other gets `ERR running`, `not_held`, `over` or `missing` |
 

@@ -105,7 +105,9 @@ fn offer(id: JobId, latest_line: LineNumber?) -> Text {
   unconfirmed = job.first_unconfirmed_line()
   program = state.program(job.program)
   found = find_restart(program, min(latest_line else unconfirmed, unconfirmed))
-  reports.offer(job, found.point)
+
+  // This reads the lines that are gone back over, which may be nearly all of them.
+  cores.compute(() => reports.offer(job, found)) else fail Rejection.busy
 }
 
 fn approve(id: JobId, run: Int, line: LineNumber) {

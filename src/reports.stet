@@ -2,7 +2,7 @@
 import ./job { Job, JobId, Status }
 import ./name { Name }
 import ./preamble
-import ./restart { Point }
+import ./restart { has_m0, Restart }
 import ./state { State }
 
 pub fn programs(state: State) -> Text {
@@ -18,10 +18,19 @@ pub fn queue(state: State, machine: Name) -> Text {
 
 pub fn status(state: State, id: JobId) -> Text { "OK {describe(id, state.job(id))}" }
 
-pub fn offer(job: Job, point: Point) -> Text {
+pub fn offer(job: Job, found: Restart) -> Text {
+  // It never goes back in silence before an M0 that the mill has passed, or may be paused at.
+  claim before listing(_, heading) {
+    every line in found.point.line + 1..job.progress.executed + 2 {
+      if has_m0(found.program, line) { heading.contains(" before_m0=") }
+    }
+  }
+
+  stop = found.first_m0(job.progress.executed + 1)
   listing(
-    preamble.lines(point),
-    " run={job.runs} line={point.line} executed={job.progress.executed}",
+    preamble.lines(found.point),
+    " run={job.runs} line={found.point.line} executed={job.progress.executed}"
+      + if stop is some(line) { " before_m0={line}" } else { "" },
   )
 }
 

@@ -60,7 +60,7 @@ pub fn find(program: Program, latest: Int) -> Point {
       not can_restart(settings_after(program.lines[..earlier]), program.clearance)
     }
 
-    settings = after_line(settings, program.lines[done - 1])
+    settings = settings.after(read_saved(program.lines[done - 1]))
     if can_restart(settings, program.clearance) { point = Point { line: done + 1, settings } }
   }
 
@@ -80,8 +80,8 @@ pub spec fn reading(line: [u8]) -> Block {
   gcode.parse(line) catch _ { Block {} }
 }
 
-fn after_line(settings: Settings, line: Str) -> Settings {
-  settings.after(gcode.parse(line) catch _ { panic("a saved line was read when it was uploaded") })
+fn read_saved(line: Str) -> Block {
+  gcode.parse(line) catch _ { panic("a saved line was read when it was uploaded") }
 }
 
 fn can_restart(settings: Settings, clearance: Height) -> Bool {
@@ -117,6 +117,29 @@ pub fn is_restorable(settings: Settings) -> Bool {
     and settings.coolant is not none
     and not settings.motion.is_arc()
     and if settings.cycle is some(cycle) { settings.z == cycle.start } else { true }
+}
+
+// ## Going back before an M0
+
+// Returns the first line with an M0 that's after the point's, and no later than `reached`. The part
+// may have been turned over or clamped again there, which the spool can't see.
+pub fn Restart.first_m0(self, reached: Int) -> Int? {
+  require reached <= @program.lines.size
+
+  claim if result is some(line) { @point.line < line <= reached and has_m0(@program, line) }
+  claim every line in @point.line + 1..reached + 1 {
+    if has_m0(@program, line) { result is some(first) and first <= line }
+  }
+
+  for done in @point.line..reached {
+    if read_saved(@program.lines[done]).stop is some(:always) { return done + 1 }
+  }
+
+  none
+}
+
+pub spec fn has_m0(program: Program, line: Int) -> Bool {
+  program.lines.get(line - 1) is some(text) and reading(text).stop is some(:always)
 }
 
 // ## The optional-stop switch
