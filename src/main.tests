@@ -5,6 +5,7 @@ import server/scenarios {
 }
 import ./day { Day, Event }
 import ./model_mill { ModelMill }
+import ./paced_mill { long_program, PacedMill }
 import ./rehearsal { Aside, Mishap, Rehearsal, Step }
 import ./samples { bracket, flip, pair, plate, plate_with, slot }
 import ./shop { connect_mill, receive, send, shop_settings, sign_in }
@@ -456,12 +457,17 @@ test "a job whose mill stopped while the disk was full can be offered once there
   })
 }
 
+fn with_long_job(scenario: fn()) {
+  with_server(() => {
+    expect send("ann", "UPLOAD long 5mm\n{long_program()}\nEND") == "OK 10003"
+    expect send("ann", "QUEUE long mill") == "OK 1"
+    scenario()
+  })
+}
+
 // Starts the server with a long job under way, and "mill" not reading the lines that it's sent.
 fn with_slow_mill(scenario: fn()) {
-  with_server(() => {
-    cuts = "G1 X1.2345 Y1.2345\n".repeat(10_000)
-    expect send("ann", "UPLOAD long 5mm\nG21 T1 M6\nG0 X0 Y0 Z5 F9\n{cuts}M30\nEND") == "OK 10003"
-    expect send("ann", "QUEUE long mill") == "OK 1"
+  with_long_job(() => {
     connect_mill("mill", 1_000_000)
     _ = write_bytes("mill", "READY 1\n", 0s)
     wait(1s)
@@ -508,6 +514,21 @@ test "when two connections claim to be the same mill, a job is begun at most onc
     expect replies.count(reply => reply.contains("JOB ")) <= 1
     expect replies.count(reply => reply.contains("ERR replaced")) == 2
     expect send("ann", "STATUS 1").contains(" runs=1 ")
+  })
+}
+
+// ## Mills that read slowly
+
+test "a mill that keeps reporting is fed to the end, though its connection is full for minutes" {
+  with_long_job(() => {
+    var mill = PacedMill.begin()
+    for _ in 0..6 {
+      wait(50s)
+      mill.confirm(mill.arrived)
+    }
+
+    expect status(1).starts_with("running ")
+    mill.finish()
   })
 }
 

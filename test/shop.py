@@ -2,6 +2,7 @@
 import os
 import socket
 import subprocess
+import time
 
 PORT = int(os.environ["PORT"])
 MILLS = [f"mill{number}" for number in range(8)]
@@ -50,3 +51,39 @@ class Client:
             word, found, line = self.read().split(" ", 2)
             assert (word, found) == ("LINE", str(number))
             yield line
+
+
+# 100,003 lines, so a first run has 100,009.
+LONG = ["G21 T1 M6", "G0 X0. Y0. Z5. F200. S900 M3"]
+LONG += ["G1 X10.1234 Y20.1234 Z-1.1234", "G0 Z5."] * 50_000 + ["M30"]
+
+
+class ReportingMill(Client):
+    """Runs LONG, and checks that it gets each line once, in order."""
+
+    def __init__(self, name, size, job):
+        super().__init__(f"MACHINE {token(name)} {size}")
+        self.size, self.count, self.unfinished = size, 0, b""
+        self.send(f"READY {job}")
+
+    def take(self, most):
+        """Reads at most this many bytes, and returns the numbers of the lines that they finish."""
+        arrived = self.socket.recv(most)
+        assert arrived, "the spool hung up"
+        *messages, self.unfinished = (self.unfinished + arrived).split(b"\n")
+        first = self.count + 1
+        for message in messages:
+            if self.count == 0 and message.startswith(b"JOB "):
+                continue
+            self.count += 1
+            word, number, line = message.decode().split(" ", 2)
+            assert (word, number) == ("LINE", str(self.count))
+            assert self.count <= 6 or line == LONG[self.count - 7]
+        return range(first, self.count + 1)
+
+    def confirm(self, count):
+        self.send(f"RECEIVED {count}\nEXECUTED {count}\nSPACE {self.size}")
+
+    def read_at_9600_baud(self):
+        time.sleep(0.1)
+        self.take(96)

@@ -1,0 +1,68 @@
+// A mill that reads only as much as its test says, which a scene's named connection can't do. It
+// runs job 1, whose program is `long_program()`, and has room for all of it.
+import net
+import server/scenarios { wait }
+
+const cut = "G1 X1.2345 Y1.2345"
+pub const run_size = 10_009
+
+// This is several times what a connection holds, so the spool has to wait for the mill.
+pub fn long_program() -> Text { "G21 T1 M6\nG0 X0 Y0 Z5 F9\n{"{cut}\n".repeat(10_000)}M30" }
+
+pub type PacedMill {
+  socket: net.Conn,
+  unfinished: List<u8> = [],
+  pub readonly arrived: Int = 0,
+  pub readonly notices: List<Text> = [],  // what it has been told since its JOB line
+}
+
+pub fn PacedMill.begin() -> PacedMill {
+  var mill = PacedMill { socket: net.connect("127.0.0.1", 8090) }
+  mill.say("MACHINE mill-0123456789abcdef 1000000\nREADY 1\n")
+  wait(1s)
+  mill.read(1_000)
+  expect replace(edit mill.notices, []) == ["OK mill", "JOB 1 long from=1 preamble=6 lines=10009"]
+  mill
+}
+
+pub fn PacedMill.say(self, text: Str) { expect Net.write(@socket, text) is :sent }
+pub fn PacedMill.confirm(self, count: Int) { @say("RECEIVED {count}\nEXECUTED {count}\n") }
+
+// Reads what has arrived, up to `most` bytes, and expects each line whole, once and in order.
+pub fn PacedMill.read(edit self, most: Int) {
+  var left = most
+  while left > 0 and Net.read_some(@socket, edit @unfinished, left) is :ok(count) and count > 0 {
+    left -= count
+  }
+
+  end = (@unfinished.find_last('\n') else return) + 1
+  messages = @unfinished[..end].utf8_lossy()
+  @unfinished.remove_range(0, end)
+  for message in messages.lines() {
+    if not message.starts_with("LINE") {
+      @notices.push(message)
+      continue
+    }
+
+    @arrived += 1
+    expect message.starts_with("LINE {@arrived} ")
+    if 8 < @arrived < run_size { expect message.cut(' ').1?.cut(' ').1 == cut }
+  }
+}
+
+// Reads at full speed, for long enough to get the whole run.
+pub fn PacedMill.read_all(edit self) {
+  for _ in 0..20 {
+    wait(10ms)
+    @read(1_000_000)
+  }
+}
+
+// Expects the rest of the run without acknowledging any of it, and then finishes the job.
+pub fn PacedMill.finish(edit self) {
+  @read_all()
+  expect @arrived == run_size
+  @confirm(run_size)
+  @read_all()
+  expect @notices == ["DONE 1"]
+}
