@@ -5,7 +5,7 @@ import server/scenarios {
 }
 import ./day { Day, Event }
 import ./model_mill { ModelMill }
-import ./paced_mill { long_program, PacedMill }
+import ./paced_mill { long_program, PacedMill, Turns }
 import ./rehearsal { Aside, Mishap, Rehearsal, Step }
 import ./samples { bracket, flip, pair, plate, plate_with, slot }
 import ./shop { connect_mill, receive, send, shop_settings, sign_in }
@@ -524,10 +524,20 @@ test "a mill that keeps reporting is fed to the end, though its connection is fu
     var mill = PacedMill.begin()
     for _ in 0..6 {
       wait(50s)
-      mill.confirm(mill.arrived)
+      mill.confirm()
     }
 
     expect status(1).starts_with("running ")
+    mill.finish()
+  })
+}
+
+test "at whatever pace a mill reads and reports, it gets each line once, and finishes" (
+  turns: Turns,
+) {
+  with_long_job(() => {
+    var mill = PacedMill.begin()
+    for turn in turns { mill.perform(turn) }
     mill.finish()
   })
 }

@@ -26,7 +26,11 @@ pub fn PacedMill.begin() -> PacedMill {
 }
 
 pub fn PacedMill.say(self, text: Str) { expect Net.write(@socket, text) is :sent }
-pub fn PacedMill.confirm(self, count: Int) { @say("RECEIVED {count}\nEXECUTED {count}\n") }
+
+// Confirms every line that has arrived, except the last, which would finish the job.
+pub fn PacedMill.confirm(self) {
+  @say("RECEIVED {@arrived}\nEXECUTED {min(@arrived, run_size - 1)}\n")
+}
 
 // Reads what has arrived, up to `most` bytes, and expects each line whole, once and in order.
 pub fn PacedMill.read(edit self, most: Int) {
@@ -50,6 +54,32 @@ pub fn PacedMill.read(edit self, most: Int) {
   }
 }
 
+type Pause = Int where 0 <= it <= 120
+
+table Sip | bytes: Int {
+  nothing | 0
+  a_byte  | 1
+  some_of | 960
+  most_of | 50_000
+}
+
+type Saying = silence | received | executed | space
+
+// The mill waits for some seconds, reads, and may then report.
+pub data Turn { pause: Pause, sip: Sip, saying: Saying }
+pub type Turns = List<Turn> where it.size <= 6
+
+pub fn PacedMill.perform(edit self, turn: Turn) {
+  wait(Duration.from_seconds(turn.pause))
+  @read(turn.sip.bytes)
+  match turn.saying {
+    :silence => {}
+    :received => @say("RECEIVED {@arrived}\n")
+    :executed => @confirm()
+    :space => @say("SPACE 1000000\n")
+  }
+}
+
 // Reads at full speed, for long enough to get the whole run.
 pub fn PacedMill.read_all(edit self) {
   for _ in 0..20 {
@@ -62,7 +92,7 @@ pub fn PacedMill.read_all(edit self) {
 pub fn PacedMill.finish(edit self) {
   @read_all()
   expect @arrived == run_size
-  @confirm(run_size)
+  @say("RECEIVED {run_size}\nEXECUTED {run_size}\n")
   @read_all()
   expect @notices == ["DONE 1"]
 }
