@@ -24,6 +24,7 @@
     lines.
 13. A run has every M0 and M1 from its restart line on, each in its place. A preamble has none.
 14. An offer always says when it goes back before an M0 that the mill is recorded as having reached.
+15. A mill that keeps reporting is fed to the end, however slowly it reads.
 
 ## Other rules
 - Lines keep the numbers that they have in the uploaded file. They're sent in capitals, with their
@@ -66,9 +67,14 @@
   lines but those that were already being written.
 - A run has begun once it's being saved, a moment before its JOB line. A READY or a NEXT that crosses
   with that gets `ERR order`, and interrupts the job. No line is sent if it arrives during the save.
-- A STOP or a SPACE that arrives during a write takes effect once the mill has read that write.
-- A mill may stay silent for as long as a cut or a pause takes. It's disconnected if it stops for a
-  minute in the middle of a report, or reads nothing for a minute while a write to it waits.
+- A report counts as soon as it arrives, even while lines wait for the mill to read them. A STOP or a
+  SPACE doesn't take back the lines that were already being written, and STOPPED or an ERR follows them.
+- A mill may stay silent for as long as a cut or a pause takes, and is disconnected if it stops for a
+  minute in the middle of a report. During a run it's never disconnected for not reading, since the
+  spool can't tell that from reading slowly. If it has lost power, its job shows as running until it
+  connects again or TCP gives up on it, which can take a quarter of an hour or more.
+- Once its run has ended, a mill that's seen to read nothing for a minute is disconnected, and may miss
+  its STOPPED or its ERR.
 - An operator is disconnected after 15 silent minutes, even in an upload, and after a line that isn't
   a command or is too long.
 - A run doesn't begin if one of its lines is longer than the mill's buffer.

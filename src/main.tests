@@ -542,6 +542,23 @@ test "at whatever pace a mill reads and reports, it gets each line once, and fin
   })
 }
 
+test "a mill whose connection is full may stop in the middle of a report for under a minute" {
+  with_long_job(() => {
+    var mill = PacedMill.begin()
+    mill.say("RECEI")
+    if each(true, false) {
+      wait(55s)
+      mill.read_all()
+      expect mill.arrived == paced_mill.run_size
+      mill.say("VED 1\n")
+      mill.finish()
+    } else {
+      wait(65s)
+      expect status(1) == "interrupted received=0 executed=0"
+    }
+  })
+}
+
 // ## Restarts
 
 // Starts the server with job 1 interrupted after line 12, and its mill waiting on "again".

@@ -1,9 +1,11 @@
 // A mill's connection. It says which job it's ready for, is fed that job, and reports on the lines.
+import net
 import tasks
 import server/listener
 import ./feed { Buffer, BufferSize, Feed }
 import ./job { JobId, Progress }
 import ./name { Name }
+import ./outbox { Outbox }
 import ./presence { Presence }
 import ./protocol { Report }
 import ./rejection { Rejection }
@@ -13,8 +15,9 @@ import ./state { change, database, Session, State }
 const max_line_size = 64
 const batch_size = 32 << 10
 
-// A mill may acknowledge a whole buffer's lines, one by one, before it reads any more.
-const max_unread_reports = 64 << 20
+// While its connection is full, this is how soon a mill is found to have been replaced, or to have
+// stopped in the middle of a report.
+const recheck_interval = 1s
 
 // The mill sent STOP.
 data Stopped {}
@@ -24,15 +27,20 @@ pub fn serve(edit connection: listener.Connection, machine: Name, buffer_size: B
   // Nothing that a mill sends can approve a restart.
   claim never uses job.Job.approve
 
-  // Only `send_what_fits` writes a LINE. Whatever else a mill is sent is one line of another kind.
+  // Every LINE comes from `send_what_fits`. Whatever else a mill is sent is one line of another
+  // kind.
   claim never uses network.io except [
     notify,
-    listener.Connection.send_while_reading,
+    Outbox.write_some,
+    Outbox.finish,
+    Net.wait_for_any,
     listener.Connection.flush,
     listener.Connection.read_line_or,
     listener.Connection.wait_for_more_input_or,
   ]
-  claim never uses listener.Connection.send_while_reading except [send_what_fits]
+  claim never uses Outbox.add except [send_what_fits]
+  claim never uses Outbox.write_some except [send_what_fits]
+  claim never uses Outbox.finish except [run_job]
   claim never uses send_what_fits except [feed_to_end]
   claim never uses feed_to_end except [run_job]
   claim never uses next_batch except [send_what_fits]
@@ -52,14 +60,18 @@ pub fn serve(edit connection: listener.Connection, machine: Name, buffer_size: B
   connection.read_timeout = 60s
 
   run_jobs(edit connection, session, buffer_size) catch e {
-    // If this can't be saved, `presence.keep_checking` does it later.
-    as_cleanup(() => change(state => state.sign_out(session))) catch _ {}
+    sign_out(session)
     match e {
       Stopped(_) => notify(edit connection, "STOPPED")
       Rejection(reason) => fail reason
       listener.EndReason(reason) => fail reason
     }
   }
+}
+
+// If this can't be saved, `presence.keep_checking` does it later.
+fn sign_out(session: Session) {
+  as_cleanup(() => change(state => state.sign_out(session))) catch _ {}
 }
 
 // Sends one line that isn't part of a run.
@@ -147,9 +159,19 @@ fn run_job(
   claim begin_run.calls.size <= 1
 
   // The feed that's sent is the one that was saved as begun, and it's sent once.
-  claim before feed_to_end(_, _, _, feed) {
-    last begin_run returned begun and feed == begun and not feed_to_end called
+  claim before feed_to_end(_, _, _, feed, outbox) {
+    last begin_run returned begun and feed == begun and outbox.is_empty() and not feed_to_end called
   }
+
+  // What the run left unwritten goes out once, as it is, before the mill is told anything else.
+  claim before Outbox.finish(rest, _) {
+    feed_to_end called
+      and not Outbox.finish called
+      and (every feed_to_end(outbox: left) returned _ { left == rest })
+      and every feed_to_end(outbox: left) failed _ { left == rest }
+  }
+
+  claim before notify(_, _) { not feed_to_end called or Outbox.finish returned _ }
 
   connection.flush()
 
@@ -168,12 +190,18 @@ fn run_job(
     "JOB {id} {database.state().job(id).program} from={script.skipped + 1}"
       + " preamble={script.preamble.size} lines={script.size()}",
   )
-  feed_to_end(edit connection, session, id, edit feed) catch e {
+  connection.flush()  // The outbox writes straight to the socket.
+
+  var outbox = Outbox()
+  feed_to_end(edit connection, session, id, edit feed, edit outbox) catch e {
     // If this can't be saved, a restart only goes back further than it had to.
     as_cleanup(() => save_progress(session, id, feed.progress())) catch _ {}
+    sign_out(session)  // The job is held at once, however long the mill takes to read the rest.
+    outbox.finish(edit connection)
     fail e
   }
 
+  outbox.finish(edit connection)
   save_progress(session, id, feed.progress())
   notify(edit connection, "DONE {id}")
   :over
@@ -192,7 +220,13 @@ fn begin_run(session: Session, id: JobId, buffer: Buffer) -> Feed {
   change(state => state.begin(session, id, buffer))
 }
 
-fn feed_to_end(edit connection: listener.Connection, session: Session, id: JobId, edit feed: Feed) {
+fn feed_to_end(
+  edit connection: listener.Connection,
+  session: Session,
+  id: JobId,
+  edit feed: Feed,
+  edit outbox: Outbox,
+) {
   proved require feed.sent.lines == 0
 
   claim feed.script == old feed.script
@@ -200,7 +234,7 @@ fn feed_to_end(edit connection: listener.Connection, session: Session, id: JobId
   claim if succeeds { feed.executed.lines == feed.script.lines().size }
 
   // Sending carries on from where it left off, and counts on no room that the mill hasn't freed.
-  claim before send_what_fits(_, _, given) {
+  claim before send_what_fits(_, _, given, _) {
     is_same_run(old feed, given)
       and was_reported(given.executed.lines)
       and has_sent_through(given.sent.lines)
@@ -233,17 +267,19 @@ fn feed_to_end(edit connection: listener.Connection, session: Session, id: JobId
     invariant was_reported(feed.executed.lines)
 
     // The mill may have said STOP, or named another job, while the run was being saved as begun.
-    if feed.sent.lines == 0 { buffer_report(edit connection) }
+    if feed.sent.lines == 0 { _ = buffer_report(edit connection) }
 
     // Reports that arrive together are answered and saved together.
     if not has_report(connection) {
-      send_what_fits(edit connection, session, edit feed)
+      send_what_fits(connection, session, edit feed, edit outbox)
       if feed.progress() != saved {
         saved = feed.progress()
 
         // A full disk is no reason to stall in the middle of a cut.
         save_progress(session, id, saved) catch Rejection(:down) {}
       }
+
+      if not outbox.is_empty() and not wait_for_report_or_room(edit connection) { continue }
     }
 
     match read_report(edit connection, session, _ => false) else continue {
@@ -256,38 +292,45 @@ fn feed_to_end(edit connection: listener.Connection, session: Session, id: JobId
   }
 }
 
-fn send_what_fits(edit connection: listener.Connection, session: Session, edit feed: Feed) {
+fn send_what_fits(
+  connection: listener.Connection,
+  session: Session,
+  edit feed: Feed,
+  edit outbox: Outbox,
+) {
+  // No write begins while a report is waiting, since that may be a STOP or take back some space.
+  proved require not has_report(connection)
+
   claim has_only_sent(old feed, feed)
 
-  // Each batch is written once, as it is, before the next is taken.
-  claim before listener.Connection.send_while_reading(_, bytes, _) {
+  // Each batch is added once, as it is, before the next is taken.
+  claim before Outbox.add(_, bytes) {
     last next_batch returned batch
       and bytes == batch.bytes
-      and listener.Connection.send_while_reading.calls.size + 1 == next_batch.calls.size
+      and Outbox.add.calls.size + 1 == next_batch.calls.size
   }
 
   claim before next_batch(given) {
-    listener.Connection.send_while_reading.calls.size == next_batch.calls.size
-      and is_as_left(old feed, given)
+    Outbox.add.calls.size == next_batch.calls.size and is_as_left(old feed, given)
   }
 
   claim is_as_left(old feed, feed)
 
-  // No write begins while a report is waiting, since that may be a STOP or take back some space.
-  claim before listener.Connection.send_while_reading(writer, _, _) { not has_report(writer) }
+  // It only stops when the connection is full, or no more fits the mill.
+  claim if succeeds and outbox.is_empty() { last next_batch returned "" and not feed.has_room() }
 
-  // It only stops for a report, or when no more fits.
-  claim if succeeds and not has_report(connection) {
-    last next_batch returned "" and not feed.has_room()
-  }
-
-  while not has_report(connection) {
-    batch = next_batch(edit feed)
-    if batch.is_empty() { return }
-
-    // A write can wait for a long time, and the job may have been interrupted meanwhile.
+  loop {
+    // The job may have been interrupted since the last write.
     database.state().check_session(session)
-    connection.send_while_reading(batch, max_unread_reports)
+    if outbox.is_empty() {
+      batch = next_batch(edit feed)
+      if batch.is_empty() { return }
+      outbox.add(batch)
+    }
+
+    outbox.write_some(connection)
+    if not outbox.is_empty() { return }
+    _ = tasks.yield_now()  // One fast reader mustn't hold up the other mills.
   }
 }
 
@@ -317,16 +360,29 @@ fn save_progress(session: Session, id: JobId, progress: Progress) {
 
 fn has_report(connection: listener.Connection) -> Bool { connection.buffered().has('\n') }
 
-// Lets `has_report` see a report that has arrived since the last read.
-fn buffer_report(edit connection: listener.Connection) {
+// Lets `has_report` see a report that has arrived since the last read. Returns whether a read would
+// now find something: a report, too long a line, or the connection's end.
+fn buffer_report(edit connection: listener.Connection) -> Bool {
   moment = 1ms  // With no time at all, nothing would be read.
   while not has_report(connection) and connection.buffered_size() <= max_line_size {
     found = connection.wait_for_more_input_or(tasks.Notify(), moment, () => false) catch :closed {
-      return  // The next read finds that too.
+      return true
     }
 
-    if found is not :input { return }
+    if found is not :input { return false }
   }
+
+  true
+}
+
+// Returns whether there's something to read. A mill may take as long as it likes to make room,
+// since a slow link shows no progress for minutes at a time.
+fn wait_for_report_or_room(edit connection: listener.Connection) -> Bool {
+  connection.mark_idle()
+  socket = connection.socket
+  found = tasks.limit_waits(recheck_interval, () => Net.wait_for_any([socket], [socket]))
+  has_only_room = found is :ready([1])
+  not has_only_room and buffer_report(edit connection)
 }
 
 // Reads a report between runs, and returns the job that it names if it's READY.
@@ -431,7 +487,7 @@ spec fn was_reported(count: Int) -> Bool {
 // Whether `count` is how many lines `send_what_fits` has sent so far.
 spec fn has_sent_through(count: Int) -> Bool {
   (count == 0 and not send_what_fits called)
-    or (last send_what_fits(_, _, left) returned _ and left.sent.lines == count)
+    or (last send_what_fits(_, _, left, _) returned _ and left.sent.lines == count)
 }
 
 // Whether nothing but `next_batch` has changed the feed since it was `first`.

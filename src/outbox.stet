@@ -1,0 +1,42 @@
+// The part of a run's messages that its connection hasn't had room for yet. Keeping it here, and
+// not waiting in a write, leaves the spool free to act on the mill's reports.
+import net
+import server/listener
+
+pub type Outbox { pub readonly unsent: List<u8> = [] }
+
+pub fn Outbox.new() -> Outbox { Outbox {} }
+pub fn Outbox.is_empty(self) -> Bool { @unsent.is_empty() }
+
+pub fn Outbox.add(edit self, messages: [u8]) {
+  claim @unsent == old @unsent + messages
+
+  @unsent.extend(messages)
+}
+
+// Writes as much as there's room for, without waiting.
+pub fn Outbox.write_some(edit self, connection: listener.Connection) {
+  // Bytes go out in order, and just those that were written are gone.
+  claim before Net.write_some(_, bytes) { bytes == old @unsent and not Net.write_some called }
+  claim last Net.write_some returned outcome
+    and @unsent == if outcome is :sent(count) { (old @unsent)[count..] } else { old @unsent }
+  claim never uses network.io except [Net.write_some]
+
+  match Net.write_some(connection.socket, @unsent) {
+    :sent(count) => @unsent.remove_range(0, count)
+    :closed => fail listener.EndReason.aborted
+    :secured => panic("no connection has TLS")
+  }
+}
+
+// Sends the rest, so that whatever a mill is told next doesn't land in the middle of a line.
+pub fn Outbox.finish(take self, edit connection: listener.Connection) {
+  claim before listener.Connection.send(_, bytes) {
+    bytes == @unsent and not listener.Connection.send called
+  }
+
+  claim if succeeds and not @is_empty() { listener.Connection.send returned _ }
+  claim never uses network.io except [listener.Connection.send]
+
+  if not @is_empty() { connection.send(@unsent) }
+}
