@@ -559,6 +559,18 @@ test "a mill whose connection is full may stop in the middle of a report for und
   })
 }
 
+test "a mill that hangs up with lines unread has all of its confirmations counted" {
+  with_long_job(() => {
+    var mill = PacedMill.begin()
+    mill.read(30_000)
+    mill.confirm_each(1)
+    if each(true, false) { mill.say("STOP\n") }
+    mill.hang_up()
+    wait(1s)
+    expect status(1) == "interrupted received={mill.arrived - 6} executed={mill.arrived - 6}"
+  })
+}
+
 // ## Restarts
 
 // Starts the server with job 1 interrupted after line 12, and its mill waiting on "again".

@@ -32,6 +32,18 @@ pub fn PacedMill.confirm(self) {
   @say("RECEIVED {@arrived}\nEXECUTED {min(@arrived, run_size - 1)}\n")
 }
 
+// Confirms the same lines one by one.
+pub fn PacedMill.confirm_each(self, first: Int) {
+  var reports = ""
+  for count in first..=min(@arrived, run_size - 1) {
+    reports.add("RECEIVED {count}\nEXECUTED {count}\n")
+  }
+
+  @say(reports)
+}
+
+pub fn PacedMill.hang_up(self) { Net.close(@socket) }
+
 // Reads what has arrived, up to `most` bytes, and expects each line whole, once and in order.
 pub fn PacedMill.read(edit self, most: Int) {
   var left = most

@@ -43,6 +43,10 @@ class Client:
         self.send(text)
         return self.read()
 
+    def hang_up(self):
+        self.input.close()
+        self.socket.close()
+
     def upload(self, name, lines):
         return self.ask("\n".join([f"UPLOAD {name} 5mm", *lines, "END"]))
 
