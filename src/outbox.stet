@@ -36,7 +36,10 @@ pub fn Outbox.finish(take self, edit connection: listener.Connection) {
   }
 
   claim if succeeds and not @is_empty() { listener.Connection.send returned _ }
-  claim never uses network.io except [listener.Connection.send]
+  claim never uses network.io except [listener.Connection.send, listener.Connection.flush]
 
-  if not @is_empty() { connection.send(@unsent) }
+  if @is_empty() { return }
+  connection.send(@unsent)
+  connection.flush()
+  connection.mark_idle()  // Otherwise the listener would reset the connection, and send no goodbye.
 }
