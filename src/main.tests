@@ -571,6 +571,64 @@ test "a mill that hangs up with lines unread has all of its confirmations counte
   })
 }
 
+// What a mill says last, and how its connection then ends.
+table LastWords | said: Str         | reply: Str {
+  nothing       | ""                | ""
+  half_a_report | "EXECUTED 9"      | ""
+  stop          | "STOP\n"          | "STOPPED"
+  false_report  | "EXECUTED 9999\n" | "ERR order"
+  nonsense      | "EXECUTED all\n"  | "ERR bad"
+  long_line     | overlong_report   | "ERR too_long"
+}
+
+const overlong_report = "RECEIVED 000000000000000000000000000000000000000000000000000000000001\n"
+
+type Parting = hang_up | stop_sending | shutdown | stay
+
+data Farewell { sips: u8, words: LastWords, parting: Parting, has_slow_disk: Bool, pause_ms: u8 }
+
+test "however a connection ends, just the reports before a STOP or a refusal count" (
+  end: Farewell,
+) {
+  with_long_job(() => {
+    var mill = PacedMill.begin()
+    if end.has_slow_disk { set_disk_fault(:slow(300ms)) }
+    mill.confirm()
+    first = mill.arrived + 1
+    mill.read(Int(end.sips) * 200)
+    wait(Duration.from_ms(end.pause_ms))
+    mill.confirm_each(first)
+    confirmed = mill.arrived - 6
+
+    mill.say(end.words.said)
+    has_ended_run = not end.words.reply.is_empty()
+    if has_ended_run {
+      mill.say("RECEIVED {mill.arrived + 1}\nEXECUTED {mill.arrived + 1}\n")
+    }
+
+    match end.parting {
+      :hang_up => mill.hang_up()
+      :stop_sending => mill.stop_sending()
+      :shutdown => {
+        send_sigterm()
+        start([])
+      }
+      :stay => {}
+    }
+
+    // None of this waits for the mill to read.
+    wait(5s)
+    stage = if end.parting is :stay and not has_ended_run { "running" } else { "interrupted" }
+    expect status(1) == "{stage} received={confirmed} executed={confirmed}"
+
+    if has_ended_run and end.parting is :stay | :stop_sending {
+      mill.read_all()
+      expect mill.arrived < paced_mill.run_size
+      expect mill.notices.size == 1 and mill.notices[0].starts_with(end.words.reply)
+    }
+  })
+}
+
 // ## Restarts
 
 // Starts the server with job 1 interrupted after line 12, and its mill waiting on "again".

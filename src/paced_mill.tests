@@ -43,6 +43,7 @@ pub fn PacedMill.confirm_each(self, first: Int) {
 }
 
 pub fn PacedMill.hang_up(self) { Net.close(@socket) }
+pub fn PacedMill.stop_sending(self) { Net.shutdown(@socket) }
 
 // Reads what has arrived, up to `most` bytes, and expects each line whole, once and in order.
 pub fn PacedMill.read(edit self, most: Int) {

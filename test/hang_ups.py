@@ -1,6 +1,7 @@
 #!/usr/bin/env python3
 """Ends real connections with lines unread, and checks that every confirmation was counted."""
 import itertools
+import signal
 import time
 from concurrent.futures import ThreadPoolExecutor
 
@@ -46,6 +47,28 @@ def hang_up_at_once(name, says_stop):
     assert ann.ask(f"CANCEL {job}") == "OK"
 
 
+def end_unseen(size, shuts_down):
+    """The spool is frozen, so it finds the reports and the end waiting together. Returns the job."""
+    _, job = queue(MILLS[0])
+    mill = ReportingMill(MILLS[0], size, job)
+    while mill.count < 100:
+        mill.take(96)
+    time.sleep(0.2)
+    server.send_signal(signal.SIGSTOP)
+    time.sleep(0.1)
+    reports = [f"RECEIVED {n}\nEXECUTED {n}" + f"\nSPACE {size}" * 10 for n in range(1, 101)]
+    mill.send("\n".join(reports))
+    time.sleep(0.1)
+    if shuts_down:
+        server.terminate()
+    else:
+        mill.hang_up()
+    server.send_signal(signal.SIGCONT)
+    if shuts_down:
+        assert server.wait(10) == 0
+    return job
+
+
 server = start_server()
 try:
     assert Client(f"OPERATOR {token('ann')}").upload("long", LONG) == "OK 100003"
@@ -54,6 +77,14 @@ try:
         for says_stop in [True, False] * 100:
             hang_up_at_once(MILLS[0], says_stop)
         list(slow)
+
+    for size, shuts_down in itertools.product([4096, 4_194_304], [False, True]):
+        job = end_unseen(size, shuts_down)
+        if shuts_down:
+            server = start_server()
+        ann = Client(f"OPERATOR {token('ann')}")
+        expect_interrupted(ann, job, 94)
+        assert ann.ask(f"CANCEL {job}") == "OK"
 finally:
     server.kill()
     server.wait()
