@@ -25,6 +25,7 @@
 13. A run has every M0 and M1 from its restart line on, each in its place. A preamble has none.
 14. An offer always says when it goes back before an M0 that the mill is recorded as having reached.
 15. A mill that keeps reporting is fed to the end, however slowly it reads.
+16. A line that a mill confirmed isn't forgotten because the mill was slow, or hung up.
 
 ## Other rules
 - Lines keep the numbers that they have in the uploaded file. They're sent in capitals, with their
@@ -60,9 +61,10 @@
 - An approval lasts until it's used or held, and can be changed until then by approving another line.
 - If a HOLD and the start of a run come together, either the HOLD is refused or the mill waits.
 - After a restart begins, the lines from there on have to be confirmed again.
-- A crash can lose the latest confirmations, so a restart may go further back than it had to. A
-  full disk does the same, and doesn't stall a running job, though no run can begin or be marked done.
-  A job whose connection ends meanwhile shows as running, and is held by itself once there's room.
+- A crash or a replaced connection can lose the latest confirmations, so a restart may go further back
+  than it had to. A full disk does the same, and doesn't stall a running job, though no run can begin
+  or be marked done. A job whose connection ends meanwhile shows as running, and is held by itself
+  once there's room.
 - A machine's new connection replaces its old one, and interrupts its job. The old one then gets no
   lines but those that were already being written.
 - A run has begun once it's being saved, a moment before its JOB line. A READY or a NEXT that crosses

@@ -159,6 +159,12 @@ yet executed, the whole buffer. So send SPACE after EXECUTED. READY reports the 
 until a SPACE says otherwise. Any ERR closes a mill's connection. However a connection ends, its job
 is interrupted, and the mill has to discard what's in its buffer.
 
+A mill may read as slowly as it likes. Every whole, valid report that reaches the spool counts, in
+order, however the connection then ends, except those after a STOP or a refused report. A crash, a full
+disk or a replaced connection may still lose some. **Let the last reports leave before hanging up,** by
+waiting for `STOPPED` or for a second or two. A mill that closes its socket with lines unread makes
+its own system throw away whatever it hasn't sent yet.
+
 ## The G-code
 
     G0 G1 G2 G3  X Y Z I J R F     moves, with arcs in the XY plane

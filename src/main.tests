@@ -559,14 +559,15 @@ test "a mill whose connection is full may stop in the middle of a report for und
   })
 }
 
-test "a mill that hangs up with lines unread has all of its confirmations counted" {
+test "a mill that hangs up while the spool is busy saving has all of its confirmations counted" {
   with_long_job(() => {
     var mill = PacedMill.begin()
+    set_disk_fault(:slow(100ms))
     mill.read(30_000)
     mill.confirm_each(1)
     if each(true, false) { mill.say("STOP\n") }
     mill.hang_up()
-    wait(1s)
+    wait(5s)
     expect status(1) == "interrupted received={mill.arrived - 6} executed={mill.arrived - 6}"
   })
 }
@@ -585,28 +586,27 @@ const overlong_report = "RECEIVED 0000000000000000000000000000000000000000000000
 
 type Parting = hang_up | stop_sending | shutdown | stay
 
-data Farewell { sips: u8, words: LastWords, parting: Parting, has_slow_disk: Bool, pause_ms: u8 }
-
-test "however a connection ends, just the reports before a STOP or a refusal count" (
-  end: Farewell,
-) {
+test "however a connection ends, just the reports before a STOP or a refusal count" {
+  set_time_limit(120s)
   with_long_job(() => {
     var mill = PacedMill.begin()
-    if end.has_slow_disk { set_disk_fault(:slow(300ms)) }
+    words = each(LastWords.all)
+    parting = each(Parting.all)
+    if each(false, true) { set_disk_fault(:slow(300ms)) }
     mill.confirm()
     first = mill.arrived + 1
-    mill.read(Int(end.sips) * 200)
-    wait(Duration.from_ms(end.pause_ms))
+    wait(each(0s, 100ms))
+    mill.read(each(0, 30_000))
     mill.confirm_each(first)
     confirmed = mill.arrived - 6
 
-    mill.say(end.words.said)
-    has_ended_run = not end.words.reply.is_empty()
+    mill.say(words.said)
+    has_ended_run = not words.reply.is_empty()
     if has_ended_run {
       mill.say("RECEIVED {mill.arrived + 1}\nEXECUTED {mill.arrived + 1}\n")
     }
 
-    match end.parting {
+    match parting {
       :hang_up => mill.hang_up()
       :stop_sending => mill.stop_sending()
       :shutdown => {
@@ -618,13 +618,13 @@ test "however a connection ends, just the reports before a STOP or a refusal cou
 
     // None of this waits for the mill to read.
     wait(5s)
-    stage = if end.parting is :stay and not has_ended_run { "running" } else { "interrupted" }
+    stage = if parting is :stay and not has_ended_run { "running" } else { "interrupted" }
     expect status(1) == "{stage} received={confirmed} executed={confirmed}"
 
-    if has_ended_run and end.parting is :stay | :stop_sending {
+    if has_ended_run and parting is :stay | :stop_sending {
       mill.read_all()
       expect mill.arrived < paced_mill.run_size
-      expect mill.notices.size == 1 and mill.notices[0].starts_with(end.words.reply)
+      expect mill.notices.size == 1 and mill.notices[0].starts_with(words.reply)
     }
   })
 }

@@ -33,6 +33,7 @@ pub fn serve(edit connection: listener.Connection, machine: Name, buffer_size: B
     notify,
     Outbox.write_some,
     Outbox.finish,
+    Net.peek,
     Net.wait_for_any,
     listener.Connection.flush,
     listener.Connection.read_line_or,
@@ -266,12 +267,9 @@ fn feed_to_end(
   while not feed.is_finished() {
     invariant was_reported(feed.executed.lines)
 
-    // The mill may have said STOP, or named another job, while the run was being saved as begun.
-    if feed.sent.lines == 0 { _ = buffer_report(edit connection) }
-
     // Reports that arrive together are answered and saved together.
     if not has_report(connection) {
-      send_what_fits(connection, session, edit feed, edit outbox)
+      send_what_fits(edit connection, session, edit feed, edit outbox)
       if feed.progress() != saved {
         saved = feed.progress()
 
@@ -293,15 +291,18 @@ fn feed_to_end(
 }
 
 fn send_what_fits(
-  connection: listener.Connection,
+  edit connection: listener.Connection,
   session: Session,
   edit feed: Feed,
   edit outbox: Outbox,
 ) {
   // No write begins while a report is waiting, since that may be a STOP or take back some space.
-  proved require not has_report(connection)
+  claim before Outbox.write_some(_, writer) { not has_report(writer) }
 
   claim has_only_sent(old feed, feed)
+
+  // No trouble with a write ends a run, which would drop the reports that are still unread.
+  claim if fails { fails Rejection(:replaced) or buffer_report failed _ }
 
   // Each batch is added once, as it is, before the next is taken.
   claim before Outbox.add(_, bytes) {
@@ -316,10 +317,12 @@ fn send_what_fits(
 
   claim is_as_left(old feed, feed)
 
-  // It only stops when the connection is full, or no more fits the mill.
-  claim if succeeds and outbox.is_empty() { last next_batch returned "" and not feed.has_room() }
+  // It only stops for a report, or when the connection is full, or when no more fits the mill.
+  claim if succeeds and not has_report(connection) and outbox.is_empty() {
+    last next_batch returned "" and not feed.has_room()
+  }
 
-  loop {
+  while not has_report_arrived(edit connection) {
     // The job may have been interrupted since the last write.
     database.state().check_session(session)
     if outbox.is_empty() {
@@ -360,6 +363,13 @@ fn save_progress(session: Session, id: JobId, progress: Progress) {
 
 fn has_report(connection: listener.Connection) -> Bool { connection.buffered().has('\n') }
 
+// This looks at the socket too. A mill may have said STOP while its run was being saved as begun,
+// or hung up after its last reports, which some systems drop once a write has failed.
+fn has_report_arrived(edit connection: listener.Connection) -> Bool {
+  if Net.peek(connection.socket) is not :quiet { _ = buffer_report(edit connection) }
+  has_report(connection)
+}
+
 // Lets `has_report` see a report that has arrived since the last read. Returns whether a read would
 // now find something: a report, too long a line, or the connection's end.
 fn buffer_report(edit connection: listener.Connection) -> Bool {
@@ -378,6 +388,8 @@ fn buffer_report(edit connection: listener.Connection) -> Bool {
 // Returns whether there's something to read. A mill may take as long as it likes to make room,
 // since a slow link shows no progress for minutes at a time.
 fn wait_for_report_or_room(edit connection: listener.Connection) -> Bool {
+  if has_report(connection) { return true }
+
   connection.mark_idle()
   socket = connection.socket
   found = tasks.limit_waits(recheck_interval, () => Net.wait_for_any([socket], [socket]))

@@ -24,7 +24,7 @@ pub fn Outbox.write_some(edit self, connection: listener.Connection) {
 
   match Net.write_some(connection.socket, @unsent) {
     :sent(count) => @unsent.remove_range(0, count)
-    :closed => fail listener.EndReason.aborted
+    :closed => {}  // The mill's last reports may be unread. Reading finds the end after them.
     :secured => panic("no connection has TLS")
   }
 }

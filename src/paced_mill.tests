@@ -42,7 +42,16 @@ pub fn PacedMill.confirm_each(self, first: Int) {
   @say(reports)
 }
 
-pub fn PacedMill.hang_up(self) { Net.close(@socket) }
+// Closing with input unread or on its way would reset the connection. The simulated network then
+// drops the reports that the spool hasn't read, which Linux doesn't, so test/hang_ups.py has that
+// case.
+pub fn PacedMill.hang_up(self) {
+  wait(10ms)
+  var ignored = List<u8>()
+  while Net.read_some(@socket, edit ignored, 1_000_000) is :ok(count) and count > 0 {}
+  Net.close(@socket)
+}
+
 pub fn PacedMill.stop_sending(self) { Net.shutdown(@socket) }
 
 // Reads what has arrived, up to `most` bytes, and expects each line whole, once and in order.

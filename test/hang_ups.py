@@ -1,11 +1,14 @@
 #!/usr/bin/env python3
 """Ends real connections with lines unread, and checks that every confirmation was counted."""
+import fcntl
 import itertools
 import signal
 import time
 from concurrent.futures import ThreadPoolExecutor
 
 from shop import LONG, MILLS, Client, ReportingMill, start_server, token
+
+SIOCOUTQNSD = 0x894B  # asks Linux how many bytes it hasn't sent yet
 
 
 def queue(name):
@@ -42,6 +45,10 @@ def hang_up_at_once(name, says_stop):
         mill.confirm(count)
     if says_stop:
         mill.send("STOP")
+
+    # Hanging up with lines unread throws away any report that hasn't left the mill's own system.
+    while any(fcntl.ioctl(mill.socket, SIOCOUTQNSD, bytes(4))):
+        pass
     mill.hang_up()
     expect_interrupted(ann, job, 500)
     assert ann.ask(f"CANCEL {job}") == "OK"
