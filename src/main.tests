@@ -97,6 +97,30 @@ test "a line may end with semicolons and comments, which aren't sent" {
   })
 }
 
+const joined = """
+  %
+  O1
+  G21 T1 M6
+  G0 X0 Y0 Z10 S900 M3
+  G1 Z-5 F100
+  %
+  O2
+  G21
+  G0 X50 Y50
+  Z10
+  M30
+  %
+  """
+
+test "a file that was cut short is refused where another begins, and isn't saved" {
+  with_server(() => {
+    source = each(joined, joined.replace("%\nO2", "O2"))
+    expect send("ann", "UPLOAD joined 5mm\n{source}\nEND").starts_with("ERR gcode line 6 ")
+    expect send("ann", "PROGRAMS") == "OK 0"
+    expect send("ann", "UPLOAD whole 5mm\n(bracket)\n%\nO1\nG21 T1 M6\nM30\n%\n%\nEND") == "OK 5"
+  })
+}
+
 test "an upload that's cut off, or has too long a line, saves nothing" {
   with_server(() => {
     for name in ["bo", "cy"] { sign_in(name) }
