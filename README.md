@@ -185,6 +185,10 @@ before it cuts. An O has to be its line's first word, and lines end with LF or C
 parentheses ends a block, so only blanks, more semicolons and comments in parentheses may follow it
 on its line. A refusal names the line, and any unknown code. NOTES.md has the finer points.
 
+Once a line has had any word, even an O number, a `%` or an O number on a later line is refused, up to
+and including the line with M2 or M30. That catches a file that was cut short with another after it,
+so long as the second begins with one of those. Programs that are already saved aren't checked again.
+
 M0 pauses the mill, and stops the spindle and the coolant. M1 does so only if the mill's optional-stop
 switch is on. Either may come anywhere before the end, even in a cycle. A pause isn't an
 interruption: the job shows as running, and needs no approval. A stop at or after a restart's line is

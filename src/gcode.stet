@@ -151,12 +151,26 @@ pub fn UnknownCode.explanation(self) -> Text {
 
 const number_characters = ascii_set("+-.0123456789")
 
+// A line of a file, with what its block leaves out.
+pub data SourceLine {
+  block: Block,
+  has_word: Bool,     // even if it's only an O number
+  is_boundary: Bool,  // a % or an O number, which stand at the ends of a program
+}
+
 pub fn parse(line: [u8]) -> Block {
   claim never panics
   claim terminates
 
+  parse_source(line).block
+}
+
+pub fn parse_source(line: [u8]) -> SourceLine {
+  claim never panics
+  claim terminates
+
   var block = Block {}, rest = line.trim(), has_word = false, has_program_number = false
-  if rest == "%" { return block }  // This marks either end of a tape.
+  if rest == "%" { return SourceLine { block, has_word, is_boundary: true } }
 
   // An editor shows this as two lines, which mustn't be run as one, or dropped as one comment.
   if rest.has('\r') { fail Unreadable.line_break }
@@ -187,7 +201,7 @@ pub fn parse(line: [u8]) -> Block {
   check_block_end(rest)
   if has_program_number and block.dwells { fail Unreadable.numbered_dwell }
   if has_program_number and block.stop is not none { fail Unreadable.numbered_stop }
-  block
+  SourceLine { block, has_word, is_boundary: has_program_number }
 }
 
 // A semicolon ends a block, and a line is sent as one block, so a word after it would be lost.

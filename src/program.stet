@@ -41,6 +41,7 @@ pub type Draft {
   lines_after_end: Int = 0,  // These are dropped, but a flaw's line number counts them.
   bytes: Int = 0,
   settings: Settings = Settings {},
+  has_begun: Bool = false,  // whether any line has had a word
   has_ended: Bool = false,
 }
 
@@ -57,13 +58,14 @@ pub fn Draft.add(edit self, source: [u8]) {
       }
   }
 
-  block = gcode.parse(source) catch e {
+  parsed = gcode.parse_source(source) catch e {
     match e {
       Unreadable(reason) => fail @flaw(reason.explanation)
       UnknownCode(code) => fail @flaw(code.explanation())
     }
   }
 
+  block = parsed.block
   line = block.text()
 
   // A mill stops at the end, so it would never confirm a line after that, even an empty one.
@@ -76,6 +78,11 @@ pub fn Draft.add(edit self, source: [u8]) {
     return
   }
 
+  // A file that was cut short mustn't be finished by the one after it.
+  if @has_begun and parsed.is_boundary {
+    fail @flaw("has a % or an O number before M2 or M30, so the program may have been cut short")
+  }
+
   @settings.check(block) catch mistake { fail @flaw(mistake.explanation) }
   if @lines.size >= max_lines or line.size > max_bytes - @bytes {
     fail @flaw("makes the program too big")
@@ -84,6 +91,7 @@ pub fn Draft.add(edit self, source: [u8]) {
   @bytes += line.size
   @lines.push(line)
   @settings = @settings.after(block)
+  @has_begun = @has_begun or parsed.has_word
   @has_ended = block.ending is not none
 }
 

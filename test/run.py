@@ -122,6 +122,22 @@ def restart_from_data_before_stops():
         server.wait()
 
 
+def run_joined_files_from_old_data():
+    """The last version that accepted one file after another that was cut short saved such a job."""
+    server = start_on_old_data("data_with_joined_files")
+    try:
+        mill = Client(f"MACHINE {token('mill0')} 256")
+        assert mill.ask("READY 1") == "JOB 1 joined from=1 preamble=6 lines=17"
+        assert list(mill.read_run(1, 17))[6:] == [
+            *["", "", "G21 T1 M6", "G0 X0. Y0. Z10. S900 M3", "G1 Z-5. F100."],
+            *["", "", "G21", "G0 X50. Y50.", "Z10.", "M30"],
+        ]
+        assert mill.ask("RECEIVED 17\nEXECUTED 17") == "DONE 1"
+    finally:
+        server.kill()
+        server.wait()
+
+
 def exit_code_with(machines):
     settings = {**os.environ, "OPERATORS": f"ann:{token('ann')}", "MACHINES": machines}
     command = [os.environ["PROGRAM"], "--listen", f"127.0.0.1:{PORT}"]
@@ -132,6 +148,7 @@ assert exit_code_with(f"mill:{token('ann')}") == 2
 assert exit_code_with(f"old mill:{token('mill')}") == 2
 restart_from_data_before_cycles()
 restart_from_data_before_stops()
+run_joined_files_from_old_data()
 
 server = start_server()
 try:
