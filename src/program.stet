@@ -4,6 +4,7 @@ import ./settings { Settings }
 
 const max_lines = 1_000_000
 const max_bytes = 48 << 20
+const too_big = "makes the program too big"
 
 pub data Height { amount: Length, units: Units }
 
@@ -39,7 +40,8 @@ pub data Flaw { line: Int, explanation: Text }
 pub type Draft {
   lines: List<Text> = [],
   lines_after_end: Int = 0,  // These are dropped, but a flaw's line number counts them.
-  bytes: Int = 0,
+  uploaded_bytes: Int = 0,
+  sent_bytes: Int = 0,
   settings: Settings = Settings {},
   has_begun: Bool = false,  // whether any line has had a word
   has_ended: Bool = false,
@@ -56,6 +58,14 @@ pub fn Draft.add(edit self, source: [u8]) {
       } else {
         @lines == old @lines + [block.text()]
       }
+  }
+
+  // Nothing is too big that has at most a million lines, and 48 MiB as it's uploaded or as it's
+  // sent.
+  claim if fails Flaw(flaw) and flaw.explanation == too_big and old @lines.size < 1_000_000 {
+    old @uploaded_bytes + source.size > 48 << 20
+      and gcode.parse(source) returns block
+      and old @sent_bytes + block.text().size > 48 << 20
   }
 
   parsed = gcode.parse_source(source) catch e {
@@ -84,11 +94,10 @@ pub fn Draft.add(edit self, source: [u8]) {
   }
 
   @settings.check(block) catch mistake { fail @flaw(mistake.explanation) }
-  if @lines.size >= max_lines or line.size > max_bytes - @bytes {
-    fail @flaw("makes the program too big")
-  }
+  if @lines.size >= max_lines or line.size > max_bytes - @sent_bytes { fail @flaw(too_big) }
 
-  @bytes += line.size
+  @uploaded_bytes += source.size
+  @sent_bytes += line.size
   @lines.push(line)
   @settings = @settings.after(block)
   @has_begun = @has_begun or parsed.has_word
