@@ -207,10 +207,14 @@ G81 drills, G82 drills and dwells for P, G83 and G73 peck by Q, and G85 reams. T
 - G80 ends the cycle and brings back the earlier G0, G1, G2 or G3. Any of those four also ends it.
   Until then, M6, G28, I, J and a change of units, work offset or length offset are refused.
 
-A program may have a million lines and 48 MiB, and a line 1,024 bytes. The spool holds 10,000
-programs, all in memory, and 1,000 unfinished jobs for each machine. Saving a program of the largest
-size can pause the feeds for a quarter of a second. A feed also waits while its confirmations are
-saved, so a slow or busy disk can pause it for seconds.
+A program may have a million lines and 48 MiB, and a line 1,024 bytes. Those 48 MiB are counted without
+line ends, in the file or as it's sent, whichever is less. **A file within those limits is only too big if
+it would be sent as more than 60 MiB,** with the spaces, points and leading zeros that the spool adds.
+That at most doubles it, so no file of up to 30 MiB and a million lines is too big.
+
+The spool holds 10,000 programs, all in memory, and 1,000 unfinished jobs for each machine. Saving a
+program of the largest size can pause the feeds for about half a second. A feed also waits while its
+confirmations are saved, so a slow or busy disk can pause it for seconds.
 
 ## What's proved
 

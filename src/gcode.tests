@@ -107,6 +107,19 @@ test "any bytes are either refused, or read as something that can be written" (l
   expect parse(block.text()) == block
 }
 
+// This is why no file of 30 MiB is too big.
+test "no line is sent as more than twice its size, however tightly it's written" (block: Block) {
+  sent = block.text()
+  words = sent.words().map(word => word.trim_suffix("."))
+  tight =
+    words.map(word => if word.contains(".") { without_leading_zero(word) } else { word }).join("")
+  expect parse(tight) == block and sent.size <= 2 * tight.size
+}
+
+fn without_leading_zero(word: Str) -> Text {
+  word[..1] + word[1..].replace("-0.", "-.").trim_prefix("0")
+}
+
 // ## Nothing that the operator wrote is lost
 
 table Piece      | written: Str {

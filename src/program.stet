@@ -3,7 +3,11 @@ import ./gcode { Length, Units, UnknownCode, Unreadable }
 import ./settings { Settings }
 
 const max_lines = 1_000_000
-const max_bytes = 48 << 20
+const max_bytes = 48 << 20  // as it's uploaded or as it's sent, whichever is less
+
+// The store can't hold a row of over 64 MiB, and adds a little to each line.
+const max_sent_bytes = 60 << 20
+
 const too_big = "makes the program too big"
 
 pub data Height { amount: Length, units: Units }
@@ -60,12 +64,12 @@ pub fn Draft.add(edit self, source: [u8]) {
       }
   }
 
-  // Nothing is too big that has at most a million lines, and 48 MiB as it's uploaded or as it's
-  // sent.
+  // Within a million lines, a program is only too big if it's sent as over 60 MiB, or has over 48
+  // both as it's uploaded and as it's sent.
   claim if fails Flaw(flaw) and flaw.explanation == too_big and old @lines.size < 1_000_000 {
-    old @uploaded_bytes + source.size > 48 << 20
-      and gcode.parse(source) returns block
-      and old @sent_bytes + block.text().size > 48 << 20
+    gcode.parse(source) returns block
+      and old @sent_bytes + block.text().size
+        > if old @uploaded_bytes + source.size > 48 << 20 { 48 << 20 } else { 60 << 20 }
   }
 
   parsed = gcode.parse_source(source) catch e {
@@ -94,10 +98,14 @@ pub fn Draft.add(edit self, source: [u8]) {
   }
 
   @settings.check(block) catch mistake { fail @flaw(mistake.explanation) }
-  if @lines.size >= max_lines or line.size > max_bytes - @sent_bytes { fail @flaw(too_big) }
+  uploaded = @uploaded_bytes + source.size
+  sent = @sent_bytes + line.size
+  if @lines.size >= max_lines or min(uploaded, sent) > max_bytes or sent > max_sent_bytes {
+    fail @flaw(too_big)
+  }
 
-  @uploaded_bytes += source.size
-  @sent_bytes += line.size
+  @uploaded_bytes = uploaded
+  @sent_bytes = sent
   @lines.push(line)
   @settings = @settings.after(block)
   @has_begun = @has_begun or parsed.has_word

@@ -11,14 +11,21 @@ def compact(cut):
     return OPENING + cuts + ["M30"]
 
 
-def densest(cut):
-    return OPENING + ["G43 Z5. H1"] + [cut] * 999_996 + ["M30"]
+def largest(extra):
+    """Returns a million lines of 48 MiB, and the same as they're sent, in 60 MiB and `extra` bytes."""
+    sent = OPENING + ["G1 G17 G21 G40 G54 G80 G90 G94 X1. Y1. Z1. F1. S900 T1 M3 M8"] * 999_997 + ["M30"]
+    each, rest = divmod((60 << 20) + extra - sum(map(len, sent)), 999_997)
+    for at in range(999_997):
+        sent[at + 2] = sent[at + 2].replace("F1.", "F1" + "0" * (each + (at < rest)) + ".")
+    written = [line.replace(" ", "").replace(".", "") for line in sent]
+    return padded(written, MAX_BYTES), sent
 
 
 def padded(lines, size):
-    """Adds spaces to a thousand of the lines, so that they all have `size` bytes without their ends."""
-    each, extra = divmod(size - sum(map(len, lines)), 1000)
-    return [line + " " * (each + (at < extra)) for at, line in enumerate(lines[:1000])] + lines[1000:]
+    """Adds spaces to the first lines, so that they all have `size` bytes without their ends."""
+    each, rest = divmod(size - sum(map(len, lines)), 10_000)
+    assert each >= 0
+    return [line + " " * (each + (at < rest)) for at, line in enumerate(lines[:10_000])] + lines[10_000:]
 
 
 def expect_kept(job, name, source, sent):
@@ -45,14 +52,13 @@ try:
     written = compact("N{}G1X-{}.1234Y-1234.5678Z-10.0625F1200")
     expect_kept(1, "compact", written, compact("N{} G1 X-{}.1234 Y-1234.5678 Z-10.0625 F1200."))
 
-    # No file grows more than this one, since each of its words is as short as a word can be.
-    written = densest("N1G2X1Y1Z1I1J1F1S1T1M3M8G43H1G17G21G40G54G80G90G94")
-    sent = densest("N1 G2 G17 G21 G40 G43 G54 G80 G90 G94 X1. Y1. Z1. I1. J1. H1 F1. S1 T1 M3 M8")
-    expect_kept(2, "densest", padded(written, MAX_BYTES), sent)
+    written, sent = largest(0)
+    expect_kept(2, "largest", written, sent)
 
     ann = Client(f"OPERATOR {token('ann')}")
-    reply = ann.upload("over", padded(written, MAX_BYTES + 1))
-    assert reply == "ERR gcode line 1000000 makes the program too big", reply
+    for over in [padded(written, MAX_BYTES + 1), largest(1)[0]]:
+        reply = ann.upload("over", over)
+        assert reply == "ERR gcode line 1000000 makes the program too big", reply
 
     # Comments aren't sent, so they don't make a file too big.
     assert ann.upload("remarks", OPENING + [f"X1 ({'a' * 1000})"] * 60_000 + ["M30"]) == "OK 60003"
