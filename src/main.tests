@@ -499,6 +499,25 @@ fn with_slow_mill(scenario: fn()) {
   })
 }
 
+test "a mill that reports more often than the disk can save is still sent lines as it makes room" {
+  with_long_job(() => {
+    connect_mill("mill")
+    expect send("mill", "READY 1").lines().size == 56
+    set_disk_fault(:slow(200ms))
+
+    // The spool begins behind, with more reports than it reads at once.
+    backlog = "RECEIVED 55\nEXECUTED 7\n{"SPACE 1000\n".repeat(500)}EXECUTED 8\n"
+    var fed = write_bytes("mill", backlog, 0s).bytes().utf8_lossy()
+    for count in 9..=50 {
+      reports = "RECEIVED 55\nEXECUTED {count}\nSPACE 1000\n"
+      fed.add(write_bytes("mill", reports, 0s).bytes().utf8_lossy())
+      wait(50ms)
+    }
+
+    expect fed.contains("LINE 80 ")
+  })
+}
+
 test "a connection that's replaced while it's slow to read isn't sent the rest of its run" {
   with_slow_mill(() => {
     connect_mill("again")

@@ -267,8 +267,8 @@ fn feed_to_end(
   while not feed.is_finished() {
     invariant was_reported(feed.executed.lines)
 
-    // Reports that arrive together are answered and saved together.
-    if not has_report(connection) {
+    // Reports that arrive together, or during a save, are answered and saved together.
+    if not has_report_arrived(edit connection) {
       send_what_fits(edit connection, session, edit feed, edit outbox)
       if feed.progress() != saved {
         saved = feed.progress()
@@ -366,6 +366,7 @@ fn has_report(connection: listener.Connection) -> Bool { connection.buffered().h
 // This looks at the socket too. A mill may have said STOP while its run was being saved as begun,
 // or hung up after its last reports, which some systems drop once a write has failed.
 fn has_report_arrived(edit connection: listener.Connection) -> Bool {
+  if has_report(connection) { return true }
   if Net.peek(connection.socket) is not :quiet { _ = buffer_report(edit connection) }
   has_report(connection)
 }
