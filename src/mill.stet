@@ -230,6 +230,7 @@ fn feed_to_end(
 ) {
   proved require feed.sent.lines == 0
 
+  claim never uses Outbox.new  // Swapping it for another would lose what it holds.
   claim feed.script == old feed.script
   claim was_reported(feed.executed.lines)
   claim if succeeds { feed.executed.lines == feed.script.lines().size }

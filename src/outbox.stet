@@ -3,7 +3,7 @@
 import net
 import server/listener
 
-pub type Outbox { pub readonly unsent: List<u8> = [] }
+pub unique type Outbox { pub readonly unsent: List<u8> = [] }
 
 pub fn Outbox.new() -> Outbox { Outbox {} }
 pub fn Outbox.is_empty(self) -> Bool { @unsent.is_empty() }
