@@ -212,6 +212,11 @@ try:
     assert reply == "OK 10 run=1 line=999800 executed=999850"
     preamble = [ann.read() for _ in range(10)]
     assert preamble[6:9] == ["S900 T1 M3", "G0 X0. Y0.", "G0 G49 Z5. M8"]
+    for latest, heading in [(3, "line=3 executed=999850"), (2, "line=1 executed=999850 before_m0=3")]:
+        word, size, rest = timed("offer far back", lambda: ann.ask(f"OFFER 11 {latest}")).split(" ", 2)
+        assert (word, rest) == ("OK", f"run=1 {heading}")
+        for _ in range(int(size)):
+            ann.read()
     assert timed("approve stops", lambda: ann.ask("APPROVE 11 1 999800")) == "OK"
     mill = Client(f"MACHINE {token('mill0')} {1 << 20}")
     assert mill.ask("READY 11") == "JOB 11 stops from=999800 preamble=10 lines=211"
