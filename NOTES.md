@@ -1,10 +1,10 @@
 # Notes
 
 ## Open questions
-- Should a job restart after an M1 that came with the spindle or the coolant on? The spool can't see
-  the optional-stop switch, so it can't tell whether they're still on, and a guess could break rule 3.
-  For now it doesn't restart there until the program has set them again. It goes back to the M1 or
-  earlier, and cuts that stretch again.
+- Can each mill let its last reports leave before it hangs up? One that closes its socket straight
+  after a report, with lines unread, makes its own system throw away what it hasn't sent yet. Those
+  reports never reach the spool, so it can't count them, and their lines are cut again. For now,
+  README.md asks a mill to wait.
 
 ## Rules that must always hold
 1. A restart never skips a line that the mill didn't confirm as executed.

@@ -67,7 +67,16 @@ Until then, `STATUS 1` shows the approved line, and `HOLD 1` takes the approval 
 **Move an undercutting tool, such as a T-slot cutter, clear of the part before you approve a
 restart.** Every preamble goes straight up from where the mill stopped.
 
-**If an offer ends with `before_m0=N`, check the part before you approve.** The restart goes back
+**The clearance has to be above the part and its clamps.** The spool takes any height on trust, even
+zero or less, and a preamble makes a rapid move down to the restart's height.
+
+**A HOLD doesn't stop an APPROVE that's still unanswered.** Both can get OK, and the mill is then fed.
+Wait for the APPROVE's reply before you send HOLD, or check STATUS again afterwards.
+
+**A cut after M0 needs its own M3 or M4.** M0 stops the spindle, and the spool doesn't refuse a program
+that then feeds the stopped tool into the part. Mind this when you add an M0 to a working file.
+
+**If an offer has `before_m0=N`, check the part before you approve.** The restart goes back
 before the M0 at line N, which the mill has passed or may be paused at. The spool can't know what was
 done there. If the part was turned over, or it or its clamps were moved, at that stop or a later one,
 put them back as they were at the offered line, or cancel the job. Otherwise the earlier cuts are made
@@ -248,11 +257,15 @@ A restart point is a line that a job can begin again at, with the settings in fo
   place and a feed rate, and leaves the tool above its bottom and no higher than the starting height.
 - **A stop stands alone.** That check passes M0 or M1 whenever the line has no other word but N, and
   never otherwise. Such a line drills nothing.
-- **Lines go out in order,** numbered, and once each in a run. Nothing else that a mill is sent during
-  a run or a wait begins with LINE.
+- **An offer warns of an M0.** Its first line has `before_m0=` whenever there's an M0 after the offered
+  line, and no later than the first line that isn't recorded as executed. The search finds the first
+  such M0, and nothing else. That OFFER searches the job's own program, and shows the number that was
+  found, is only tested.
+- **Lines go out in order,** numbered, and once each in a run, however little of them the connection
+  takes at a time. Nothing else that a mill is sent during a run or a wait begins with LINE.
 - **The buffer is never exceeded.** The lines that were sent and aren't confirmed as executed always
-  fit the size in the mill's greeting. No more lines are written while a report that the spool has
-  read is waiting to be acted on.
+  fit the size in the mill's greeting. During a run, no more lines are written while a report that the
+  spool has read is waiting to be acted on.
 - **OK follows a save.** An upload, a deletion, a job, a cancellation or an approval is only answered
   with OK once a change has been saved. That UPLOAD, DELETE, QUEUE and CANCEL save just what was asked
   for is only tested.
@@ -284,14 +297,17 @@ change are proved, and are also checked on every save.
   the switch would make a difference. The search is proved to find the latest line that the spool's
   rules allow, but not which line OFFER searches back from, or that those rules aren't too strict.
 - That data from the versions before cycles and before stops opens, and restarts its jobs from the
-  approved lines.
+  approved lines, and that a job of two joined files that was saved earlier still runs.
 - That a program is saved and written out as it was meant, with the clearance that its UPLOAD gave
-  and every word outside its parentheses but its O number, and which programs are refused.
+  and every word outside its parentheses but its O number, and which programs are refused. That
+  includes joined files and the limits on size.
 - That a queued or approved job begins when its turn has come and its mill is ready, unless a line
   doesn't fit the buffer or the run can't be saved. That's proved of the step that saves the run, but
   not of the steps before it.
 - That the spool sends more whenever a report makes room. Once it's sending, it's proved to go on
-  until nothing more fits or a report arrives.
+  until nothing more fits, the connection is full or a report arrives.
+- That a slow mill is fed to the end, and that its reports count however its connection ends. It's
+  proved that a failed write doesn't end a run, but not that the reports are then read.
 - That an offer shows the point and the preamble that its approval then sends.
 - That every report is acted on, including the space that a mill reports while it waits, and that one
   that arrives while a run's start is being saved is read before the first line.
@@ -303,4 +319,5 @@ change are proved, and are also checked on every save.
 - Surviving crashes, power cuts and bad disks.
 
 Whole jobs are also played against the server, with generated reports, interruptions and buffer
-sizes, and so are generated turns of a mill and the office. It hasn't been tried on a real mill.
+sizes, and so are generated turns of a mill and the office. `slow/slow_mill.py` feeds mills at the pace
+of a serial link for three minutes, and is run by hand. It hasn't been tried on a real mill.
