@@ -53,6 +53,8 @@ pub fn find(program: Program, latest: Int) -> Point {
   var point = beginning, settings = Settings {}
   for done in 1..latest {
     invariant settings == settings_after(program.lines[..done - 1])
+
+    // The prover can find these three, but they say why the point so far is a good one.
     invariant point.line <= done
     invariant point.settings == settings_after(program.lines[..point.line - 1])
     invariant point.line == 1 or can_restart(point.settings, program.clearance)
