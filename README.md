@@ -62,7 +62,8 @@ encrypted, so keep it on the shop's own network. To try it, open two connections
               OK
 
 When the mill connects again and says `READY 1`, it gets that preamble, and then lines 3 to 6.
-Until then, `STATUS 1` shows the approved line, and `HOLD 1` takes the approval back.
+Until then, `STATUS 1` shows the approved line, and `HOLD 1` takes the approval back. The mill's later
+jobs wait until this one is finished or canceled.
 
 **Move an undercutting tool, such as a T-slot cutter, clear of the part before you approve a
 restart.** Every preamble goes straight up from where the mill stopped.
@@ -74,7 +75,8 @@ zero or less, and a preamble makes a rapid move down to the restart's height.
 Wait for the APPROVE's reply before you send HOLD, or check STATUS again afterwards.
 
 **A cut after M0 needs its own M3 or M4.** M0 stops the spindle, and the spool doesn't refuse a program
-that then feeds the stopped tool into the part. Mind this when you add an M0 to a working file.
+that then feeds the stopped tool into the part, just as it doesn't after M1 or M5. Mind this when you
+add an M0 to a working file.
 
 **If an offer has `before_m0=N`, check the part before you approve.** The restart goes back
 before the M0 at line N, which the mill has passed or may be paused at. The spool can't know what was
@@ -206,7 +208,8 @@ sent again.
 G81 drills, G82 drills and dwells for P, G83 and G73 peck by Q, and G85 reams. Tapping is refused.
 
 - A line with a cycle's code drills a hole, and gives the bottom Z, the height R where feeding begins,
-  and its P or Q. Q is above zero, and P is 0 to 99999 milliseconds, with no point.
+  and its P or Q, even if that cycle is already in force. Q is above zero, and P is 0 to 99999
+  milliseconds, with no point.
 - The starting height is the tool's Z when a cycle comes into force, and changing straight to another
   cycle keeps it. R has to be above the bottom, and no higher than the starting height.
 - Each later line with X or Y drills another hole, and may change Z, R, P or Q from then on. A hole
