@@ -3,22 +3,14 @@ import tasks
 import server/scenarios {
   checkpoint, close, kill, power_loss, send_sigterm, set_disk_fault, start, wait, write_bytes,
 }
-import ./day { Day, Event }
+import ./scenes/day { Day, Event }
 import ./model_mill { ModelMill }
-import ./paced_mill { long_program, PacedMill, Turns }
-import ./rehearsal { Aside, Mishap, Rehearsal, Step }
-import ./samples { bracket, flip, pair, plate, plate_with, slot }
-import ./shop { connect_mill, receive, send, shop_settings, sign_in }
+import ./scenes/paced_mill { long_program, PacedMill, Turns }
+import ./scenes/rehearsal { Aside, Mishap, Rehearsal, Step }
+import ./samples { bracket, flip, joined, pair, plate, plate_with, slot }
+import ./scenes/shop { connect_mill, receive, send, sign_in, status, with_server }
 
 with scenarios
-
-// Starts the server, with an operator signed in on the connection "ann".
-fn with_server(scenario: fn()) {
-  scenarios.run(main, settings: shop_settings.map(setting => setting[..]), () => {
-    sign_in("ann")
-    scenario()
-  })
-}
 
 // ## Signing in
 
@@ -96,21 +88,6 @@ test "a line may end with semicolons and comments, which aren't sent" {
     expect send("mill", "READY 1").lines()[10] == "LINE 10 X40."
   })
 }
-
-const joined = """
-  %
-  O1
-  G21 T1 M6
-  G0 X0 Y0 Z10 S900 M3
-  G1 Z-5 F100
-  %
-  O2
-  G21
-  G0 X50 Y50
-  Z10
-  M30
-  %
-  """
 
 test "a file that was cut short is refused where another begins, and isn't saved" {
   with_server(() => {
@@ -230,14 +207,6 @@ fn cut_to_line_12() {
   connect_mill("mill")
   expect send("mill", "READY 1").starts_with("JOB 1 bracket from=1 preamble=6 lines=26\n")
   expect send("mill", "RECEIVED 26\nEXECUTED 18") == ""
-}
-
-// Returns a job's status and progress, on a new connection.
-fn status(id: Int) -> Text {
-  sign_in("asking")
-  words = send("asking", "STATUS {id}").words().list()
-  close("asking")
-  "{words[2]} {words[7]} {words[8]}"
 }
 
 test "a mill is fed as it reports space, and the next job waits for it to be ready again" {

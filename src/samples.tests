@@ -79,6 +79,22 @@ pub const flip = """
   M30
   """
 
+// A file that was cut short in the part, with another after it from line 6 on.
+pub const joined = """
+  %
+  O1
+  G21 T1 M6
+  G0 X0 Y0 Z10 S900 M3
+  G1 Z-5 F100
+  %
+  O2
+  G21
+  G0 X50 Y50
+  Z10
+  M30
+  %
+  """
+
 // Returns `plate` with other text in place of its lines from `first` on, a line for a line.
 pub fn plate_with(first: Int, text: Str) -> Text {
   var lines = plate.lines()
