@@ -5,6 +5,7 @@ import server/scenarios {
 }
 import ./scenes/day { Day, Event }
 import ./model_mill { ModelMill }
+import ./scenes/office { ask_offer, expect_refused, queue, upload }
 import ./scenes/paced_mill { long_program, PacedMill, Turns }
 import ./scenes/rehearsal { Aside, Mishap, Rehearsal, Step }
 import ./samples { bracket, flip, joined, pair, plate, plate_with, slot }
@@ -25,7 +26,7 @@ test "without a good token, the connection is closed and nothing on it is run" {
       expect reply.bytes().starts_with("ERR {word} ") and reply.is_closed()
     }
 
-    expect send("ann", "UPLOAD slot 5mm\nM30\nEND") == "OK 1"
+    expect upload("slot", "M30") == "OK 1"
   })
 }
 
@@ -35,7 +36,7 @@ test "a line that isn't a command closes the connection, and the lines after it 
     reply = write_bytes("stranger", "HELLO\nUPLOAD slot 5mm\nM30\nEND\n", 1s)
     expect reply.bytes() == "ERR unknown there's no such command\n"
     expect reply.is_closed()
-    expect send("ann", "UPLOAD slot 5mm\nM30\nEND") == "OK 1"
+    expect upload("slot", "M30") == "OK 1"
   })
 }
 
@@ -43,7 +44,7 @@ test "a line that isn't a command closes the connection, and the lines after it 
 
 test "an uploaded program survives a power cut" {
   with_server(() => {
-    expect send("ann", "UPLOAD slot 5mm\nG21\nM30\nEND") == "OK 2"
+    expect upload("slot", "G21\nM30") == "OK 2"
     power_loss()
     start([])
     sign_in("after")
@@ -54,25 +55,24 @@ test "an uploaded program survives a power cut" {
 test "an upload that can't be saved is refused, and works later" {
   with_server(() => {
     set_disk_fault(:full)
-    expect send("ann", "UPLOAD slot 5mm\nM30\nEND").starts_with("ERR down")
+    expect upload("slot", "M30").starts_with("ERR down")
     set_disk_fault(:ok)
-    expect send("ann", "UPLOAD slot 5mm\nM30\nEND") == "OK 1"
+    expect upload("slot", "M30") == "OK 1"
   })
 }
 
 test "a program with a bad line isn't saved, and its other lines aren't taken for commands" {
   with_server(() => {
-    expect send("ann", "UPLOAD slot 5mm\nG21\nG84 Z-1\nG74\nM30\nEND")
+    expect upload("slot", "G21\nG84 Z-1\nG74\nM30")
       == "ERR gcode line 2 has a code that the spool doesn't know: G84"
-    expect send("ann", "UPLOAD slot 5mm\nM30\nEND") == "OK 1"
+    expect upload("slot", "M30") == "OK 1"
   })
 }
 
 test "a program with anything but comments after a semicolon is refused, and isn't saved" {
   with_server(() => {
     for line in ["X40;G0 Z5;", "X40 ; across", ";X40", "X40; (across) Y5"] {
-      reply = send("ann", "UPLOAD slot 5mm\n{slot.replace("X40", line)}\nEND")
-      expect reply.starts_with("ERR gcode line 4 ") and reply.contains("semicolon")
+      expect_refused(slot.replace("X40", line), 4, naming: "semicolon")
     }
 
     expect send("ann", "PROGRAMS") == "OK 0"
@@ -82,8 +82,7 @@ test "a program with anything but comments after a semicolon is refused, and isn
 test "a line may end with semicolons and comments, which aren't sent" {
   with_server(() => {
     line = each("X40;", "X40 ;; (across)", "X40 (across; slowly)")
-    expect send("ann", "UPLOAD slot 5mm\n{slot.replace("X40", line)}\nEND") == "OK 6"
-    expect send("ann", "QUEUE slot mill") == "OK 1"
+    queue("slot", slot.replace("X40", line))
     connect_mill("mill")
     expect send("mill", "READY 1").lines()[10] == "LINE 10 X40."
   })
@@ -91,10 +90,9 @@ test "a line may end with semicolons and comments, which aren't sent" {
 
 test "a file that was cut short is refused where another begins, and isn't saved" {
   with_server(() => {
-    source = each(joined, joined.replace("%\nO2", "O2"))
-    expect send("ann", "UPLOAD joined 5mm\n{source}\nEND").starts_with("ERR gcode line 6 ")
+    expect_refused(each(joined, joined.replace("%\nO2", "O2")), 6)
     expect send("ann", "PROGRAMS") == "OK 0"
-    expect send("ann", "UPLOAD whole 5mm\n(bracket)\n%\nO1\nG21 T1 M6\nM30\n%\n%\nEND") == "OK 5"
+    expect upload("whole", "(bracket)\n%\nO1\nG21 T1 M6\nM30\n%\n%") == "OK 5"
   })
 }
 
@@ -145,7 +143,7 @@ test "a program can be deleted once no job needs it" {
 
 test "each machine has its own queue, in the order that its jobs were added" {
   with_server(() => {
-    expect send("ann", "UPLOAD slot 5mm\nM30\nEND") == "OK 1"
+    expect upload("slot", "M30") == "OK 1"
     for id, machine in ["mill", "bridgeport", "mill", "mill"] {
       expect send("ann", "QUEUE slot {machine}") == "OK {id + 1}"
     }
@@ -182,7 +180,7 @@ test "a refused request is told why" {
 test "a job is never left without its program, when one operator queues what another deletes" {
   with_server(() => {
     sign_in("bo")
-    expect send("ann", "UPLOAD slot 5mm\nM30\nEND") == "OK 1"
+    expect upload("slot", "M30") == "OK 1"
     (queued, deleted) = simulate(only: [], () => {
       tasks.all(() => send("ann", "QUEUE slot mill"), () => send("bo", "DELETE slot"))
     })
@@ -196,8 +194,8 @@ test "a job is never left without its program, when one operator queues what ano
 // Starts the server with the sample program queued twice for "mill", as jobs 1 and 2.
 fn with_jobs(scenario: fn()) {
   with_server(() => {
-    expect send("ann", "UPLOAD bracket 5mm\n{bracket}\nEND") == "OK 20"
-    expect send("ann", "QUEUE bracket mill\nQUEUE bracket mill") == "OK 1\nOK 2"
+    queue("bracket", bracket)
+    expect send("ann", "QUEUE bracket mill") == "OK 2"
     scenario()
   })
 }
@@ -445,15 +443,14 @@ test "a job whose mill stopped while the disk was full can be offered once there
     expect send("mill", "STOP") == "STOPPED"
     set_disk_fault(:ok)
     wait(10s)
-    expect send("ann", "OFFER 1").starts_with("OK 10 run=1 line=10 executed=12\n")
+    expect ask_offer("OFFER 1").heading == "OK 10 run=1 line=10 executed=12"
     expect send("ann", "CANCEL 1") == "OK"
   })
 }
 
 fn with_long_job(scenario: fn()) {
   with_server(() => {
-    expect send("ann", "UPLOAD long 5mm\n{long_program()}\nEND") == "OK 10003"
-    expect send("ann", "QUEUE long mill") == "OK 1"
+    queue("long", long_program())
     scenario()
   })
 }
@@ -655,14 +652,17 @@ fn with_held_job(scenario: fn()) {
 
 test "an approved restart sends the preamble that was offered, and then the rest of the program" {
   with_held_job(() => {
-    offer = send("ann", "OFFER 1").lines()
-    expect offer[0] == "OK 10 run=1 line=10 executed=12"
+    offer = ask_offer("OFFER 1")
+    expect offer.heading == "OK 10 run=1 line=10 executed=12"
     expect receive("again") == ""
 
     expect send("ann", "APPROVE 1 1 10") == "OK"
     run = receive("again").lines()
     expect run[0] == "JOB 1 bracket from=10 preamble=10 lines=21"
-    for number in 1..=10 { expect run[number] == "LINE {number} {offer[number]}" }
+    for number in 1..=10 {
+      expect run[number] == "LINE {number} {offer.preamble[number - 1]}"
+    }
+
     expect run[11] == "LINE 11 G1 Z-1. F100." and run[21] == "LINE 21 M30"
     expect send("again", "RECEIVED 21\nEXECUTED 21") == "DONE 1"
   })
@@ -670,9 +670,9 @@ test "an approved restart sends the preamble that was offered, and then the rest
 
 test "an operator may go further back, but never forward or to where the tool is down" {
   with_held_job(() => {
-    expect send("ann", "OFFER 1 8").starts_with("OK 10 run=1 line=6 ")
-    expect send("ann", "OFFER 1 5").starts_with("OK 6 run=1 line=1 ")
-    expect send("ann", "OFFER 1 20").starts_with("OK 10 run=1 line=10 ")
+    expect ask_offer("OFFER 1 8").heading.starts_with("OK 10 run=1 line=6 ")
+    expect ask_offer("OFFER 1 5").heading.starts_with("OK 6 run=1 line=1 ")
+    expect ask_offer("OFFER 1 20").heading.starts_with("OK 10 run=1 line=10 ")
     for (request, word) in [
       ("APPROVE 1 1 18", "skips"),
       ("APPROVE 1 1 999", "skips"),
@@ -702,7 +702,7 @@ test "a second interruption needs a new approval, and a preamble's lines aren't 
     connect_mill("third")
     expect send("third", "READY 1") == "WAIT 1"
     expect send("ann", "APPROVE 1 1 6").starts_with("ERR stale")
-    expect send("ann", "OFFER 1").starts_with("OK 10 run=2 line=6 executed=5\n")
+    expect ask_offer("OFFER 1").heading == "OK 10 run=2 line=6 executed=5"
     expect receive("third") == ""
   })
 }
@@ -744,9 +744,8 @@ test "when operators approve and cancel at once, the mill only does what got an 
 // Starts the server with "slot" and "face" queued for "mill", as jobs 1 and 2.
 fn with_two_parts(scenario: fn()) {
   with_server(() => {
-    expect send("ann", "UPLOAD slot 5mm\n{slot}\nEND") == "OK 6"
-    expect send("ann", "UPLOAD face 5mm\n{slot.replace("T1", "T2")}\nEND") == "OK 6"
-    expect send("ann", "QUEUE slot mill\nQUEUE face mill") == "OK 1\nOK 2"
+    queue("slot", slot)
+    queue("face", slot.replace("T1", "T2"), id: 2)
     scenario()
   })
 }
@@ -1000,7 +999,7 @@ fn lines_in(run: Str) -> List<Text> {
 
 // Queues a program of ten lines as job 1, and returns its first run, with 6 lines of preamble.
 fn begin_plate(source: Str, clearance: Str = "5mm") -> List<Text> {
-  expect send("ann", "UPLOAD plate {clearance}\n{source}\nEND\nQUEUE plate mill") == "OK 10\nOK 1"
+  queue("plate", source, clearance)
   connect_mill("mill")
   run = send("mill", "READY 1")
   expect run.starts_with("JOB 1 plate from=1 preamble=6 lines=16\n")
@@ -1039,11 +1038,6 @@ test "a program begins in G98 on a mill that was left in G99, and P is sent with
   })
 }
 
-fn expect_refused(number: Int, line: Str) {
-  reply = send("ann", "UPLOAD plate 5mm\n{plate_with(number, line)}\nEND")
-  expect reply.starts_with("ERR gcode line {number} ")
-}
-
 test "a line that can't begin a cycle is refused by its number" {
   with_server(() => {
     for line in [
@@ -1057,10 +1051,10 @@ test "a line that can't begin a cycle is refused by its number" {
       "G0 G81 X10 Z-8 R2 F100",
       "X10 L1",
     ] {
-      expect_refused(3, line)
+      expect_refused(plate_with(3, line), 3)
     }
 
-    expect send("ann", "UPLOAD plate 5mm\n{plate_with(3, "G84 X10 Z-8 R2 F100")}\nEND")
+    expect upload("plate", plate_with(3, "G84 X10 Z-8 R2 F100"))
       == "ERR gcode line 3 has a code that the spool doesn't know: G84"
   })
 }
@@ -1071,7 +1065,7 @@ test "a line that can't be in a cycle is refused by its number" {
       "Z-9", "X20 Q0", "X20 L2", "G91 X10 Z-1", "G91 X5000 L2", "T2 M6", "G91 G28 Z0", "G55 X20",
       "G4 P1.", "G4 P500 Y1",
     ] {
-      expect_refused(4, line)
+      expect_refused(plate_with(4, line), 4)
     }
   })
 }
@@ -1080,9 +1074,9 @@ test "a line that can't be in a cycle is refused by its number" {
 // preamble.
 fn stop_and_offer(done: Int, line: Int) -> List<Text> {
   expect send("mill", "RECEIVED 16\nEXECUTED {6 + done}\nSTOP") == "STOPPED"
-  offer = send("ann", "OFFER 1").lines().map(text => Text(text))
-  expect offer[0] == "OK {offer.size - 1} run=1 line={line} executed={done}"
-  offer[1..]
+  offer = ask_offer("OFFER 1")
+  expect offer.heading == "OK {offer.preamble.size} run=1 line={line} executed={done}"
+  offer.preamble
 }
 
 // Approves job 1's restart, and returns its run after a power cut.
@@ -1110,8 +1104,9 @@ test "a restart between two holes restores the cycle, and drills only the holes 
       == "G90 G98 G83 Z-8. R2. Q3. F100. G0"
     expect mill.starting_height == mill.at[2]
 
-    earlier = send("ann", "OFFER 1 4").lines().map(text => Text(text))
-    expect earlier[0].contains(" line=4 ") and mill_after(earlier[1..]).position() == "X10 Y10 Z10"
+    earlier = ask_offer("OFFER 1 4")
+    expect earlier.heading.contains(" line=4 ")
+    expect mill_after(earlier.preamble).position() == "X10 Y10 Z10"
     expect holes_from(5, preamble) == plate_holes[2..]
   })
 }
@@ -1193,7 +1188,7 @@ test "stops are sent in their places, and drill nothing in a cycle" {
 
 test "a pause holds back no lines, and the job is running for as long as it lasts" {
   with_server(() => {
-    expect send("ann", "UPLOAD pair 5mm\n{pair}\nEND\nQUEUE pair mill") == "OK 10\nOK 1"
+    queue("pair", pair)
     connect_mill("mill", 256)
     expect lines_in(send("mill", "READY 1"))[6..] == pair_as_sent
     expect send("mill", "RECEIVED 16\nEXECUTED 9") == ""
@@ -1248,14 +1243,10 @@ test "a restart just after an M1 that may have stopped the spindle is neither of
 test "a stop with another word is refused by its number, and a stop doesn't end a program" {
   with_server(() => {
     for line in ["M0 M1", "M0 M0", "M0 X20", "M0 M5", "M0 M30", "G4 P500 M0", "O7 M1"] {
-      reply = send("ann", "UPLOAD pair 5mm\n{pair.replace("M00", line)}\nEND")
-      expect reply.starts_with("ERR gcode line 4 ")
+      expect_refused(pair.replace("M00", line), 4)
     }
 
-    for stop in ["M0", "M1"] {
-      reply = send("ann", "UPLOAD pair 5mm\n{pair.replace("M30", stop)}\nEND")
-      expect reply.starts_with("ERR gcode line 11 ")
-    }
+    for stop in ["M0", "M1"] { expect_refused(pair.replace("M30", stop), 11) }
   })
 }
 
@@ -1263,44 +1254,42 @@ test "a stop with another word is refused by its number, and a stop doesn't end 
 
 // Queues a program as job 1, and stops it after `done` of its lines.
 fn stop_after(source: Str, done: Int) {
-  expect send("ann", "UPLOAD part 5mm\n{source}\nEND\nQUEUE part mill").ends_with("\nOK 1")
+  queue("part", source)
   connect_mill("mill")
   expect send("mill", "READY 1").starts_with("JOB 1 part from=1 preamble=6 ")
   expect send("mill", "RECEIVED {6 + done}\nEXECUTED {6 + done}\nSTOP") == "STOPPED"
 }
 
-fn heading(request: Str) -> Text { send("ann", request).cut('\n').0 }
-
 test "an offer that goes back before an M0 that the mill reached says so, and can be approved" {
   with_server(() => {
     (done, warning) = each((8, " before_m0=7"), (6, " before_m0=7"), (5, ""))
     stop_after(flip, done)
-    expect heading("OFFER 1") == "OK 10 run=1 line=3 executed={done}{warning}"
+    expect ask_offer("OFFER 1").heading == "OK 10 run=1 line=3 executed={done}{warning}"
     expect send("ann", "APPROVE 1 1 3") == "OK"
-    expect heading("OFFER 1") == "OK 10 run=1 line=3 executed={done}{warning}"
+    expect ask_offer("OFFER 1").heading == "OK 10 run=1 line=3 executed={done}{warning}"
   })
 }
 
 test "an operator who asks to go back before an M0 is warned too" {
   with_server(() => {
     stop_after(flip, 10)
-    expect heading("OFFER 1") == "OK 10 run=1 line=11 executed=10"
-    expect heading("OFFER 1 5") == "OK 10 run=1 line=3 executed=10 before_m0=7"
+    expect ask_offer("OFFER 1").heading == "OK 10 run=1 line=11 executed=10"
+    expect ask_offer("OFFER 1 5").heading == "OK 10 run=1 line=3 executed=10 before_m0=7"
   })
 }
 
 test "going back before an M1 brings no warning" {
   with_server(() => {
     stop_after(flip.replace("M0", "M1"), 8)
-    expect heading("OFFER 1") == "OK 10 run=1 line=3 executed=8"
+    expect ask_offer("OFFER 1").heading == "OK 10 run=1 line=3 executed=8"
   })
 }
 
 test "the warning names the first M0 after the offered line" {
   with_server(() => {
     stop_after("G21 T1 M6\nG0 X0 Y0 Z10\nM0\nM0\nM0\nM30", 5)
-    expect heading("OFFER 1 3") == "OK 10 run=1 line=3 executed=5 before_m0=4"
-    expect heading("OFFER 1") == "OK 10 run=1 line=6 executed=5"
+    expect ask_offer("OFFER 1 3").heading == "OK 10 run=1 line=3 executed=5 before_m0=4"
+    expect ask_offer("OFFER 1").heading == "OK 10 run=1 line=6 executed=5"
   })
 }
 
@@ -1333,7 +1322,7 @@ test "any offer names the first later line at which the part may already have be
   with_server(() => {
     stop_after("{source}\nM30", done)
     for latest in 1..=done + 2 {
-      words = heading("OFFER 1 {latest}").words().list()
+      words = ask_offer("OFFER 1 {latest}").heading.words().list()
       line = words[3].trim_prefix("line=").to_int() else panic("an offer has a line")
       warnings = reached.filter(stop => stop > line).map(stop => "before_m0={stop}")
       expect words[5..].join(" ") == (warnings.first() else "")
