@@ -4,11 +4,16 @@ import server/scenarios {
   checkpoint, close, kill, power_loss, send_sigterm, set_disk_fault, start, wait, write_bytes,
 }
 import ./scenes/day { Day, Event }
-import ./model_mill { ModelMill }
+import ./model_mill { mill_after }
 import ./scenes/office { ask_offer, expect_refused, queue, upload }
+import ./scenes/openings {
+  untouched_face, with_approved_slot, with_slot_and_face, with_stopped_slot, with_two_brackets,
+  with_waiting_mill,
+}
+import ./scenes/prompt_mill { Run }
 import ./scenes/paced_mill { long_program, PacedMill, Turns }
 import ./scenes/rehearsal { Aside, Mishap, Rehearsal, Step }
-import ./samples { bracket, flip, joined, pair, plate, plate_with, slot }
+import ./samples { flip, joined, pair, plate, plate_with, slot }
 import ./scenes/shop { connect_mill, receive, send, sign_in, status, with_server }
 
 with scenarios
@@ -191,24 +196,8 @@ test "a job is never left without its program, when one operator queues what ano
 
 // ## Feeding
 
-// Starts the server with the sample program queued twice for "mill", as jobs 1 and 2.
-fn with_jobs(scenario: fn()) {
-  with_server(() => {
-    queue("bracket", bracket)
-    expect send("ann", "QUEUE bracket mill") == "OK 2"
-    scenario()
-  })
-}
-
-// Begins job 1 on the connection "mill", and confirms its 6 lines of preamble and 12 more.
-fn cut_to_line_12() {
-  connect_mill("mill")
-  expect send("mill", "READY 1").starts_with("JOB 1 bracket from=1 preamble=6 lines=26\n")
-  expect send("mill", "RECEIVED 26\nEXECUTED 18") == ""
-}
-
 test "a mill is fed as it reports space, and the next job waits for it to be ready again" {
-  with_jobs(() => {
+  with_two_brackets(() => {
     connect_mill("mill", 38)
     expect receive("mill") == ""
     expect send("mill", "READY 1").lines() == [
@@ -237,7 +226,7 @@ test "a mill is fed as it reports space, and the next job waits for it to be rea
 }
 
 test "an idle mill stays connected, and gets a new job only once it names it" {
-  with_jobs(() => {
+  with_two_brackets(() => {
     expect send("other", "MACHINE bridgeport-0123456789abcdef 100") == "OK bridgeport"
     wait(2h)
     sign_in("bo")
@@ -248,7 +237,7 @@ test "an idle mill stays connected, and gets a new job only once it names it" {
 }
 
 test "a run begins within the space that its mill reported while it waited" {
-  with_held_job(() => {
+  with_waiting_mill(() => {
     expect send("again", "SPACE 20\nNEXT") == "NEXT 1 bracket"
     expect send("ann", "APPROVE 1 1 10") == "OK"
     expect receive("again").lines()[1..] == ["LINE 1 G17 G40 G80 G94"]
@@ -257,7 +246,7 @@ test "a run begins within the space that its mill reported while it waited" {
 }
 
 test "more space than the buffer has is refused between runs too" {
-  with_jobs(() => {
+  with_two_brackets(() => {
     connect_mill("mill")
     expect send("mill", "SPACE 1001\nREADY 1").starts_with("ERR bad")
     expect status(1) == "queued received=0 executed=0"
@@ -265,7 +254,7 @@ test "more space than the buffer has is refused between runs too" {
 }
 
 test "a job isn't begun on a buffer that one of its lines wouldn't fit" {
-  with_jobs(() => {
+  with_two_brackets(() => {
     connect_mill("mill", 24)
     expect send("mill", "READY 1").starts_with("ERR small_buffer")
     expect status(1) == "queued received=0 executed=0"
@@ -273,7 +262,7 @@ test "a job isn't begun on a buffer that one of its lines wouldn't fit" {
 }
 
 test "a token only works for its own kind of caller" {
-  with_jobs(() => {
+  with_two_brackets(() => {
     expect send("a", "OPERATOR mill-0123456789abcdef").starts_with("ERR denied")
     expect send("b", "MACHINE ann-0123456789abcdef 100").starts_with("ERR denied")
     expect send("c", "MACHINE mill-0123456789abcdef 0").starts_with("ERR bad")
@@ -283,7 +272,7 @@ test "a token only works for its own kind of caller" {
 }
 
 test "a report at the wrong time is refused, and confirms nothing" {
-  with_jobs(() => {
+  with_two_brackets(() => {
     connect_mill("mill")
     expect send("mill", "READY 1").starts_with("JOB 1 ")
     (report, word) = each(
@@ -305,8 +294,8 @@ test "a report at the wrong time is refused, and confirms nothing" {
 }
 
 test "a report that's left over from one run doesn't count in the next" {
-  with_jobs(() => {
-    cut_to_line_12()
+  with_two_brackets(() => {
+    Run.begin(1).confirm_through(12)
     expect send("mill", "EXECUTED 26\n{each("RECEIVED", "EXECUTED")} 26\nREADY 2").lines()
       == ["DONE 1", "ERR order that report is out of order"]
     expect status(2) == "queued received=0 executed=0"
@@ -314,7 +303,7 @@ test "a report that's left over from one run doesn't count in the next" {
 }
 
 test "a mill that stops while it waits isn't fed by a later approval" {
-  with_held_job(() => {
+  with_waiting_mill(() => {
     expect send("again", "STOP") == "STOPPED"
     expect send("ann", "APPROVE 1 1 10") == "OK"
     expect status(1) == "approved received=20 executed=12"
@@ -322,7 +311,7 @@ test "a mill that stops while it waits isn't fed by a later approval" {
 }
 
 test "one mill's reports and interruptions don't touch another's job" {
-  with_jobs(() => {
+  with_two_brackets(() => {
     expect send("ann", "QUEUE bracket bridgeport") == "OK 3"
     connect_mill("mill")
     expect send("mill", "READY 1").starts_with("JOB 1 ")
@@ -341,8 +330,8 @@ test "one mill's reports and interruptions don't touch another's job" {
 }
 
 test "a job whose end can't be saved isn't called done, and is held" {
-  with_jobs(() => {
-    cut_to_line_12()
+  with_two_brackets(() => {
+    Run.begin(1).confirm_through(12)
     set_disk_fault(:full)
     expect send("mill", "EXECUTED 26").starts_with("ERR down")
     set_disk_fault(:ok)
@@ -353,15 +342,15 @@ test "a job whose end can't be saved isn't called done, and is held" {
 }
 
 test "a mill may be silent for as long as a cut takes" {
-  with_jobs(() => {
-    cut_to_line_12()
+  with_two_brackets(() => {
+    Run.begin(1).confirm_through(12)
     wait(8h, jumps: 10)
     expect send("mill", "EXECUTED 26") == "DONE 1"
   })
 }
 
 test "a full disk doesn't stall a cut" {
-  with_jobs(() => {
+  with_two_brackets(() => {
     connect_mill("mill", 100)
     expect send("mill", "READY 1").ends_with("LINE 10 S1200 T2 M3")
     set_disk_fault(:full)
@@ -396,8 +385,8 @@ fn end_run(how: Interruption) {
 }
 
 test "however a run ends early, its job is held, and holds up the queue" {
-  with_jobs(() => {
-    cut_to_line_12()
+  with_two_brackets(() => {
+    Run.begin(1).confirm_through(12)
     expect send("ann", "CANCEL 1").starts_with("ERR running")
     end_run(each(Interruption.all))
     expect status(1) == "interrupted received=20 executed=12"
@@ -410,8 +399,8 @@ test "however a run ends early, its job is held, and holds up the queue" {
 
 // A new connection is left out, since it can't sign in on such a disk, and so ends no run.
 test "however a run ends on a bad disk, its job is held once the disk works, and no other is" {
-  with_jobs(() => {
-    cut_to_line_12()
+  with_two_brackets(() => {
+    Run.begin(1).confirm_through(12)
     expect send("ann", "QUEUE bracket bridgeport") == "OK 3"
     expect send("other", "MACHINE bridgeport-0123456789abcdef 1000\nREADY 3").contains("JOB 3 ")
 
@@ -437,8 +426,8 @@ test "however a run ends on a bad disk, its job is held once the disk works, and
 }
 
 test "a job whose mill stopped while the disk was full can be offered once there's room" {
-  with_jobs(() => {
-    cut_to_line_12()
+  with_two_brackets(() => {
+    Run.begin(1).confirm_through(12)
     set_disk_fault(:full)
     expect send("mill", "STOP") == "STOPPED"
     set_disk_fault(:ok)
@@ -506,8 +495,8 @@ test "a mill that stops while it's slow to read isn't sent the rest of its run" 
 }
 
 test "canceling the job that a mill waits for doesn't begin the next one on the same part" {
-  with_jobs(() => {
-    cut_to_line_12()
+  with_two_brackets(() => {
+    Run.begin(1).confirm_through(12)
     connect_mill("again")
     expect send("again", "READY 1") == "WAIT 1"
     expect send("ann", "CANCEL 1") == "OK"
@@ -517,7 +506,7 @@ test "canceling the job that a mill waits for doesn't begin the next one on the 
 }
 
 test "when two connections claim to be the same mill, a job is begun at most once" {
-  with_jobs(() => {
+  with_two_brackets(() => {
     greeting = "MACHINE mill-0123456789abcdef 1000\nREADY 1"
     replies = simulate(only: [], () => tasks.map(["a", "b", "c"], name => send(name, greeting)))
     expect replies.count(reply => reply.contains("JOB ")) <= 1
@@ -640,18 +629,8 @@ test "however a connection ends, just the reports before a STOP or a refusal cou
 
 // ## Restarts
 
-// Starts the server with job 1 interrupted after line 12, and its mill waiting on "again".
-fn with_held_job(scenario: fn()) {
-  with_jobs(() => {
-    cut_to_line_12()
-    connect_mill("again")
-    expect send("again", "READY 1") == "WAIT 1"
-    scenario()
-  })
-}
-
 test "an approved restart sends the preamble that was offered, and then the rest of the program" {
-  with_held_job(() => {
+  with_waiting_mill(() => {
     offer = ask_offer("OFFER 1")
     expect offer.heading == "OK 10 run=1 line=10 executed=12"
     expect receive("again") == ""
@@ -669,7 +648,7 @@ test "an approved restart sends the preamble that was offered, and then the rest
 }
 
 test "an operator may go further back, but never forward or to where the tool is down" {
-  with_held_job(() => {
+  with_waiting_mill(() => {
     expect ask_offer("OFFER 1 8").heading.starts_with("OK 10 run=1 line=6 ")
     expect ask_offer("OFFER 1 5").heading.starts_with("OK 6 run=1 line=1 ")
     expect ask_offer("OFFER 1 20").heading.starts_with("OK 10 run=1 line=10 ")
@@ -693,7 +672,7 @@ test "an operator may go further back, but never forward or to where the tool is
 }
 
 test "a second interruption needs a new approval, and a preamble's lines aren't the program's" {
-  with_held_job(() => {
+  with_waiting_mill(() => {
     expect send("ann", "APPROVE 1 1 6") == "OK"
     expect receive("again").starts_with("JOB 1 ")
     expect send("again", "RECEIVED 25\nEXECUTED 10\nSTOP") == "STOPPED"
@@ -708,9 +687,8 @@ test "a second interruption needs a new approval, and a preamble's lines aren't 
 }
 
 test "an approval survives a power cut, and the restart still waits for the mill to be ready" {
-  with_jobs(() => {
-    cut_to_line_12()
-    expect send("mill", "STOP") == "STOPPED"
+  with_two_brackets(() => {
+    Run.begin(1).stop_after(12)
     expect send("ann", "APPROVE 1 1 10") == "OK"
     power_loss()
     start([])
@@ -721,7 +699,7 @@ test "an approval survives a power cut, and the restart still waits for the mill
 }
 
 test "when operators approve and cancel at once, the mill only does what got an OK" {
-  with_held_job(() => {
+  with_waiting_mill(() => {
     for name in ["bo", "cy"] { sign_in(name) }
     (early, late, canceled) = simulate(only: [], () => {
       tasks.all(
@@ -741,29 +719,8 @@ test "when operators approve and cancel at once, the mill only does what got an 
 
 // ## The job that a mill names
 
-// Starts the server with "slot" and "face" queued for "mill", as jobs 1 and 2.
-fn with_two_parts(scenario: fn()) {
-  with_server(() => {
-    queue("slot", slot)
-    queue("face", slot.replace("T1", "T2"), id: 2)
-    scenario()
-  })
-}
-
-const untouched_face = "OK 2 queued machine=mill program=face lines=6 runs=0 received=0 executed=0"
-
-// Stops a job after its third line, and connects its mill again as "mill".
-fn interrupt(id: Int) {
-  connect_mill("first", 256)
-  expect send("first", "READY {id}").lines().size == 13
-  expect send("first", "RECEIVED 12\nEXECUTED 9\nSTOP") == "STOPPED"
-  expect status(id) == "interrupted received=6 executed=3"
-  connect_mill("mill", 256)
-}
-
 test "a mill that's set up for a job that was canceled while it was away isn't fed the next" {
-  with_two_parts(() => {
-    interrupt(1)
+  with_stopped_slot(() => {
     expect send("ann", "CANCEL 1") == "OK"
     expect send("mill", "READY 1") == "CANCELED 1"
     expect receive("mill") == ""
@@ -773,10 +730,8 @@ test "a mill that's set up for a job that was canceled while it was away isn't f
 }
 
 test "a mill that names a finished job is told so, and isn't fed the next" {
-  with_two_parts(() => {
-    connect_mill("first", 256)
-    expect send("first", "READY 1").lines().size == 13
-    expect send("first", "RECEIVED 12\nEXECUTED 12") == "DONE 1"
+  with_slot_and_face(() => {
+    Run.begin(1, connection: "first").finish()
     connect_mill("mill", 256)
     expect send("mill", "READY 1") == "DONE 1"
     expect receive("mill") == ""
@@ -785,7 +740,7 @@ test "a mill that names a finished job is told so, and isn't fed the next" {
 }
 
 test "a READY for no job, a later job or another machine's is refused, and begins nothing" {
-  with_two_parts(() => {
+  with_slot_and_face(() => {
     expect send("ann", "QUEUE slot bridgeport\nQUEUE slot bridgeport\nCANCEL 4") == "OK 3\nOK 4\nOK"
     for (report, word) in [
       ("READY", "bad"),
@@ -807,9 +762,10 @@ test "a READY for no job, a later job or another machine's is refused, and begin
 }
 
 test "only a mill's latest READY counts" {
-  with_two_parts(() => {
+  with_slot_and_face(() => {
     expect send("ann", "CANCEL 1") == "OK"
-    interrupt(2)
+    Run.begin(2).stop_after(3)
+    connect_mill("mill", 256)
     expect send("mill", "READY 2") == "WAIT 2"
     expect send("mill", "NEXT") == "NEXT 2 face"
     expect send("mill", "READY 1") == "CANCELED 1"
@@ -820,7 +776,7 @@ test "only a mill's latest READY counts" {
 }
 
 test "a mill that names another job while a run is being saved as begun isn't fed that run" {
-  with_two_parts(() => {
+  with_slot_and_face(() => {
     expect send("ann", "CANCEL 1") == "OK"
     connect_mill("mill", 256)
     set_disk_fault(:slow(2s))
@@ -834,7 +790,7 @@ test "a mill that names another job while a run is being saved as begun isn't fe
 }
 
 test "whatever a mill says before a run's start is saved, it counts before the first line" {
-  with_two_parts(() => {
+  with_slot_and_face(() => {
     (report, replies) = each(
       ("READY 2", "ERR order that report is out of order"),
       ("STOP", "STOPPED"),
@@ -856,11 +812,12 @@ test "whatever a mill says before a run's start is saved, it counts before the f
 }
 
 test "NEXT tells a mill what to set up, and begins nothing" {
-  with_two_parts(() => {
+  with_slot_and_face(() => {
     connect_mill("early", 256)
     expect send("early", "NEXT") == "NEXT 1 slot"
     expect receive("early") == ""
-    interrupt(1)
+    Run.begin(1).stop_after(3)
+    connect_mill("mill", 256)
     expect send("ann", "CANCEL 1") == "OK"
     expect send("mill", "READY 1") == "CANCELED 1"
     expect send("mill", "NEXT") == "NEXT 2 face"
@@ -873,10 +830,8 @@ test "NEXT tells a mill what to set up, and begins nothing" {
 }
 
 test "NEXT says none once a mill's own jobs are over" {
-  with_two_parts(() => {
-    connect_mill("mill", 256)
-    expect send("mill", "READY 1").lines().size == 13
-    expect send("mill", "RECEIVED 12\nEXECUTED 12") == "DONE 1"
+  with_slot_and_face(() => {
+    Run.begin(1).finish()
     expect send("ann", "CANCEL 2\nQUEUE slot bridgeport") == "OK\nOK 3"
     expect send("mill", "NEXT") == "NEXT none"
   })
@@ -887,8 +842,7 @@ test "NEXT says none once a mill's own jobs are over" {
 const stopped_slot = "machine=mill program=slot lines=6 runs=1 received=6 executed=3"
 
 test "an approved job shows the line that was last approved, and no other job shows one" {
-  with_two_parts(() => {
-    interrupt(1)
+  with_stopped_slot(() => {
     expect send("ann", "APPROVE 1 1 3") == "OK"
     expect send("ann", "STATUS 1") == "OK 1 approved {stopped_slot} line=3"
     expect send("ann", "APPROVE 1 1 1") == "OK"
@@ -898,17 +852,8 @@ test "an approved job shows the line that was last approved, and no other job sh
   })
 }
 
-// Starts the server with job 1 approved for line 3, and "mill" connected but not yet ready.
-fn with_approved_job(scenario: fn()) {
-  with_two_parts(() => {
-    interrupt(1)
-    expect send("ann", "APPROVE 1 1 3") == "OK"
-    scenario()
-  })
-}
-
 test "HOLD takes back an approval, even across a crash, and the same one can be given again" {
-  with_approved_job(() => {
+  with_approved_slot(() => {
     since = checkpoint()
     expect send("ann", "HOLD 1") == "OK"
     expect since.log_lines() == [`"ann" held job 1`]
@@ -929,7 +874,7 @@ test "HOLD takes back an approval, even across a crash, and the same one can be 
 }
 
 test "a refused HOLD is told why" {
-  with_two_parts(() => {
+  with_slot_and_face(() => {
     expect send("ann", "HOLD 2").starts_with("ERR not_held ")
     expect send("ann", "HOLD 99").starts_with("ERR missing ")
     expect send("ann", "HOLD").starts_with("ERR bad ")
@@ -954,7 +899,7 @@ fn expect_held_or_running(reply: Str, told: Str, while_held: Str) {
 }
 
 test "when a HOLD and a READY come together, the HOLD is refused or the mill waits" {
-  with_approved_job(() => {
+  with_approved_slot(() => {
     (reply, told) = simulate(only: [], () => {
       tasks.all(() => send("ann", "HOLD 1"), () => send("mill", "READY 1"))
     })
@@ -964,7 +909,7 @@ test "when a HOLD and a READY come together, the HOLD is refused or the mill wai
 }
 
 test "a mill that's ready while a HOLD is still being saved is told to wait" {
-  with_approved_job(() => {
+  with_approved_slot(() => {
     set_disk_fault(:slow(2s))
     _ = write_bytes("ann", "HOLD 1\n", 0s)
     _ = write_bytes("mill", "READY 1\n", 0s)
@@ -976,8 +921,7 @@ test "a mill that's ready while a HOLD is still being saved is told to wait" {
 }
 
 test "when a HOLD follows an approval at once, it's refused or the waiting mill goes on waiting" {
-  with_two_parts(() => {
-    interrupt(1)
+  with_stopped_slot(() => {
     expect send("mill", "READY 1") == "WAIT 1"
     replies = simulate(only: [], () => send("ann", "APPROVE 1 1 3\nHOLD 1")).lines()
     expect replies[0] == "OK"
@@ -992,32 +936,13 @@ const plate_holes: List<Text> = [
   "X40 Y40 Z-4", "X35 Y40 Z-4",
 ]
 
-// Returns the text of each line in a run.
-fn lines_in(run: Str) -> List<Text> {
-  run.lines()[1..].map(message => message.words().list()[2..].join(" "))
-}
-
-// Queues a program of ten lines as job 1, and returns its first run, with 6 lines of preamble.
-fn begin_plate(source: Str, clearance: Str = "5mm") -> List<Text> {
-  queue("plate", source, clearance)
-  connect_mill("mill")
-  run = send("mill", "READY 1")
-  expect run.starts_with("JOB 1 plate from=1 preamble=6 lines=16\n")
-  lines_in(run)
-}
-
-// Returns a mill that was left in another cycle, once it has run these lines.
-fn mill_after(lines: [Text]) -> ModelMill {
-  var mill = ModelMill.left_drilling()
-  for line in lines { mill.run(line) }
-  mill
-}
-
 test "cycles are sent a line for a line, and the mill drills the program's holes" {
   with_server(() => {
-    run = begin_plate(plate)
-    expect run[8] == "G98 G83 X10. Y10. Z-8. R2. Q3. F100." and run[12] == "G91 G98 Y10. L3"
-    mill = mill_after(run)
+    queue("plate", plate)
+    run = Run.begin(1)
+    expect run.lines[8] == "G98 G83 X10. Y10. Z-8. R2. Q3. F100."
+      and run.lines[12] == "G91 G98 Y10. L3"
+    mill = mill_after(run.lines)
     expect mill.holes == plate_holes and mill.cuts.size == 8
     expect mill.position() == "X35 Y40 Z20"
   })
@@ -1025,16 +950,18 @@ test "cycles are sent a line for a line, and the mill drills the program's holes
 
 test "a cycle's code with no X or Y drills where the tool is" {
   with_server(() => {
-    run = begin_plate(plate_with(4, "G81 Z-9 R2"))
-    expect mill_after(run[..10]).holes == ["X10 Y10 Z-8", "X10 Y10 Z-9"]
+    queue("plate", plate_with(4, "G81 Z-9 R2"))
+    run = Run.begin(1)
+    expect mill_after(run.lines[..10]).holes == ["X10 Y10 Z-8", "X10 Y10 Z-9"]
   })
 }
 
 test "a program begins in G98 on a mill that was left in G99, and P is sent with no point" {
   with_server(() => {
-    run = begin_plate(plate_with(3, "G82 X10 Y10 Z-8 R2 P200 F100\nG4 P500"))
-    expect run[8..10] == ["G82 X10. Y10. Z-8. R2. P200 F100.", "G4 P500"]
-    expect mill_after(run[..9]).position() == "X10 Y10 Z10"
+    queue("plate", plate_with(3, "G82 X10 Y10 Z-8 R2 P200 F100\nG4 P500"))
+    run = Run.begin(1)
+    expect run.lines[8..10] == ["G82 X10. Y10. Z-8. R2. P200 F100.", "G4 P500"]
+    expect mill_after(run.lines[..9]).position() == "X10 Y10 Z10"
   })
 }
 
@@ -1070,35 +997,13 @@ test "a line that can't be in a cycle is refused by its number" {
   })
 }
 
-// Stops job 1 after `done` of its program's lines, and expects an offer of `line`. Returns its
-// preamble.
-fn stop_and_offer(done: Int, line: Int) -> List<Text> {
-  expect send("mill", "RECEIVED 16\nEXECUTED {6 + done}\nSTOP") == "STOPPED"
-  offer = ask_offer("OFFER 1")
-  expect offer.heading == "OK {offer.preamble.size} run=1 line={line} executed={done}"
-  offer.preamble
-}
-
-// Approves job 1's restart, and returns its run after a power cut.
-fn run_from(line: Int, preamble: [Text]) -> List<Text> {
-  expect send("ann", "APPROVE 1 1 {line}") == "OK"
-  power_loss()
-  start([])
-  connect_mill("again")
-  run = lines_in(send("again", "READY 1"))
-  expect run[..preamble.size] == preamble
-  run
-}
-
-fn holes_from(line: Int, preamble: [Text]) -> List<Text> {
-  mill_after(run_from(line, preamble)).holes
-}
-
 test "a restart between two holes restores the cycle, and drills only the holes that are left" {
   with_server(() => {
-    _ = begin_plate(plate)
-    preamble = stop_and_offer(4, 5)
-    mill = mill_after(preamble)
+    queue("plate", plate)
+    Run.begin(1).stop_after(4)
+    offer = ask_offer("OFFER 1")
+    expect offer.heading == "OK 12 run=1 line=5 executed=4"
+    mill = mill_after(offer.preamble)
     expect mill.cuts == [] and mill.position() == "X20 Y10 Z10"
     expect mill.in_force("distance retract cycle Z R Q F motion")
       == "G90 G98 G83 Z-8. R2. Q3. F100. G0"
@@ -1107,14 +1012,15 @@ test "a restart between two holes restores the cycle, and drills only the holes 
     earlier = ask_offer("OFFER 1 4")
     expect earlier.heading.contains(" line=4 ")
     expect mill_after(earlier.preamble).position() == "X10 Y10 Z10"
-    expect holes_from(5, preamble) == plate_holes[2..]
+    expect mill_after(Run.restart(5, offer.preamble).lines).holes == plate_holes[2..]
   })
 }
 
 test "a restart at a lower R is neither offered nor approved, even above the clearance" {
   with_server(() => {
-    _ = begin_plate(plate, each("5mm", "1mm"))
-    _ = stop_and_offer(6, 5)
+    queue("plate", plate, each("5mm", "1mm"))
+    Run.begin(1).stop_after(6)
+    expect ask_offer("OFFER 1").heading == "OK 12 run=1 line=5 executed=6"
     for line in [6, 7] {
       expect send("ann", "APPROVE 1 1 {line}").starts_with("ERR not_raised")
     }
@@ -1123,29 +1029,36 @@ test "a restart at a lower R is neither offered nor approved, even above the cle
 
 test "a restart is made in G99 where R is the starting height" {
   with_server(() => {
-    _ = begin_plate(plate.replace("R2", "R10"))
-    preamble = stop_and_offer(6, 7)
-    expect mill_after(preamble).in_force("retract") == "G99"
-    expect holes_from(7, preamble) == plate_holes[4..]
+    queue("plate", plate.replace("R2", "R10"))
+    Run.begin(1).stop_after(6)
+    offer = ask_offer("OFFER 1")
+    expect offer.heading == "OK 12 run=1 line=7 executed=6"
+    expect mill_after(offer.preamble).in_force("retract") == "G99"
+    expect mill_after(Run.restart(7, offer.preamble).lines).holes == plate_holes[4..]
   })
 }
 
 test "no restart is made in a cycle that starts below the clearance" {
   with_server(() => {
-    _ = begin_plate(plate, "15mm")
-    (done, line) = each((8, 1), (9, 10))
-    expect mill_after(stop_and_offer(done, line)).in_force("cycle retract") == "G80 G98"
+    queue("plate", plate, "15mm")
+    (done, line, size) = each((8, 1, 6), (9, 10, 10))
+    Run.begin(1).stop_after(done)
+    offer = ask_offer("OFFER 1")
+    expect offer.heading == "OK {size} run=1 line={line} executed={done}"
+    expect mill_after(offer.preamble).in_force("cycle retract") == "G80 G98"
   })
 }
 
 test "a restart after repeated steps has the position, G91 and the values that were last given" {
   with_server(() => {
-    _ = begin_plate(plate)
-    preamble = stop_and_offer(7, 8)
-    mill = mill_after(preamble)
+    queue("plate", plate)
+    Run.begin(1).stop_after(7)
+    offer = ask_offer("OFFER 1")
+    expect offer.heading == "OK 12 run=1 line=8 executed=7"
+    mill = mill_after(offer.preamble)
     expect mill.position() == "X40 Y40 Z10"
     expect mill.in_force("distance retract Z R") == "G91 G98 Z-4. R2."
-    expect holes_from(8, preamble) == ["X35 Y40 Z-4"]
+    expect mill_after(Run.restart(8, offer.preamble).lines).holes == ["X35 Y40 Z-4"]
   })
 }
 
@@ -1156,9 +1069,13 @@ test "a restart after a dwell or L0 has the cycle's own P, and the tool where it
       ("G4 X1.5", "X10 Y10 Z10", "G98"),
       ("G99 X20 L0", "X20 Y10 Z10", "G99"),
     )
-    run = begin_plate(plate_with(3, "G82 X10 Y10 Z-8 R2 P200 F100\n{line}"))
-    expect mill_after(run[..10]).holes == ["X10 Y10 Z-8"]
-    mill = mill_after(stop_and_offer(4, 5))
+    queue("plate", plate_with(3, "G82 X10 Y10 Z-8 R2 P200 F100\n{line}"))
+    run = Run.begin(1)
+    expect mill_after(run.lines[..10]).holes == ["X10 Y10 Z-8"]
+    run.stop_after(4)
+    offer = ask_offer("OFFER 1")
+    expect offer.heading == "OK 12 run=1 line=5 executed=4"
+    mill = mill_after(offer.preamble)
     expect mill.position() == position and mill.in_force("cycle P retract") == "G82 P200 {retract}"
   })
 }
@@ -1180,18 +1097,19 @@ const pair_as_sent: List<Text> = [
 
 test "stops are sent in their places, and drill nothing in a cycle" {
   with_server(() => {
-    run = begin_plate(pair)
-    expect run[6..] == pair_as_sent
-    expect mill_after(run).holes == ["X0 Y0 Z-8", "X20 Y0 Z-8"]
+    queue("pair", pair)
+    run = Run.begin(1)
+    expect run.lines[6..] == pair_as_sent
+    expect mill_after(run.lines).holes == ["X0 Y0 Z-8", "X20 Y0 Z-8"]
   })
 }
 
 test "a pause holds back no lines, and the job is running for as long as it lasts" {
   with_server(() => {
     queue("pair", pair)
-    connect_mill("mill", 256)
-    expect lines_in(send("mill", "READY 1"))[6..] == pair_as_sent
-    expect send("mill", "RECEIVED 16\nEXECUTED 9") == ""
+    run = Run.begin(1, buffer_size: 256)
+    expect run.lines[6..] == pair_as_sent
+    run.confirm_through(3)
     wait(2h)
     expect status(1) == "running received=10 executed=3"
     expect send("mill", "EXECUTED 16") == "DONE 1"
@@ -1200,31 +1118,38 @@ test "a pause holds back no lines, and the job is running for as long as it last
 
 test "a stop that wasn't confirmed is sent again, with the spindle and the coolant on before it" {
   with_server(() => {
-    _ = begin_plate(pair)
-    preamble = stop_and_offer(3, 4)
-    expect mill_after(preamble).in_force("S spindle coolant") == "S900 M3 M8"
-    expect run_from(4, preamble) == preamble + pair_as_sent[3..]
+    queue("pair", pair)
+    Run.begin(1).stop_after(3)
+    offer = ask_offer("OFFER 1")
+    expect offer.heading == "OK 12 run=1 line=4 executed=3"
+    expect mill_after(offer.preamble).in_force("S spindle coolant") == "S900 M3 M8"
+    expect Run.restart(4, offer.preamble).lines == offer.preamble + pair_as_sent[3..]
   })
 }
 
 test "a restart just after M0 leaves the spindle and the coolant off, and doesn't pause again" {
   with_server(() => {
-    _ = begin_plate(pair)
-    preamble = stop_and_offer(4, 5)
-    mill = mill_after(preamble)
+    queue("pair", pair)
+    Run.begin(1).stop_after(4)
+    offer = ask_offer("OFFER 1")
+    expect offer.heading == "OK 12 run=1 line=5 executed=4"
+    mill = mill_after(offer.preamble)
     expect mill.position() == "X0 Y0 Z10"
     expect mill.in_force("cycle S spindle coolant") == "G81 S900 M5 M9"
 
-    run = run_from(5, preamble)
-    expect not run.has("M0") and run == preamble + pair_as_sent[4..]
-    expect mill_after(run).holes == ["X20 Y0 Z-8"]
+    run = Run.restart(5, offer.preamble)
+    expect not run.lines.has("M0") and run.lines == offer.preamble + pair_as_sent[4..]
+    expect mill_after(run.lines).holes == ["X20 Y0 Z-8"]
   })
 }
 
 test "a restart is made just after an M1 that came with the spindle and the coolant off" {
   with_server(() => {
-    _ = begin_plate(pair)
-    mill = mill_after(stop_and_offer(8, 9))
+    queue("pair", pair)
+    Run.begin(1).stop_after(8)
+    offer = ask_offer("OFFER 1")
+    expect offer.heading == "OK 10 run=1 line=9 executed=8"
+    mill = mill_after(offer.preamble)
     expect mill.position() == "X20 Y0 Z10"
     expect mill.in_force("tool cycle spindle coolant") == "T1 G80 M5 M9"
   })
@@ -1232,11 +1157,13 @@ test "a restart is made just after an M1 that came with the spindle and the cool
 
 test "a restart just after an M1 that may have stopped the spindle is neither offered nor approved" {
   with_server(() => {
-    _ = begin_plate(pair.replace("M00", "M01"))
-    preamble = stop_and_offer(4, 4)
+    queue("pair", pair.replace("M00", "M01"))
+    Run.begin(1).stop_after(4)
+    offer = ask_offer("OFFER 1")
+    expect offer.heading == "OK 12 run=1 line=4 executed=4"
     expect send("ann", "APPROVE 1 1 5").starts_with("ERR not_raised")
-    expect mill_after(preamble).in_force("spindle coolant") == "M3 M8"
-    expect run_from(4, preamble)[preamble.size] == "M1"
+    expect mill_after(offer.preamble).in_force("spindle coolant") == "M3 M8"
+    expect Run.restart(4, offer.preamble).lines[offer.preamble.size] == "M1"
   })
 }
 
@@ -1252,18 +1179,11 @@ test "a stop with another word is refused by its number, and a stop doesn't end 
 
 // ## Going back before an M0
 
-// Queues a program as job 1, and stops it after `done` of its lines.
-fn stop_after(source: Str, done: Int) {
-  queue("part", source)
-  connect_mill("mill")
-  expect send("mill", "READY 1").starts_with("JOB 1 part from=1 preamble=6 ")
-  expect send("mill", "RECEIVED {6 + done}\nEXECUTED {6 + done}\nSTOP") == "STOPPED"
-}
-
 test "an offer that goes back before an M0 that the mill reached says so, and can be approved" {
   with_server(() => {
     (done, warning) = each((8, " before_m0=7"), (6, " before_m0=7"), (5, ""))
-    stop_after(flip, done)
+    queue("flip", flip)
+    Run.begin(1).stop_after(done, received: done)
     expect ask_offer("OFFER 1").heading == "OK 10 run=1 line=3 executed={done}{warning}"
     expect send("ann", "APPROVE 1 1 3") == "OK"
     expect ask_offer("OFFER 1").heading == "OK 10 run=1 line=3 executed={done}{warning}"
@@ -1272,7 +1192,8 @@ test "an offer that goes back before an M0 that the mill reached says so, and ca
 
 test "an operator who asks to go back before an M0 is warned too" {
   with_server(() => {
-    stop_after(flip, 10)
+    queue("flip", flip)
+    Run.begin(1).stop_after(10, received: 10)
     expect ask_offer("OFFER 1").heading == "OK 10 run=1 line=11 executed=10"
     expect ask_offer("OFFER 1 5").heading == "OK 10 run=1 line=3 executed=10 before_m0=7"
   })
@@ -1280,14 +1201,16 @@ test "an operator who asks to go back before an M0 is warned too" {
 
 test "going back before an M1 brings no warning" {
   with_server(() => {
-    stop_after(flip.replace("M0", "M1"), 8)
+    queue("flip", flip.replace("M0", "M1"))
+    Run.begin(1).stop_after(8, received: 8)
     expect ask_offer("OFFER 1").heading == "OK 10 run=1 line=3 executed=8"
   })
 }
 
 test "the warning names the first M0 after the offered line" {
   with_server(() => {
-    stop_after("G21 T1 M6\nG0 X0 Y0 Z10\nM0\nM0\nM0\nM30", 5)
+    queue("part", "G21 T1 M6\nG0 X0 Y0 Z10\nM0\nM0\nM0\nM30")
+    Run.begin(1).stop_after(5, received: 5)
     expect ask_offer("OFFER 1 3").heading == "OK 10 run=1 line=3 executed=5 before_m0=4"
     expect ask_offer("OFFER 1").heading == "OK 10 run=1 line=6 executed=5"
   })
@@ -1320,7 +1243,8 @@ test "any offer names the first later line at which the part may already have be
   }
 
   with_server(() => {
-    stop_after("{source}\nM30", done)
+    queue("part", "{source}\nM30")
+    Run.begin(1).stop_after(done, received: done)
     for latest in 1..=done + 2 {
       words = ask_offer("OFFER 1 {latest}").heading.words().list()
       line = words[3].trim_prefix("line=").to_int() else panic("an offer has a line")
@@ -1333,7 +1257,7 @@ test "any offer names the first later line at which the part may already have be
 // ## Whole jobs
 
 fn rehearse(steps: [Step]) {
-  with_jobs(() => {
+  with_two_brackets(() => {
     var play = Rehearsal.begin()
     for step in steps { play.perform(step) }
     play.finish()
@@ -1379,7 +1303,7 @@ test "whatever a mill and the office do in turn, it's fed just the job that it l
   opening: List<Event> =
     each([], [:ready(1), :stop, :ready(1)], [:ready(1), :finish, :ready(2), :stop, :ready(2)])
 
-  with_two_parts(() => {
+  with_slot_and_face(() => {
     var today = Day.begin()
     for event in opening + events { today.perform(event) }
   })
@@ -1404,7 +1328,7 @@ test "whatever fails, a program or a job that got an OK is kept" {
 }
 
 test "whatever fails, a job that a mill has begun needs approval, and skips nothing unconfirmed" {
-  with_jobs(() => {
+  with_two_brackets(() => {
     connect_mill("mill")
     fed = simulate(() => {
       lines = send("mill", "READY 1")
@@ -1427,7 +1351,7 @@ test "whatever fails, a job that a mill has begun needs approval, and skips noth
 }
 
 test "whatever fails, an approval is kept until it's used, and is used once" {
-  with_held_job(() => {
+  with_waiting_mill(() => {
     (reply, fed) = simulate(() => (send("ann", "APPROVE 1 1 10"), receive("again")))
 
     connect_mill("third")
@@ -1441,7 +1365,7 @@ test "whatever fails, an approval is kept until it's used, and is used once" {
 }
 
 test "whatever fails, a job doesn't move after a HOLD that got an OK" {
-  with_approved_job(() => {
+  with_approved_slot(() => {
     // The second HOLD may come after the first has failed to be saved.
     replies = simulate(() => [send("ann", "HOLD 1"), send("ann", "HOLD 1")])
     if each(true, false) { kill() } else { power_loss() }
@@ -1453,8 +1377,7 @@ test "whatever fails, a job doesn't move after a HOLD that got an OK" {
 }
 
 test "a HOLD that gets OK outlasts an approval whose save had failed" {
-  with_two_parts(() => {
-    interrupt(1)
+  with_stopped_slot(() => {
     (_, reply) = simulate(() => (send("ann", "APPROVE 1 1 3"), send("ann", "HOLD 1")))
     if each(true, false) { kill() } else { power_loss() }
     start([])

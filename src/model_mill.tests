@@ -162,3 +162,10 @@ pub fn ModelMill.left_drilling() -> ModelMill {
 
   ModelMill { ..mill, cuts: [], holes: [] }
 }
+
+// Returns a mill that was left in another cycle, once it has run these lines.
+pub fn mill_after(lines: [Text]) -> ModelMill {
+  var mill = ModelMill.left_drilling()
+  for line in lines { mill.run(line) }
+  mill
+}

@@ -36,10 +36,23 @@ pub fn connect_mill(connection: Str, buffer_size: Int = 1_000) {
   expect send(connection, "MACHINE mill-0123456789abcdef {buffer_size}") == "OK mill"
 }
 
-// Returns a job's status and progress, on a new connection.
-pub fn status(id: Int) -> Text {
+pub data Description { stage: Text, program: Text, line_count: Int, progress: Text }
+
+// Asks for a job's STATUS on a new connection, which works even after the server has restarted.
+pub fn describe(id: Int) -> Description {
   sign_in("asking")
   words = send("asking", "STATUS {id}").words().list()
   close("asking")
-  "{words[2]} {words[7]} {words[8]}"
+  Description {
+    stage: words[2],
+    program: words[4].trim_prefix("program="),
+    line_count: words[5].trim_prefix("lines=").to_int() else panic("a job has a count of lines"),
+    progress: "{words[7]} {words[8]}",
+  }
+}
+
+// Returns a text such as "running received=20 executed=12".
+pub fn status(id: Int) -> Text {
+  job = describe(id)
+  "{job.stage} {job.progress}"
 }
