@@ -11,7 +11,7 @@ import ./scenes/openings {
   with_waiting_mill,
 }
 import ./scenes/prompt_mill { Run }
-import ./scenes/paced_mill { long_program, PacedMill, Turns }
+import ./scenes/paced_mill { PacedMill, Turns, with_long_job }
 import ./scenes/rehearsal { Aside, Mishap, Rehearsal, Step }
 import ./samples { flip, joined, pair, plate, plate_with, slot }
 import ./scenes/shop { connect_mill, receive, send, sign_in, status, with_server }
@@ -437,23 +437,6 @@ test "a job whose mill stopped while the disk was full can be offered once there
   })
 }
 
-fn with_long_job(scenario: fn()) {
-  with_server(() => {
-    queue("long", long_program())
-    scenario()
-  })
-}
-
-// Starts the server with a long job under way, and "mill" not reading the lines that it's sent.
-fn with_slow_mill(scenario: fn()) {
-  with_long_job(() => {
-    connect_mill("mill", 1_000_000)
-    _ = write_bytes("mill", "READY 1\n", 0s)
-    wait(1s)
-    scenario()
-  })
-}
-
 test "a mill that reports more often than the disk can save is still sent lines as it makes room" {
   with_long_job(() => {
     connect_mill("mill")
@@ -474,22 +457,22 @@ test "a mill that reports more often than the disk can save is still sent lines 
 }
 
 test "a connection that's replaced while it's slow to read isn't sent the rest of its run" {
-  with_slow_mill(() => {
+  with_long_job(() => {
+    var mill = PacedMill.begin()
+    wait(1s)
     connect_mill("again")
     expect status(1) == "interrupted received=0 executed=0"
-
-    late = receive("mill")
-    expect late.contains("LINE 1 ") and not late.contains("M30")
-    expect late.lines().last()?.starts_with("ERR replaced") == true
+    expect mill.read_early_end().starts_with("ERR replaced")
   })
 }
 
 test "a mill that stops while it's slow to read isn't sent the rest of its run" {
-  with_slow_mill(() => {
-    _ = write_bytes("mill", "RECEIVED 100\nEXECUTED 90\nSTOP\n", 0s)
+  with_long_job(() => {
+    var mill = PacedMill.begin()
     wait(1s)
-    late = receive("mill")
-    expect late.ends_with("\nSTOPPED") and not late.contains("M30")
+    mill.say("RECEIVED 100\nEXECUTED 90\nSTOP\n")
+    wait(1s)
+    expect mill.read_early_end() == "STOPPED"
     expect status(1) == "interrupted received=94 executed=84"
   })
 }
@@ -620,9 +603,7 @@ test "however a connection ends, just the reports before a STOP or a refusal cou
     expect status(1) == "{stage} received={confirmed} executed={confirmed}"
 
     if has_ended_run and parting is :stay | :stop_sending {
-      mill.read_all()
-      expect mill.arrived < paced_mill.run_size
-      expect mill.notices.size == 1 and mill.notices[0].starts_with(words.reply)
+      expect mill.read_early_end().starts_with(words.reply)
     }
   })
 }

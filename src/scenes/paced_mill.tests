@@ -1,19 +1,26 @@
 // A mill that reads only as much as its test says, which a scene's named connection can't do. It
-// runs job 1, whose program is `long_program()`, and has room for all of it.
+// runs the job that `with_long_job` queues, and has room for all of it.
 import net
 import server/scenarios { wait }
+import ./office { queue }
+import ./shop { with_server }
 
 const cut = "G1 X1.2345 Y1.2345"
 pub const run_size = 10_009
 
-// This is several times what a connection holds, so the spool has to wait for the mill.
-pub fn long_program() -> Text { "G21 T1 M6\nG0 X0 Y0 Z5 F9\n{"{cut}\n".repeat(10_000)}M30" }
+// Job 1 is several times what a connection holds, so the spool has to wait for the mill.
+pub fn with_long_job(scenario: fn()) {
+  with_server(() => {
+    queue("long", "G21 T1 M6\nG0 X0 Y0 Z5 F9\n{"{cut}\n".repeat(10_000)}M30")
+    scenario()
+  })
+}
 
 pub type PacedMill {
   socket: net.Conn,
   unfinished: List<u8> = [],
   pub readonly arrived: Int = 0,
-  pub readonly notices: List<Text> = [],  // what it has been told since its JOB line
+  notices: List<Text> = [],  // what it has been told since its JOB line
 }
 
 pub fn PacedMill.begin() -> PacedMill {
@@ -55,6 +62,7 @@ pub fn PacedMill.hang_up(self) {
 pub fn PacedMill.stop_sending(self) { Net.shutdown(@socket) }
 
 // Reads what has arrived, up to `most` bytes, and expects each line whole, once and in order.
+// None may follow the notice that ends the run.
 pub fn PacedMill.read(edit self, most: Int) {
   var left = most
   while left > 0 and Net.read_some(@socket, edit @unfinished, left) is :ok(count) and count > 0 {
@@ -70,6 +78,7 @@ pub fn PacedMill.read(edit self, most: Int) {
       continue
     }
 
+    expect @notices.last() is none or @notices.last()?.starts_with("JOB ") == true
     @arrived += 1
     expect message.starts_with("LINE {@arrived} ")
     if 8 < @arrived < run_size { expect message.cut(' ').1?.cut(' ').1 == cut }
@@ -108,6 +117,13 @@ pub fn PacedMill.read_all(edit self) {
     wait(10ms)
     @read(1_000_000)
   }
+}
+
+// Expects part of the run and then one notice, which it returns.
+pub fn PacedMill.read_early_end(edit self) -> Text {
+  @read_all()
+  expect 0 < @arrived < run_size and @notices.size == 1 and @unfinished.is_empty()
+  @notices[0]
 }
 
 // Expects the rest of the run without acknowledging any of it, and then finishes the job.
