@@ -3,196 +3,20 @@ import tasks
 import server/scenarios {
   checkpoint, close, kill, power_loss, send_sigterm, set_disk_fault, start, wait, write_bytes,
 }
-import ./scenes/day { Day, Event }
 import ./model_mill { mill_after }
-import ./scenes/office { ask_offer, expect_refused, queue, upload }
-import ./scenes/openings {
+import ./samples { flip, pair, plate, plate_with }
+import ./scenes/helpers/day { Day, Event }
+import ./scenes/helpers/office { ask_offer, expect_refused, queue, upload }
+import ./scenes/helpers/openings {
   untouched_face, with_approved_slot, with_slot_and_face, with_stopped_slot, with_two_brackets,
   with_waiting_mill,
 }
-import ./scenes/prompt_mill { Run }
-import ./scenes/paced_mill { PacedMill, Turns, with_long_job }
-import ./scenes/rehearsal { Aside, Mishap, Rehearsal, Step }
-import ./samples { flip, joined, pair, plate, plate_with, slot }
-import ./scenes/shop { connect_mill, receive, send, sign_in, status, with_server }
+import ./scenes/helpers/paced_mill { PacedMill, Turns, with_long_job }
+import ./scenes/helpers/prompt_mill { Run }
+import ./scenes/helpers/rehearsal { Aside, Mishap, Rehearsal, Step }
+import ./scenes/helpers/shop { connect_mill, receive, send, sign_in, status, with_server }
 
 with scenarios
-
-// ## Signing in
-
-test "without a good token, the connection is closed and nothing on it is run" {
-  with_server(() => {
-    for (greeting, word) in [
-      ("OPERATOR guess", "denied"),
-      ("OPERATOR", "sign_in"),
-      ("", "sign_in"),
-    ] {
-      reply = write_bytes("stranger {greeting}", "{greeting}\nUPLOAD slot 5mm\nM30\nEND\n", 1s)
-      expect reply.bytes().starts_with("ERR {word} ") and reply.is_closed()
-    }
-
-    expect upload("slot", "M30") == "OK 1"
-  })
-}
-
-test "a line that isn't a command closes the connection, and the lines after it aren't run" {
-  with_server(() => {
-    sign_in("stranger")
-    reply = write_bytes("stranger", "HELLO\nUPLOAD slot 5mm\nM30\nEND\n", 1s)
-    expect reply.bytes() == "ERR unknown there's no such command\n"
-    expect reply.is_closed()
-    expect upload("slot", "M30") == "OK 1"
-  })
-}
-
-// ## Programs
-
-test "an uploaded program survives a power cut" {
-  with_server(() => {
-    expect upload("slot", "G21\nM30") == "OK 2"
-    power_loss()
-    start([])
-    sign_in("after")
-    expect send("after", "UPLOAD slot 5mm\nM30\nEND").starts_with("ERR exists")
-  })
-}
-
-test "an upload that can't be saved is refused, and works later" {
-  with_server(() => {
-    set_disk_fault(:full)
-    expect upload("slot", "M30").starts_with("ERR down")
-    set_disk_fault(:ok)
-    expect upload("slot", "M30") == "OK 1"
-  })
-}
-
-test "a program with a bad line isn't saved, and its other lines aren't taken for commands" {
-  with_server(() => {
-    expect upload("slot", "G21\nG84 Z-1\nG74\nM30")
-      == "ERR gcode line 2 has a code that the spool doesn't know: G84"
-    expect upload("slot", "M30") == "OK 1"
-  })
-}
-
-test "a program with anything but comments after a semicolon is refused, and isn't saved" {
-  with_server(() => {
-    for line in ["X40;G0 Z5;", "X40 ; across", ";X40", "X40; (across) Y5"] {
-      expect_refused(slot.replace("X40", line), 4, naming: "semicolon")
-    }
-
-    expect send("ann", "PROGRAMS") == "OK 0"
-  })
-}
-
-test "a line may end with semicolons and comments, which aren't sent" {
-  with_server(() => {
-    line = each("X40;", "X40 ;; (across)", "X40 (across; slowly)")
-    queue("slot", slot.replace("X40", line))
-    connect_mill("mill")
-    expect send("mill", "READY 1").lines()[10] == "LINE 10 X40."
-  })
-}
-
-test "a file that was cut short is refused where another begins, and isn't saved" {
-  with_server(() => {
-    expect_refused(each(joined, joined.replace("%\nO2", "O2")), 6)
-    expect send("ann", "PROGRAMS") == "OK 0"
-    expect upload("whole", "(bracket)\n%\nO1\nG21 T1 M6\nM30\n%\n%") == "OK 5"
-  })
-}
-
-test "an upload that's cut off, or has too long a line, saves nothing" {
-  with_server(() => {
-    for name in ["bo", "cy"] { sign_in(name) }
-    expect send("bo", "UPLOAD slot 5mm\nM30") == ""
-    close("bo")
-    expect send("cy", "UPLOAD slot 5mm\n({"a".repeat(1_023)})\nM30\nEND")
-      .starts_with("ERR too_long")
-    expect send("ann", "PROGRAMS") == "OK 0"
-  })
-}
-
-test "an operator may pause for two minutes in the middle of an upload" {
-  with_server(() => {
-    expect send("ann", "UPLOAD slot 5mm\nG21") == ""
-    wait(2m)
-    expect send("ann", "M30\nEND") == "OK 2"
-  })
-}
-
-test "wherever an operator pauses, they're disconnected after 15 minutes and no sooner" {
-  with_server(() => {
-    typed = "UPLOAD slot 5mm\nM30\nEND"
-    at = each(0..=typed.size)
-    expect write_bytes("ann", typed[..at], 1s).bytes().is_empty()
-    if each(true, false) {
-      wait(14m, jumps: 2)
-      expect send("ann", typed[at..]) == "OK 1"
-    } else {
-      wait(16m, jumps: 2)
-      expect write_bytes("ann", "", 1s).is_closed()
-    }
-  })
-}
-
-test "a program can be deleted once no job needs it" {
-  with_server(() => {
-    expect send("ann", "UPLOAD slot 0.25in\nM30\nEND\nQUEUE slot mill") == "OK 1\nOK 1"
-    expect send("ann", "PROGRAMS") == "OK 1\nslot lines=1 clearance=0.25in"
-    expect send("ann", "DELETE slot").starts_with("ERR in_use")
-    expect send("ann", "CANCEL 1\nDELETE slot\nPROGRAMS") == "OK\nOK\nOK 0"
-  })
-}
-
-// ## Queues
-
-test "each machine has its own queue, in the order that its jobs were added" {
-  with_server(() => {
-    expect upload("slot", "M30") == "OK 1"
-    for id, machine in ["mill", "bridgeport", "mill", "mill"] {
-      expect send("ann", "QUEUE slot {machine}") == "OK {id + 1}"
-    }
-
-    expect send("ann", "CANCEL 3") == "OK"
-    expect send("ann", "JOBS mill").lines().map(line => line.cut_text(" machine").0)
-      == ["OK 2", "1 queued", "4 queued"]
-    expect send("ann", "STATUS 3").starts_with("OK 3 canceled machine=mill program=slot lines=1")
-  })
-}
-
-test "a refused request is told why" {
-  with_server(() => {
-    expect send("ann", "UPLOAD slot 5mm\nM30\nEND\nQUEUE slot mill\nCANCEL 1") == "OK 1\nOK 1\nOK"
-    for (request, word) in [
-      ("UPLOAD slot", "bad"),
-      ("UPLOAD a/b 5mm", "bad"),
-      ("UPLOAD hole 5", "bad"),
-      ("DELETE hole", "missing"),
-      ("QUEUE hole mill", "missing"),
-      ("QUEUE slot lathe", "missing"),
-      ("JOBS lathe", "missing"),
-      ("STATUS -1", "bad"),
-      ("STATUS 99999999999999999999", "bad"),
-      ("STATUS 2", "missing"),
-      ("CANCEL 2", "missing"),
-      ("CANCEL 1", "over"),
-    ] {
-      expect send("ann", request).starts_with("ERR {word} ")
-    }
-  })
-}
-
-test "a job is never left without its program, when one operator queues what another deletes" {
-  with_server(() => {
-    sign_in("bo")
-    expect upload("slot", "M30") == "OK 1"
-    (queued, deleted) = simulate(only: [], () => {
-      tasks.all(() => send("ann", "QUEUE slot mill"), () => send("bo", "DELETE slot"))
-    })
-
-    expect (queued == "OK 1") != (deleted == "OK")
-  })
-}
 
 // ## Feeding
 
@@ -258,16 +82,6 @@ test "a job isn't begun on a buffer that one of its lines wouldn't fit" {
     connect_mill("mill", 24)
     expect send("mill", "READY 1").starts_with("ERR small_buffer")
     expect status(1) == "queued received=0 executed=0"
-  })
-}
-
-test "a token only works for its own kind of caller" {
-  with_two_brackets(() => {
-    expect send("a", "OPERATOR mill-0123456789abcdef").starts_with("ERR denied")
-    expect send("b", "MACHINE ann-0123456789abcdef 100").starts_with("ERR denied")
-    expect send("c", "MACHINE mill-0123456789abcdef 0").starts_with("ERR bad")
-    connect_mill("mill")
-    expect send("mill", "CANCEL 1").starts_with("ERR unknown")
   })
 }
 

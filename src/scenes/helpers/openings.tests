@@ -1,5 +1,5 @@
 // The situations that many tests begin in. Each of these starts the server, as `with_server` does.
-import ../samples { bracket, slot }
+import ../../samples { bracket, slot }
 import ./office { queue }
 import ./prompt_mill { Run }
 import ./shop { connect_mill, send, with_server }

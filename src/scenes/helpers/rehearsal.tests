@@ -1,8 +1,8 @@
 // Plays a mill and an operator against the real server, with the sample program as job 1. The mill
 // keeps its own buffer and counts, and holds every line that arrives to the spec's rules.
 import server/scenarios { close, kill, power_loss, set_disk_fault, start }
-import ../model_mill { ModelMill }
-import ../samples { bracket, read }
+import ../../model_mill { ModelMill }
+import ../../samples { bracket, read }
 import ./shop { connect_mill, receive, send, sign_in }
 
 pub type Mishap = stop | hang_up | reconnect | crash | power_cut | full_disk

@@ -1,7 +1,7 @@
-// Starts the server, and talks to it. The tests in this folder run the real main on a simulated
+// Starts the server, and talks to it. The tests in src/scenes run the real main on a simulated
 // network, disk and clock, and call each connection by a name of their own.
 import server/scenarios { close, write_bytes }
-import ../main
+import ../../main
 
 const settings: List<Text> = [
   "--listen",
