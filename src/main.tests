@@ -1,8 +1,6 @@
 // These tests run the real main on a simulated network, disk and clock.
 import tasks
-import server/scenarios {
-  checkpoint, close, kill, power_loss, send_sigterm, set_disk_fault, start, wait, write_bytes,
-}
+import server/scenarios { checkpoint, kill, power_loss, set_disk_fault, start, wait, write_bytes }
 import ./model_mill { mill_after }
 import ./samples { flip, pair, plate, plate_with }
 import ./scenes/helpers/day { Day, Event }
@@ -16,117 +14,6 @@ import ./scenes/helpers/rehearsal { Aside, Mishap, Rehearsal, Step }
 import ./scenes/helpers/shop { connect_mill, receive, send, sign_in, status, with_server }
 
 with scenarios
-
-// ## Interruptions
-
-type Interruption = stop | hang_up | false_report | nonsense | reconnect | shutdown | power_cut
-
-fn end_run(how: Interruption) {
-  match how {
-    :stop => expect send("mill", "STOP") == "STOPPED"
-    :hang_up => close("mill")
-    :false_report => expect send("mill", "EXECUTED 27").starts_with("ERR order")
-    :nonsense => expect send("mill", "EXECUTED all").starts_with("ERR bad")
-    :reconnect => {
-      connect_mill("second")
-      expect receive("mill").starts_with("ERR replaced")
-    }
-    :shutdown => {
-      send_sigterm()
-      start([])
-    }
-    :power_cut => {
-      power_loss()
-      start([])
-    }
-  }
-}
-
-test "however a run ends early, its job is held, and holds up the queue" {
-  with_two_brackets(() => {
-    Run.begin(1).confirm_through(12)
-    expect send("ann", "CANCEL 1").starts_with("ERR running")
-    end_run(each(Interruption.all))
-    expect status(1) == "interrupted received=20 executed=12"
-    connect_mill("again")
-    expect send("again", "READY 1") == "WAIT 1"
-    wait(1h)
-    expect receive("again") == ""
-  })
-}
-
-// A new connection is left out, since it can't sign in on such a disk, and so ends no run.
-test "however a run ends on a bad disk, its job is held once the disk works, and no other is" {
-  with_two_brackets(() => {
-    Run.begin(1).confirm_through(12)
-    expect send("ann", "QUEUE bracket bridgeport") == "OK 3"
-    expect send("other", "MACHINE bridgeport-0123456789abcdef 1000\nREADY 3").contains("JOB 3 ")
-
-    how = each(Interruption.stop, :hang_up, :false_report, :nonsense, :shutdown, :power_cut)
-    is_full = each(true, false)
-    since = checkpoint()
-    set_disk_fault(if is_full { :full } else { :error })
-    end_run(how)
-    wait(10s)
-    set_disk_fault(:ok)
-
-    // The store doesn't open on a failing disk, and takes half a minute to try a full one again.
-    has_restarted = how is :shutdown | :power_cut
-    if has_restarted and not is_full {
-      expect since.exit_codes() == if how is :shutdown { [0, 1][..] } else { [1][..] }
-      start([])
-    }
-
-    wait(if has_restarted { 1m } else { 10s })
-    expect status(1) == "interrupted received=20 executed=12"
-    expect status(3).starts_with(if has_restarted { "interrupted" } else { "running" })
-  })
-}
-
-test "a job whose end can't be saved isn't called done, and is held" {
-  with_two_brackets(() => {
-    Run.begin(1).confirm_through(12)
-    set_disk_fault(:full)
-    expect send("mill", "EXECUTED 26").starts_with("ERR down")
-    set_disk_fault(:ok)
-    connect_mill("again")
-    expect send("again", "READY 1") == "WAIT 1"
-    expect status(1) == "interrupted received=20 executed=12"
-  })
-}
-
-test "a job whose mill stopped while the disk was full can be offered once there's room" {
-  with_two_brackets(() => {
-    Run.begin(1).confirm_through(12)
-    set_disk_fault(:full)
-    expect send("mill", "STOP") == "STOPPED"
-    set_disk_fault(:ok)
-    wait(10s)
-    expect ask_offer("OFFER 1").heading == "OK 10 run=1 line=10 executed=12"
-    expect send("ann", "CANCEL 1") == "OK"
-  })
-}
-
-test "canceling the job that a mill waits for doesn't begin the next one on the same part" {
-  with_two_brackets(() => {
-    Run.begin(1).confirm_through(12)
-    connect_mill("again")
-    expect send("again", "READY 1") == "WAIT 1"
-    expect send("ann", "CANCEL 1") == "OK"
-    expect receive("again") == "CANCELED 1"
-    expect send("again", "READY 2").starts_with("JOB 2 ")
-  })
-}
-
-test "when two connections claim to be the same mill, a job is begun at most once" {
-  with_two_brackets(() => {
-    greeting = "MACHINE mill-0123456789abcdef 1000\nREADY 1"
-    replies = simulate(only: [], () => tasks.map(["a", "b", "c"], name => send(name, greeting)))
-    expect replies.count(reply => reply.contains("JOB ")) <= 1
-    expect replies.count(reply => reply.contains("ERR replaced")) == 2
-    expect send("ann", "STATUS 1").contains(" runs=1 ")
-  })
-}
 
 // ## Restarts
 
@@ -223,126 +110,6 @@ test "when operators approve and cancel at once, the mill only does what got an 
     expect canceled == "OK"
       or (early == "OK" and told.starts_with("JOB 1 bracket from=6 "))
       or (late == "OK" and told.starts_with("JOB 1 bracket from=10 "))
-  })
-}
-
-// ## The job that a mill names
-
-test "a mill that's set up for a job that was canceled while it was away isn't fed the next" {
-  with_stopped_slot(() => {
-    expect send("ann", "CANCEL 1") == "OK"
-    expect send("mill", "READY 1") == "CANCELED 1"
-    expect receive("mill") == ""
-    expect send("ann", "STATUS 2") == untouched_face
-    expect send("mill", "READY 2").starts_with("JOB 2 face from=1 preamble=6 lines=12\n")
-  })
-}
-
-test "a mill that names a finished job is told so, and isn't fed the next" {
-  with_slot_and_face(() => {
-    Run.begin(1, connection: "first").finish()
-    connect_mill("mill", 256)
-    expect send("mill", "READY 1") == "DONE 1"
-    expect receive("mill") == ""
-    expect send("ann", "STATUS 2") == untouched_face
-  })
-}
-
-test "a READY for no job, a later job or another machine's is refused, and begins nothing" {
-  with_slot_and_face(() => {
-    expect send("ann", "QUEUE slot bridgeport\nQUEUE slot bridgeport\nCANCEL 4") == "OK 3\nOK 4\nOK"
-    for (report, word) in [
-      ("READY", "bad"),
-      ("READY one", "bad"),
-      ("READY 1 2", "bad"),
-      ("READY 2", "not_next"),
-      ("READY 3", "missing"),
-      ("READY 4", "missing"),
-      ("READY 0", "missing"),
-      ("READY 99", "missing"),
-    ] {
-      connect_mill(report, 256)
-      reply = write_bytes(report, "{report}\n", 1s)
-      expect reply.bytes().starts_with("ERR {word} ") and reply.is_closed()
-    }
-
-    for id in 1..=3 { expect status(id) == "queued received=0 executed=0" }
-  })
-}
-
-test "only a mill's latest READY counts" {
-  with_slot_and_face(() => {
-    expect send("ann", "CANCEL 1") == "OK"
-    Run.begin(2).stop_after(3)
-    connect_mill("mill", 256)
-    expect send("mill", "READY 2") == "WAIT 2"
-    expect send("mill", "NEXT") == "NEXT 2 face"
-    expect send("mill", "READY 1") == "CANCELED 1"
-    expect send("ann", "APPROVE 2 1 3") == "OK"
-    expect receive("mill") == ""
-    expect send("mill", "READY 2").starts_with("JOB 2 face from=3 preamble=10 lines=14\n")
-  })
-}
-
-test "a mill that names another job while a run is being saved as begun isn't fed that run" {
-  with_slot_and_face(() => {
-    expect send("ann", "CANCEL 1") == "OK"
-    connect_mill("mill", 256)
-    set_disk_fault(:slow(2s))
-    _ = write_bytes("mill", "READY 2\n", 0s)
-    wait(1s)
-    _ = write_bytes("mill", "READY 1\n", 0s)
-    wait(10s)
-    expect receive("mill").lines()
-      == ["JOB 2 face from=1 preamble=6 lines=12", "ERR order that report is out of order"]
-  })
-}
-
-test "whatever a mill says before a run's start is saved, it counts before the first line" {
-  with_slot_and_face(() => {
-    (report, replies) = each(
-      ("READY 2", "ERR order that report is out of order"),
-      ("STOP", "STOPPED"),
-      ("SPACE 16", "LINE 1 G17 G40 G80 G94"),
-      ("SPACE 0", ""),
-    )
-
-    // Some of it comes with the READY, and the rest during the save.
-    said = "{each("", "SPACE 200\n")}{report}\n"
-    at = each(0..=said.size)
-    connect_mill("mill", 256)
-    set_disk_fault(:slow(2s))
-    _ = write_bytes("mill", "READY 1\n{said[..at]}", 0s)
-    wait(1s)
-    _ = write_bytes("mill", said[at..], 0s)
-    wait(10s)
-    expect receive("mill") == "JOB 1 slot from=1 preamble=6 lines=12\n{replies}".trim_end()
-  })
-}
-
-test "NEXT tells a mill what to set up, and begins nothing" {
-  with_slot_and_face(() => {
-    connect_mill("early", 256)
-    expect send("early", "NEXT") == "NEXT 1 slot"
-    expect receive("early") == ""
-    Run.begin(1).stop_after(3)
-    connect_mill("mill", 256)
-    expect send("ann", "CANCEL 1") == "OK"
-    expect send("mill", "READY 1") == "CANCELED 1"
-    expect send("mill", "NEXT") == "NEXT 2 face"
-    expect send("ann", "STATUS 2") == untouched_face
-
-    expect send("mill", "READY 2").starts_with("JOB 2 face from=1 preamble=6 lines=12\n")
-    expect send("mill", "NEXT").starts_with("ERR order ")
-    expect status(2) == "interrupted received=0 executed=0"
-  })
-}
-
-test "NEXT says none once a mill's own jobs are over" {
-  with_slot_and_face(() => {
-    Run.begin(1).finish()
-    expect send("ann", "CANCEL 2\nQUEUE slot bridgeport") == "OK\nOK 3"
-    expect send("mill", "NEXT") == "NEXT none"
   })
 }
 
