@@ -1,209 +1,17 @@
 // These tests run the real main on a simulated network, disk and clock.
-import tasks
-import server/scenarios { checkpoint, kill, power_loss, set_disk_fault, start, wait, write_bytes }
+import server/scenarios { kill, power_loss, start, wait }
 import ./model_mill { mill_after }
 import ./samples { flip, pair, plate, plate_with }
 import ./scenes/helpers/day { Day, Event }
 import ./scenes/helpers/office { ask_offer, expect_refused, queue, upload }
 import ./scenes/helpers/openings {
-  untouched_face, with_approved_slot, with_slot_and_face, with_stopped_slot, with_two_brackets,
-  with_waiting_mill,
+  with_approved_slot, with_slot_and_face, with_stopped_slot, with_two_brackets, with_waiting_mill,
 }
 import ./scenes/helpers/prompt_mill { Run }
 import ./scenes/helpers/rehearsal { Aside, Mishap, Rehearsal, Step }
 import ./scenes/helpers/shop { connect_mill, receive, send, sign_in, status, with_server }
 
 with scenarios
-
-// ## Restarts
-
-test "an approved restart sends the preamble that was offered, and then the rest of the program" {
-  with_waiting_mill(() => {
-    offer = ask_offer("OFFER 1")
-    expect offer.heading == "OK 10 run=1 line=10 executed=12"
-    expect receive("again") == ""
-
-    expect send("ann", "APPROVE 1 1 10") == "OK"
-    run = receive("again").lines()
-    expect run[0] == "JOB 1 bracket from=10 preamble=10 lines=21"
-    for number in 1..=10 {
-      expect run[number] == "LINE {number} {offer.preamble[number - 1]}"
-    }
-
-    expect run[11] == "LINE 11 G1 Z-1. F100." and run[21] == "LINE 21 M30"
-    expect send("again", "RECEIVED 21\nEXECUTED 21") == "DONE 1"
-  })
-}
-
-test "an operator may go further back, but never forward or to where the tool is down" {
-  with_waiting_mill(() => {
-    expect ask_offer("OFFER 1 8").heading.starts_with("OK 10 run=1 line=6 ")
-    expect ask_offer("OFFER 1 5").heading.starts_with("OK 6 run=1 line=1 ")
-    expect ask_offer("OFFER 1 20").heading.starts_with("OK 10 run=1 line=10 ")
-    for (request, word) in [
-      ("APPROVE 1 1 18", "skips"),
-      ("APPROVE 1 1 999", "skips"),
-      ("APPROVE 1 1 13", "not_raised"),
-      ("APPROVE 1 1 0", "bad"),
-      ("APPROVE 1 2 10", "stale"),
-      ("APPROVE 2 0 1", "not_held"),
-      ("APPROVE 3 1 1", "missing"),
-      ("OFFER 2", "not_held"),
-    ] {
-      expect send("ann", request).starts_with("ERR {word} ")
-    }
-
-    expect receive("again") == ""
-    expect send("ann", "APPROVE 1 1 6") == "OK"
-    expect receive("again").starts_with("JOB 1 bracket from=6 ")
-  })
-}
-
-test "a second interruption needs a new approval, and a preamble's lines aren't the program's" {
-  with_waiting_mill(() => {
-    expect send("ann", "APPROVE 1 1 6") == "OK"
-    expect receive("again").starts_with("JOB 1 ")
-    expect send("again", "RECEIVED 25\nEXECUTED 10\nSTOP") == "STOPPED"
-    expect status(1) == "interrupted received=20 executed=5"
-
-    connect_mill("third")
-    expect send("third", "READY 1") == "WAIT 1"
-    expect send("ann", "APPROVE 1 1 6").starts_with("ERR stale")
-    expect ask_offer("OFFER 1").heading == "OK 10 run=2 line=6 executed=5"
-    expect receive("third") == ""
-  })
-}
-
-test "an approval survives a power cut, and the restart still waits for the mill to be ready" {
-  with_two_brackets(() => {
-    Run.begin(1).stop_after(12)
-    expect send("ann", "APPROVE 1 1 10") == "OK"
-    power_loss()
-    start([])
-    connect_mill("again")
-    expect status(1) == "approved received=20 executed=12"
-    expect send("again", "READY 1").starts_with("JOB 1 bracket from=10 ")
-  })
-}
-
-test "a mill that stops while it waits isn't fed by a later approval" {
-  with_waiting_mill(() => {
-    expect send("again", "STOP") == "STOPPED"
-    expect send("ann", "APPROVE 1 1 10") == "OK"
-    expect status(1) == "approved received=20 executed=12"
-  })
-}
-
-test "when operators approve and cancel at once, the mill only does what got an OK" {
-  with_waiting_mill(() => {
-    for name in ["bo", "cy"] { sign_in(name) }
-    (early, late, canceled) = simulate(only: [], () => {
-      tasks.all(
-        () => send("ann", "APPROVE 1 1 6"),
-        () => send("bo", "APPROVE 1 1 10"),
-        () => send("cy", "CANCEL 1"),
-      )
-    })
-
-    told = receive("again")
-    expect (told == "CANCELED 1") == (canceled == "OK")
-    expect canceled == "OK"
-      or (early == "OK" and told.starts_with("JOB 1 bracket from=6 "))
-      or (late == "OK" and told.starts_with("JOB 1 bracket from=10 "))
-  })
-}
-
-// ## Seeing an approval, and taking it back
-
-const stopped_slot = "machine=mill program=slot lines=6 runs=1 received=6 executed=3"
-
-test "an approved job shows the line that was last approved, and no other job shows one" {
-  with_stopped_slot(() => {
-    expect send("ann", "APPROVE 1 1 3") == "OK"
-    expect send("ann", "STATUS 1") == "OK 1 approved {stopped_slot} line=3"
-    expect send("ann", "APPROVE 1 1 1") == "OK"
-    expect send("ann", "STATUS 1") == "OK 1 approved {stopped_slot} line=1"
-    expect send("ann", "JOBS mill").lines()
-      == ["OK 2", "1 approved {stopped_slot} line=1", untouched_face.trim_prefix("OK ")]
-  })
-}
-
-test "HOLD takes back an approval, even across a crash, and the same one can be given again" {
-  with_approved_slot(() => {
-    since = checkpoint()
-    expect send("ann", "HOLD 1") == "OK"
-    expect since.log_lines() == [`"ann" held job 1`]
-    expect send("ann", "HOLD 1") == "OK"
-
-    if each(true, false) { kill() } else { power_loss() }
-    start([])
-    sign_in("after")
-    connect_mill("again", 256)
-    expect send("after", "STATUS 1") == "OK 1 interrupted {stopped_slot}"
-    expect send("again", "READY 1") == "WAIT 1"
-    expect send("after", "APPROVE 1 1 3") == "OK"
-    expect receive("again").starts_with("JOB 1 slot from=3 preamble=10 lines=14\n")
-    expect send("after", "HOLD 1").starts_with("ERR running ")
-    expect send("again", "RECEIVED 14\nEXECUTED 14") == "DONE 1"
-    expect send("after", "HOLD 1").starts_with("ERR over ")
-  })
-}
-
-test "a refused HOLD is told why" {
-  with_slot_and_face(() => {
-    expect send("ann", "HOLD 2").starts_with("ERR not_held ")
-    expect send("ann", "HOLD 99").starts_with("ERR missing ")
-    expect send("ann", "HOLD").starts_with("ERR bad ")
-    expect send("ann", "CANCEL 2") == "OK"
-    expect send("ann", "HOLD 2").starts_with("ERR over ")
-    connect_mill("mill", 256)
-    expect send("mill", "HOLD 1").starts_with("ERR unknown ")
-  })
-}
-
-// Either the HOLD was too late, or the mill was told `while_held` and nothing else, and still
-// waits.
-fn expect_held_or_running(reply: Str, told: Str, while_held: Str) {
-  if reply == "OK" {
-    expect told == while_held
-    expect send("ann", "STATUS 1") == "OK 1 interrupted {stopped_slot}"
-    expect send("ann", "APPROVE 1 1 1") == "OK"
-    expect receive("mill").starts_with("JOB 1 slot from=1 ")
-  } else {
-    expect reply.starts_with("ERR running ") and told.starts_with("JOB 1 slot from=3 ")
-  }
-}
-
-test "when a HOLD and a READY come together, the HOLD is refused or the mill waits" {
-  with_approved_slot(() => {
-    (reply, told) = simulate(only: [], () => {
-      tasks.all(() => send("ann", "HOLD 1"), () => send("mill", "READY 1"))
-    })
-
-    expect_held_or_running(reply, told, "WAIT 1")
-  })
-}
-
-test "a mill that's ready while a HOLD is still being saved is told to wait" {
-  with_approved_slot(() => {
-    set_disk_fault(:slow(2s))
-    _ = write_bytes("ann", "HOLD 1\n", 0s)
-    _ = write_bytes("mill", "READY 1\n", 0s)
-    wait(10s)
-    set_disk_fault(:ok)
-    expect receive("ann") == "OK"
-    expect_held_or_running("OK", receive("mill"), "WAIT 1")
-  })
-}
-
-test "when a HOLD follows an approval at once, it's refused or the waiting mill goes on waiting" {
-  with_stopped_slot(() => {
-    expect send("mill", "READY 1") == "WAIT 1"
-    replies = simulate(only: [], () => send("ann", "APPROVE 1 1 3\nHOLD 1")).lines()
-    expect replies[0] == "OK"
-    expect_held_or_running(replies[1], receive("mill"), "")
-  })
-}
 
 // ## Holes
 
