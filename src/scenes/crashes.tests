@@ -1,73 +1,12 @@
-// These tests run the real main on a simulated network, disk and clock.
+// Each of these tests runs many times, with a different fault inside `simulate`: a crash, a power
+// cut, a full disk or a failed sync, at each write and sync in turn.
 import server/scenarios { kill, power_loss, start }
-import ./scenes/helpers/day { Day, Event }
-import ./scenes/helpers/openings {
-  with_approved_slot, with_slot_and_face, with_stopped_slot, with_two_brackets, with_waiting_mill,
+import ./helpers/openings {
+  with_approved_slot, with_stopped_slot, with_two_brackets, with_waiting_mill,
 }
-import ./scenes/helpers/rehearsal { Aside, Mishap, Rehearsal, Step }
-import ./scenes/helpers/shop { connect_mill, receive, send, sign_in, status, with_server }
+import ./helpers/shop { connect_mill, receive, send, sign_in, status, with_server }
 
 with scenarios
-
-// ## Whole jobs
-
-fn rehearse(steps: [Step]) {
-  with_two_brackets(() => {
-    var play = Rehearsal.begin()
-    for step in steps { play.perform(step) }
-    play.finish()
-    expect status(1) == "done received=20 executed=20"
-    expect status(2) == "queued received=0 executed=0"
-  })
-}
-
-type Steps = List<Step> where it.size <= 24
-type Rounds = Int where 0 <= it <= 8
-
-// Random steps seldom get far into the program, so some rounds of steady cutting come first.
-test "whatever a mill reports and however it's interrupted, it cuts the same part" (
-  rounds: Rounds,
-  steps: Steps,
-) {
-  rehearse(cutting(rounds) + steps)
-}
-
-fn cutting(rounds: Int) -> List<Step> {
-  round: List<Step> = [:execute(9), :report_space]
-  List.filled(rounds, round).flat_map(steps => steps)
-}
-
-test "a job that's interrupted again and again, further on each time, cuts the same part" {
-  mishap: List<Step> = [:overrun, :interrupt(each(Mishap.all), 0, 6, [])]
-  rehearse(cutting(3) + mishap + cutting(4) + mishap + cutting(1) + mishap + cutting(5) + mishap)
-}
-
-test "whatever a mill says while it waits, a restart sends all that it has room for, and no more" {
-  choices: List<Aside> = [:ready, :space(0), :space(4)]
-  asides = [choices[each(0..3)], choices[each(0..3)]]
-  restart: List<Step> = [:interrupt(:stop, 0, 6, asides)]
-  rehearse(cutting(3) + restart)
-}
-
-type Events = List<Event> where it.size <= 16
-
-// Random events seldom leave a mill waiting, so most days begin that way.
-test "whatever a mill and the office do in turn, it's fed just the job that it last named" (
-  events: Events,
-) {
-  opening: List<Event> =
-    each([], [:ready(1), :stop, :ready(1)], [:ready(1), :finish, :ready(2), :stop, :ready(2)])
-
-  with_slot_and_face(() => {
-    var today = Day.begin()
-    for event in opening + events { today.perform(event) }
-  })
-}
-
-// ## Crashes and bad disks
-
-// Each of these runs many times, with a different fault inside `simulate`: a crash, a power cut, a
-// full disk or a failed sync, at each write and sync in turn.
 
 test "whatever fails, a program or a job that got an OK is kept" {
   with_server(() => {
