@@ -27,6 +27,21 @@ test "an operator who asks to go back before an M0 is warned too" {
   })
 }
 
+test "the warning goes by what the latest run skipped or confirmed" {
+  with_server(() => {
+    queue("flip", flip)
+    Run.begin(1).stop_after(10)
+    expect send("ann", "APPROVE 1 1 11") == "OK"
+
+    Run.begin(1, from: 11).stop_after(10)  // This confirms only the preamble.
+    expect ask_offer("OFFER 1 5").heading == "OK 10 run=2 line=3 executed=10 before_m0=7"
+    expect send("ann", "APPROVE 1 2 3") == "OK"
+
+    Run.begin(1, from: 3).stop_after(4)
+    expect ask_offer("OFFER 1").heading == "OK 10 run=3 line=3 executed=4"
+  })
+}
+
 test "going back before an M1 brings no warning" {
   with_server(() => {
     queue("flip", flip.replace("M0", "M1"))

@@ -60,6 +60,19 @@ test "a file that was cut short is refused where another begins, and isn't saved
   })
 }
 
+test "a line with a late O number is refused for its own fault first, if it has one" {
+  with_server(() => {
+    expect upload("alone", "O2 M30") == "OK 1"
+    for (lines, explanation) in [
+      ("O2 M30", "has a % or an O number before M2 or M30, so the program may have been cut short"),
+      ("O7 M0\nM30", "has an O number beside M0 or M1"),
+      ("O7 G84\nM30", "has a code that the spool doesn't know: G84"),
+    ] {
+      expect upload("part", "G21\n{lines}") == "ERR gcode line 2 {explanation}"
+    }
+  })
+}
+
 test "an upload that's cut off, or has too long a line, saves nothing" {
   with_server(() => {
     for name in ["bo", "cy"] { sign_in(name) }
@@ -91,6 +104,23 @@ test "wherever an operator pauses, they're disconnected after 15 minutes and no 
       wait(16m, jumps: 2)
       expect write_bytes("ann", "", 1s).is_closed()
     }
+  })
+}
+
+test "programs are listed in the order of their names, which may have 64 letters" {
+  with_server(() => {
+    for (name, clearance) in [("b", "5.50mm"), ("a.nc", ".25in"), ("B", "-1mm")] {
+      expect upload(name, "M30", clearance) == "OK 1"
+    }
+
+    expect send("ann", "PROGRAMS").lines() == [
+      "OK 3",
+      "B lines=1 clearance=-1mm",
+      "a.nc lines=1 clearance=0.25in",
+      "b lines=1 clearance=5.5mm",
+    ]
+    expect upload("a".repeat(64), "M30") == "OK 1"
+    expect send("ann", "UPLOAD {"a".repeat(65)} 5mm").starts_with("ERR bad ")
   })
 }
 

@@ -1,8 +1,10 @@
 // Adding jobs to the queues, listing them and canceling them.
 import tasks
-import server/scenarios
-import ./helpers/office { upload }
-import ./helpers/shop { send, sign_in, with_server }
+import server/scenarios { kill, start }
+import ../samples { slot }
+import ./helpers/office { queue, upload }
+import ./helpers/prompt_mill { Run }
+import ./helpers/shop { connect_mill, send, sign_in, with_server }
 
 with scenarios
 
@@ -17,6 +19,24 @@ test "each machine has its own queue, in the order that its jobs were added" {
     expect send("ann", "JOBS mill").lines().map(line => line.cut_text(" machine").0)
       == ["OK 2", "1 queued", "4 queued"]
     expect send("ann", "STATUS 3").starts_with("OK 3 canceled machine=mill program=slot lines=1")
+  })
+}
+
+test "a finished job stays as it was, though its program's name is used again" {
+  with_server(() => {
+    queue("slot", slot)
+    Run.begin(1).finish()
+    expect send("ann", "DELETE slot") == "OK"
+    queue("slot", "M30", id: 2)
+
+    kill()
+    start([])
+    sign_in("after")
+    expect send("after", "STATUS 1")
+      == "OK 1 done machine=mill program=slot lines=6 runs=1 received=6 executed=6"
+    expect send("after", "STATUS 2").starts_with("OK 2 queued machine=mill program=slot lines=1 ")
+    connect_mill("again")
+    expect send("again", "READY 1") == "DONE 1"
   })
 }
 

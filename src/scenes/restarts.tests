@@ -1,10 +1,10 @@
 // Offering, approving and running a restart.
 import tasks
 import server/scenarios { power_loss, start }
-import ./helpers/office { ask_offer }
+import ./helpers/office { ask_offer, queue }
 import ./helpers/openings { with_two_brackets, with_waiting_mill }
 import ./helpers/prompt_mill { Run }
-import ./helpers/shop { connect_mill, receive, send, sign_in, status }
+import ./helpers/shop { connect_mill, receive, send, sign_in, status, with_server }
 
 with scenarios
 
@@ -23,6 +23,54 @@ test "an approved restart sends the preamble that was offered, and then the rest
 
     expect run[11] == "LINE 11 G1 Z-1. F100." and run[21] == "LINE 21 M30"
     expect send("again", "RECEIVED 21\nEXECUTED 21") == "DONE 1"
+  })
+}
+
+test "an offer restores inches, both offsets, the next tool and G91" {
+  with_server(() => {
+    queue(
+      "part",
+      """
+        G20 G59 T3 M6
+        T4 S800 M4
+        G0 X1 Y2
+        G43 H3 Z0.5 M8
+        G91 G1 X.25 F12.5
+        Z-.6
+        M30
+        """,
+    )
+    Run.begin(1).stop_after(6)
+    expect send("ann", "OFFER 1") == """
+      OK 10 run=1 line=6 executed=6
+      G17 G40 G80 G94
+      G91 G28 Z0.
+      M5
+      G98 M9
+      G0 G20 G49 G59 G90
+      T3 M6
+      S800 T4 M4
+      G0 X1.25 Y2.
+      G0 G43 Z0.5 H3 M8
+      G1 G91 F12.5
+      """
+  })
+}
+
+test "an approval isn't used up by a mill whose buffer is too small for the preamble" {
+  with_server(() => {
+    queue("part", "G21 T1 M6\nG0 X0 Y0\nS900 M3 F100\nG43 H1 Z12.3456\nM8\nG1 Z-1\nM30")
+    Run.begin(1).stop_after(5)
+    expect send("ann", "APPROVE 1 1 6") == "OK"
+
+    connect_mill("small", 21)
+    expect send("small", "READY 1").starts_with("ERR small_buffer ")
+    expect send("ann", "STATUS 1")
+      == "OK 1 approved machine=mill program=part lines=7 runs=1 received=7 executed=5 line=6"
+    expect ask_offer("OFFER 1 6").preamble.has("G0 G43 Z12.3456 H1 M8")
+
+    connect_mill("larger", 22)
+    expect send("larger", "READY 1").starts_with("JOB 1 part from=6 preamble=10 lines=12\n")
   })
 }
 
