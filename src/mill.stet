@@ -3,24 +3,16 @@ import net
 import tasks
 import server/listener
 import ./feed { Buffer, BufferSize, Feed }
+import ./inbox { has_report, read_report, Stopped }
 import ./job { JobId, Progress }
 import ./name { Name }
 import ./outbox { Outbox }
 import ./presence { Presence }
-import ./protocol { Report }
 import ./rejection { Rejection }
 import ./script { Script }
 import ./state { change, database, Session, State }
 
-const max_line_size = 64
 const batch_size = 32 << 10
-
-// While its connection is full, this is how soon a mill is found to have been replaced, or to have
-// stopped in the middle of a report.
-const recheck_interval = 1s
-
-// The mill sent STOP.
-data Stopped {}
 
 // However the connection ends, a job that it was running is then interrupted.
 pub fn serve(edit connection: listener.Connection, machine: Name, buffer_size: BufferSize) {
@@ -269,7 +261,8 @@ fn feed_to_end(
     invariant was_reported(feed.executed.lines)
 
     // Reports that arrive together, or during a save, are answered and saved together.
-    if not has_report_arrived(edit connection) {
+    inbox.catch_up(edit connection)
+    if not has_report(connection) {
       send_what_fits(edit connection, session, edit feed, edit outbox)
       if feed.progress() != saved {
         saved = feed.progress()
@@ -278,7 +271,10 @@ fn feed_to_end(
         save_progress(session, id, saved) catch Rejection(:down) {}
       }
 
-      if not outbox.is_empty() and not wait_for_report_or_room(edit connection) { continue }
+      // While lines wait for the connection, a read mustn't begin unless it has something to find.
+      if not outbox.is_empty() and inbox.wait_for_input_or_room(edit connection) is :nothing {
+        continue
+      }
     }
 
     match read_report(edit connection, session, _ => false) else continue {
@@ -303,7 +299,7 @@ fn send_what_fits(
   claim has_only_sent(old feed, feed)
 
   // No trouble with a write ends a run, which would drop the reports that are still unread.
-  claim if fails { fails Rejection(:replaced) or buffer_report failed _ }
+  claim if fails { fails Rejection(:replaced) or inbox.read_socket failed _ }
 
   // Each batch is added once, as it is, before the next is taken.
   claim before Outbox.add(_, bytes) {
@@ -323,7 +319,10 @@ fn send_what_fits(
     last next_batch returned "" and not feed.has_room()
   }
 
-  while not has_report_arrived(edit connection) {
+  loop {
+    inbox.catch_up(edit connection)
+    if has_report(connection) { return }
+
     // The job may have been interrupted since the last write.
     database.state().check_session(session)
     if outbox.is_empty() {
@@ -360,44 +359,7 @@ fn save_progress(session: Session, id: JobId, progress: Progress) {
   change(state => state.record(session, id, progress))
 }
 
-// ## Reports
-
-fn has_report(connection: listener.Connection) -> Bool { connection.buffered().has('\n') }
-
-// This looks at the socket too. A mill may have said STOP while its run was being saved as begun,
-// or hung up after its last reports, which some systems drop once a write has failed.
-fn has_report_arrived(edit connection: listener.Connection) -> Bool {
-  if has_report(connection) { return true }
-  if Net.peek(connection.socket) is not :quiet { _ = buffer_report(edit connection) }
-  has_report(connection)
-}
-
-// Lets `has_report` see a report that has arrived since the last read. Returns whether a read would
-// now find something: a report, too long a line, or the connection's end.
-fn buffer_report(edit connection: listener.Connection) -> Bool {
-  moment = 1ms  // With no time at all, nothing would be read.
-  while not has_report(connection) and connection.buffered_size() <= max_line_size {
-    found = connection.wait_for_more_input_or(tasks.Notify(), moment, () => false) catch :closed {
-      return true
-    }
-
-    if found is not :input { return false }
-  }
-
-  true
-}
-
-// Returns whether there's something to read. A mill may take as long as it likes to make room,
-// since a slow link shows no progress for minutes at a time.
-fn wait_for_report_or_room(edit connection: listener.Connection) -> Bool {
-  if has_report(connection) { return true }
-
-  connection.mark_idle()
-  socket = connection.socket
-  found = tasks.limit_waits(recheck_interval, () => Net.wait_for_any([socket], [socket]))
-  has_only_room = found is :ready([1])
-  not has_only_room and buffer_report(edit connection)
-}
+// ## Between runs
 
 // Reads a report between runs, and returns the job that it names if it's READY.
 fn read_ready(
@@ -439,32 +401,6 @@ fn notify_next(edit connection: listener.Connection, machine: Name) {
     some(id) => notify(edit connection, "NEXT {id} {state.job(id).program}")
     none => notify(edit connection, "NEXT none")
   }
-}
-
-// Returns none when `has_news` may have become true.
-fn read_report(
-  edit connection: listener.Connection,
-  session: Session,
-  has_news: pure fn(State) -> Bool,
-) -> Report? {
-  // A report is what the one line that was just read says.
-  claim if succeeds {
-    last listener.Connection.read_line_or returned line and match line {
-      some(bytes) => result == protocol.parse_report(bytes.utf8_lossy())
-      none => result is none
-    }
-  }
-
-  claim listener.Connection.read_line_or.calls.size <= 1
-
-  news = database.watch(state => not state.is_current(session) or has_news(state)) catch _ {
-    fail Rejection.down
-  }
-
-  connection.mark_idle()
-  line = connection.read_line_or(max_line_size, news.key, () => news.is_due())
-  database.state().check_session(session)
-  protocol.parse_report((try line).utf8_lossy())
 }
 
 // ## Terms for the claims
