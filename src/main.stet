@@ -12,6 +12,7 @@ import ./job
 import ./mill
 import ./operator
 import ./presence
+import ./run
 import ./state { database }
 import ./talk
 
@@ -20,14 +21,14 @@ claim never uses job.Job.approve except [state.State.approve]
 claim never uses state.State.approve except [operator.approve]
 claim never uses operator.approve except [operator.serve]
 claim never uses operator.serve except [talk.handle_connection]
-claim never uses mill.run_job except [mill.serve]
+claim never uses run.run_job except [mill.serve]
 claim never uses mill.serve except [talk.handle_connection]
 claim never uses job.Job.begin except [state.State.begin]
 claim never uses job.Job.record except [state.State.record]
-claim never uses state.State.begin except [mill.begin_run]
-claim never uses state.State.record except [mill.save_progress]
-claim never uses mill.begin_run except [mill.run_job]
-claim never uses mill.save_progress except [mill.run_job]
+claim never uses state.State.begin except [run.begin_run]
+claim never uses state.State.record except [run.save_progress]
+claim never uses run.begin_run except [run.run_job]
+claim never uses run.save_progress except [run.run_job]
 
 data Options is cli.Cli {
   listen: net.Address,  // where operators and mills connect

@@ -1,8 +1,19 @@
-// The part of a run's messages that its connection hasn't had room for yet. Keeping it here, and
-// not waiting in a write, leaves the spool free to act on the mill's reports.
+// What's written to a mill: a notice at once, and a run's lines as its connection has room.
 import net
 import server/listener
 
+// Sends one line that isn't part of a run.
+pub fn notify(edit connection: listener.Connection, notice: Str) {
+  proved require not notice.has('\n') and not notice.starts_with("LINE")
+
+  claim before listener.Connection.send(_, bytes) { bytes == "{notice}\n".bytes }
+  claim never uses network.io except [listener.Connection.send]
+
+  connection.send("{notice}\n")
+}
+
+// The part of a run's messages that its connection hasn't had room for yet. Keeping it here, and
+// not waiting in a write, leaves the spool free to act on the mill's reports.
 pub unique type Outbox { pub readonly unsent: List<u8> = [] }
 
 pub fn Outbox.new() -> Outbox { Outbox {} }

@@ -22,6 +22,12 @@ pub fn Presence.new(session: Session) -> Presence {
   Presence { session }
 }
 
+// Interrupts any job that the session was running. If that can't be saved, `keep_checking` does it
+// later.
+pub fn sign_out(session: Session) {
+  as_cleanup(() => change(state => state.sign_out(session))) catch _ {}
+}
+
 // A session that has ended never comes back, so it doesn't matter how long the change waits.
 pub fn hold_abandoned_jobs() {
   claim before state.State.sign_out(_, ended) { Connected.has(ended) returned false }
