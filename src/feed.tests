@@ -1,7 +1,7 @@
 import ./restart
 import ./samples { bracket, read }
 
-// Its preamble's lines take 16, 12, 3, 7, 15 and 7 bytes, and its longest line takes 25.
+// The preamble's lines take 16, 12, 3, 7, 15 and 7 bytes, and `bracket`'s longest line takes 25.
 fn from_the_top(buffer_size: BufferSize) -> Feed {
   Feed(Script(read(bracket), restart.beginning), Buffer.empty(buffer_size))
 }

@@ -57,7 +57,7 @@ fn main() {
   data: Path = options.data?.path() else "data"
   with saved_state.Store = database.open_in(data, saved_state.Options {}),
       presence.Connected = presence.Sessions() {
-    presence.hold_abandoned_jobs()  // Nothing is being fed yet.
+    presence.interrupt_abandoned_jobs()  // Nothing is being fed yet.
     database.upkeep().run(() => run_listener(options.listen, known))
   }
 }

@@ -67,19 +67,19 @@ fn run_jobs(edit connection: listener.Connection, session: Session, buffer_size:
 
   notify(edit connection, "OK {session.machine}")
   var buffer = Buffer.empty(buffer_size)
-  var awaited: JobId? = none  // the job that the latest READY named, while it's held
+  var awaited: JobId? = none  // the job that the latest READY named, while it's interrupted
   loop {
     invariant if awaited is some(id) { is_latest_named(id) }
     invariant if awaited is not none { has_unused_ready() }
 
     named = read_ready(edit connection, session, edit buffer, state => {
-      awaited is some(id) and not is_held(state, id)
+      awaited is some(id) and not is_interrupted(state, id)
     })
 
     id = named else awaited else continue
     match answer_ready(edit connection, session, id, buffer) {
       :over => awaited = none
-      :held => {
+      :needs_approval => {
         if awaited != id { notify(edit connection, "WAIT {id}") }
         awaited = id
       }
@@ -87,17 +87,18 @@ fn run_jobs(edit connection: listener.Connection, session: Session, buffer_size:
   }
 }
 
-// Runs the job that a READY named, or tells the mill that it's over. A held job is left as it is.
+// Runs the job that a READY named, or tells the mill that it's over. An interrupted job is left as
+// it is.
 fn answer_ready(
   edit connection: listener.Connection,
   session: Session,
   id: JobId,
   buffer: Buffer,
 ) -> Outcome {
-  claim if succeeds and result is :held { has_only_looked() }
+  claim if succeeds and result is :needs_approval { has_only_looked() }
 
   match database.state().named_job(session, id).status {
-    :interrupted => return :held
+    :interrupted => return :needs_approval
     :done => notify(edit connection, "DONE {id}")
     :canceled => notify(edit connection, "CANCELED {id}")
     else => return run_job(edit connection, session, id, buffer)
@@ -106,7 +107,9 @@ fn answer_ready(
   :over
 }
 
-fn is_held(state: State, id: JobId) -> Bool { state.jobs.get(id)?.status is some(:interrupted) }
+fn is_interrupted(state: State, id: JobId) -> Bool {
+  state.jobs.get(id)?.status is some(:interrupted)
+}
 
 // Reads a report between runs, and returns the job that it names if it's READY.
 fn read_ready(

@@ -7,7 +7,7 @@ import ./name { Name }
 import ./program { Draft, Flaw, Height, Program }
 import ./protocol { LineNumber, Request }
 import ./rejection { Rejection }
-import ./reports
+import ./replies
 import ./restart { Restart }
 import ./state { change, database, State }
 
@@ -68,7 +68,7 @@ fn respond(
       change(state => state.delete_program(name))
       "OK"
     }
-    :programs => reports.programs(database.state())
+    :programs => replies.programs(database.state())
     :queue(name, machine) => {
       if not machines.has(machine) { fail Rejection.missing }
       "OK {change(state => state.add_job(name, machine))}"
@@ -79,9 +79,9 @@ fn respond(
     }
     :jobs(machine) => {
       if not machines.has(machine) { fail Rejection.missing }
-      reports.queue(database.state(), machine)
+      replies.queue(database.state(), machine)
     }
-    :status(id) => reports.status(database.state(), id)
+    :status(id) => replies.status(database.state(), id)
     :offer(id, latest_line) => offer(id, latest_line)
     :approve(id, run, line) => {
       approve(id, run, line)
@@ -107,7 +107,7 @@ fn offer(id: JobId, latest_line: LineNumber?) -> Text {
   found = find_restart(program, min(latest_line else unconfirmed, unconfirmed))
 
   // This reads the lines that are gone back over, which may be nearly all of them.
-  cores.compute(() => reports.offer(job, found)) else fail Rejection.busy
+  cores.compute(() => replies.offer(job, found)) else fail Rejection.busy
 }
 
 fn approve(id: JobId, run: Int, line: LineNumber) {

@@ -29,7 +29,7 @@ pub fn sign_out(session: Session) {
 }
 
 // A session that has ended never comes back, so it doesn't matter how long the change waits.
-pub fn hold_abandoned_jobs() {
+pub fn interrupt_abandoned_jobs() {
   claim before state.State.sign_out(_, ended) { Connected.has(ended) returned false }
 
   for session in database.state().running_sessions() {
@@ -39,5 +39,5 @@ pub fn hold_abandoned_jobs() {
 }
 
 pub fn keep_checking() {
-  while tasks.sleep(check_interval) is :woke { hold_abandoned_jobs() }
+  while tasks.sleep(check_interval) is :woke { interrupt_abandoned_jobs() }
 }

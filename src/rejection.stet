@@ -1,4 +1,6 @@
 // Why a request was refused. The client gets "ERR", the case's name and its explanation.
+// So these names are the protocol's, in which `held` and `not_held` are about any interrupted job,
+// whether or not it had a HOLD. Everywhere else, to hold a job is to take back its approval.
 pub table Rejection | explanation: Str {
   unknown           | "there's no such command"
   bad               | "an argument is missing, malformed or out of range"

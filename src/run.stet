@@ -12,7 +12,7 @@ import ./state { change, database, Session, State }
 
 const batch_size = 32 << 10
 
-pub type Outcome = over | held
+pub type Outcome = over | needs_approval
 
 pub fn run_job(
   edit connection: listener.Connection,
@@ -20,7 +20,7 @@ pub fn run_job(
   id: JobId,
   buffer: Buffer,
 ) -> Outcome {
-  claim if succeeds and result is :held { has_only_looked() }
+  claim if succeeds and result is :needs_approval { has_only_looked() }
 
   // A line is only saved as executed if it was skipped, or the mill said EXECUTED for it in this
   // run.
@@ -55,8 +55,8 @@ pub fn run_job(
 
   // The run is on disk before its first line goes out, so a crash can't make it look unstarted.
   var feed = begin_run(session, id, buffer) catch Rejection(reason) {
-    // An operator may have held or canceled the job since it was looked at.
-    if reason is :held { return :held }
+    // A HOLD or a CANCEL may have come since the job was looked at.
+    if reason is :held { return :needs_approval }
     if reason is not :over { fail reason }
     notify(edit connection, "CANCELED {id}")
     return :over
@@ -74,7 +74,9 @@ pub fn run_job(
   feed_to_end(edit connection, session, id, edit feed, edit outbox) catch e {
     // If this can't be saved, a restart only goes back further than it had to.
     as_cleanup(() => save_progress(session, id, feed.progress())) catch _ {}
-    sign_out(session)  // The job is held at once, however long the mill takes to read the rest.
+
+    // The job is interrupted at once, however long the mill takes to read the rest.
+    sign_out(session)
     outbox.finish(edit connection)
     fail e
   }

@@ -41,7 +41,7 @@ fn expect_same_part(sample: Program, confirmed: Int, overrun: Int, flips: u64 = 
   expect trusted.cuts.size + broken.cuts.size >= unbroken.cuts.size
 }
 
-test "wherever a sample is interrupted, a restart cuts the same part" {
+test "wherever the bracket or the plate is interrupted, a restart cuts the same part" {
   sample = read(each(bracket, plate))
   for confirmed in 0..sample.lines.size {
     for overrun in 0..=sample.lines.size - confirmed {

@@ -258,7 +258,7 @@ pub fn State.check_session(self, session: Session) {
   if not @is_current(session) { fail Rejection.replaced }
 }
 
-// An interrupted job holds up the rest, since its part is still on the table.
+// The rest wait behind an interrupted job, since its part is still on the table.
 pub fn State.next_job(self, machine: Name) -> JobId? {
   @jobs.all_with_key(it => it.machine, machine).limit(1).keys().first()
 }

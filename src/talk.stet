@@ -15,7 +15,7 @@ const max_greeting_size = 512
 
 pub const options: listener.Options = listener.Options {
   shutdown_timeout: 4s,
-  // An upload is held in memory until it ends.
+  // An upload stays in memory until it ends.
   limits: tasks.Limits { cpu: :per_slice(10s), memory: 512 << 20 },
 }
 

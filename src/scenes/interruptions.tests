@@ -31,7 +31,7 @@ fn end_run(how: Interruption) {
   }
 }
 
-test "however a run ends early, its job is held, and holds up the queue" {
+test "however a run ends early, its job is interrupted, and the queue waits for it" {
   with_two_brackets(() => {
     Run.begin(1).confirm_through(12)
     expect send("ann", "CANCEL 1").starts_with("ERR running")
@@ -45,7 +45,7 @@ test "however a run ends early, its job is held, and holds up the queue" {
 }
 
 // A new connection is left out, since it can't sign in on such a disk, and so ends no run.
-test "however a run ends on a bad disk, its job is held once the disk works, and no other is" {
+test "however a run ends on a bad disk, just its job is interrupted once the disk works" {
   with_two_brackets(() => {
     Run.begin(1).confirm_through(12)
     expect send("ann", "QUEUE bracket bridgeport") == "OK 3"
@@ -72,7 +72,7 @@ test "however a run ends on a bad disk, its job is held once the disk works, and
   })
 }
 
-test "a job whose end can't be saved isn't called done, and is held" {
+test "a job whose end can't be saved isn't called done, and is interrupted" {
   with_two_brackets(() => {
     Run.begin(1).confirm_through(12)
     set_disk_fault(:full)

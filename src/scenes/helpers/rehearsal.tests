@@ -1,5 +1,5 @@
-// Plays a mill and an operator against the real server, with the sample program as job 1. The mill
-// keeps its own buffer and counts, and holds every line that arrives to the spec's rules.
+// Plays a mill and an operator against the real server, with `bracket` as job 1. The mill keeps its
+// own buffer and counts, and checks every line that arrives against the spec's rules.
 import server/scenarios { close, kill, power_loss, set_disk_fault, start }
 import ../../model_mill { ModelMill }
 import ../../samples { bracket, read }
@@ -41,7 +41,7 @@ const first_preamble: List<Text> = [
   "G17 G40 G80 G94", "G91 G28 Z0.", "M5", "G98 M9", "G0 G49 G54 G90", "F0. S0",
 ]
 
-// The longest of the sample's lines takes this much.
+// The longest of `bracket`'s lines takes this much.
 const smallest_buffer = 25
 
 pub fn Rehearsal.begin() -> Rehearsal {
