@@ -21,12 +21,12 @@ pub table Motion   | code: Str {
 
 pub fn Motion.is_arc(self) -> Bool { self is :clockwise | :counterclockwise }
 
-pub table CycleKind | code: Str | dwells: Bool | pecks: Bool {
-  drill             | "G81"     | false        | false
-  drill_and_dwell   | "G82"     | true         | false
-  peck              | "G83"     | false        | true
-  break_chips       | "G73"     | false        | true
-  ream              | "G85"     | false        | false
+pub table CycleKind | code: Str | needs_p: Bool | needs_q: Bool {
+  drill             | "G81"     | false         | false
+  drill_and_dwell   | "G82"     | true          | false
+  peck              | "G83"     | false         | true
+  break_chips       | "G73"     | false         | true
+  ream              | "G85"     | false         | false
 }
 
 pub table Units | code: Str {
@@ -93,7 +93,7 @@ pub data Block {
   work_offset: WorkOffset? = none,
   compensation: Compensation? = none,
   goes_home: Bool = false,         // G28
-  dwells: Bool = false,            // G4
+  is_dwell: Bool = false,          // G4
   no_canned_cycle: Bool = false,   // G80
   // These three modes are always in force, since the subset has no code that leaves them.
   xy_plane: Bool = false,          // G17
@@ -105,14 +105,14 @@ pub data Block {
   i: Length? = none,
   j: Length? = none,
   r: Length? = none,
-  dwell: Milliseconds? = none,  // P
-  peck: Peck? = none,           // Q
-  repeats: Repeats? = none,     // L
-  length_offset: Slot? = none,  // H
-  feed: FeedRate? = none,       // F
-  speed: Speed? = none,         // S
-  tool: Slot? = none,           // T
-  changes_tool: Bool = false,   // M6
+  dwell_time: Milliseconds? = none,  // P
+  peck: Peck? = none,                // Q
+  repeats: Repeats? = none,          // L
+  length_offset: Slot? = none,       // H
+  feed: FeedRate? = none,            // F
+  speed: Speed? = none,              // S
+  tool: Slot? = none,                // T
+  changes_tool: Bool = false,        // M6
   spindle: Spindle? = none,
   coolant: Coolant? = none,
   stop: Stop? = none,
@@ -199,7 +199,7 @@ pub fn parse_source(line: [u8]) -> SourceLine {
   }
 
   check_block_end(rest)
-  if has_program_number and block.dwells { fail Unreadable.numbered_dwell }
+  if has_program_number and block.is_dwell { fail Unreadable.numbered_dwell }
   if has_program_number and block.stop is not none { fail Unreadable.numbered_stop }
   SourceLine { block, has_word, is_boundary: has_program_number }
 }
@@ -228,7 +228,7 @@ fn Block.add_word(edit self, letter: u8, number: [u8]) {
     'i' => set_once(edit @i, Length.of(decimal(number)))
     'j' => set_once(edit @j, Length.of(decimal(number)))
     'r' => set_once(edit @r, Length.of(decimal(number)))
-    'p' => set_once(edit @dwell, milliseconds(number))
+    'p' => set_once(edit @dwell_time, milliseconds(number))
     'q' => set_once(edit @peck, Peck.of(decimal(number)))
     'l' => set_once(edit @repeats, Repeats.of(whole(number)))
     'f' => set_once(edit @feed, FeedRate.of(decimal(number)))
@@ -245,8 +245,8 @@ fn Block.add_g_code(edit self, number: [u8]) {
   code = code_number('g', number)
   match code {
     0..=3 => set_once(edit @motion, Motion.all[code])
-    4 if @dwells => fail Unreadable.repeat
-    4 => @dwells = true
+    4 if @is_dwell => fail Unreadable.repeat
+    4 => @is_dwell = true
     17 => @xy_plane = true
     20 => set_once(edit @units, Units.inches)
     21 => set_once(edit @units, Units.millimeters)
@@ -341,14 +341,14 @@ pub fn Block.text(self) -> Text {
   if @retract is some(retract) { add(edit line, retract.code) }
   if @cycle is some(kind) { add(edit line, kind.code) }
   if @goes_home { add(edit line, "G28") }
-  if @dwells { add(edit line, "G4") }
+  if @is_dwell { add(edit line, "G4") }
   if @x is some(x) { add(edit line, "X{with_point(x)}") }
   if @y is some(y) { add(edit line, "Y{with_point(y)}") }
   if @z is some(z) { add(edit line, "Z{with_point(z)}") }
   if @i is some(i) { add(edit line, "I{with_point(i)}") }
   if @j is some(j) { add(edit line, "J{with_point(j)}") }
   if @r is some(r) { add(edit line, "R{with_point(r)}") }
-  if @dwell is some(time) { add(edit line, "P{time}") }
+  if @dwell_time is some(time) { add(edit line, "P{time}") }
   if @peck is some(depth) { add(edit line, "Q{with_point(depth)}") }
   if @repeats is some(count) { add(edit line, "L{count}") }
   if @length_offset is some(slot) { add(edit line, "H{slot}") }

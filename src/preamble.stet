@@ -101,7 +101,7 @@ fn without_drilling(cycle: Cycle) -> Block {
     cycle: cycle.kind,
     z: cycle.bottom,
     r: cycle.r,
-    dwell: cycle.dwell,
+    dwell_time: cycle.dwell,
     peck: cycle.peck,
     repeats: 0,
   }
@@ -163,7 +163,7 @@ spec fn drills_nothing(left: Settings, steps: [Block]) -> Bool {
 // Whether a line has a cycle's code and values, L0, and nothing else. Its Z and R aren't moves.
 spec fn only_sets_cycle(block: Block) -> Bool {
   block.cycle is not none
-    and Block { ..block, cycle: none, z: none, r: none, dwell: none, peck: none }
+    and Block { ..block, cycle: none, z: none, r: none, dwell_time: none, peck: none }
       == Block { repeats: 0 }
 }
 

@@ -32,9 +32,9 @@ pub data Cycle {
   kind: CycleKind,
   start: Length,  // the tool's Z when a cycle came into force
   bottom: Length,
-  r: Length,  // where feeding begins
-  dwell: Milliseconds?,
-  peck: Peck?,
+  r: Length,             // where feeding begins
+  dwell: Milliseconds?,  // P. Saved data has this name for `Block.dwell_time`.
+  peck: Peck?,           // Q
 }
 
 pub fn Settings.knows_position(self) -> Bool {
@@ -47,7 +47,7 @@ pub fn Settings.after(self, block: Block) -> Settings {
   claim never panics
 
   if block.stop is some(stop) { return @after_stop(stop) }
-  if block.dwells { return self }  // Its X is a time.
+  if block.is_dwell { return self }  // Its X is a time.
 
   var next = @before_moving(block)
   if next.cycle is some(cycle) {
@@ -86,7 +86,7 @@ fn Settings.after_stop(self, stop: Stop) -> Settings {
 
 // Returns how many holes a line drills.
 pub fn Settings.hole_count(self, block: Block) -> Repeats {
-  if @cycle_for(block) is none or not block.names_hole() or block.dwells { return 0 }
+  if @cycle_for(block) is none or not block.names_hole() or block.is_dwell { return 0 }
   block.repeats else 1
 }
 
@@ -98,7 +98,7 @@ fn Settings.cycle_for(self, block: Block) -> Cycle? {
       start: try (@cycle?.start else @z),
       bottom: try block.z,
       r: try block.r,
-      dwell: block.dwell,
+      dwell: block.dwell_time,
       peck: block.peck,
     }
   }
@@ -109,7 +109,7 @@ fn Settings.cycle_for(self, block: Block) -> Cycle? {
     ..cycle,
     bottom: block.z else cycle.bottom,
     r: block.r else cycle.r,
-    dwell: block.dwell else cycle.dwell,
+    dwell: block.dwell_time else cycle.dwell,
     peck: block.peck else cycle.peck,
   }
 }
@@ -221,7 +221,7 @@ pub fn Settings.check(self, block: Block) {
   claim if succeeds and block.stop is not none { @hole_count(block) == 0 }
 
   if block.stop is not none { return check_stop(block) }
-  if block.dwells { return check_dwell(block) }
+  if block.is_dwell { return check_dwell(block) }
 
   modes = @before_moving(block)
   has_axis = block.x is not none or block.y is not none or block.z is not none
@@ -259,17 +259,17 @@ fn check_stop(block: Block) {
 }
 
 fn check_dwell(block: Block) {
-  bare = Block { label: block.label, dwells: true }
+  bare = Block { label: block.label, is_dwell: true }
   is_clear = match block.x {
     some(seconds) => seconds >= 0 and block == Block { ..bare, x: seconds }
-    none => block.dwell is not none and block == Block { ..bare, dwell: block.dwell }
+    none => block.dwell_time is not none and block == Block { ..bare, dwell_time: block.dwell_time }
   }
 
   if not is_clear { fail Mistake.unclear_dwell }
 }
 
 fn has_cycle_word(block: Block) -> Bool {
-  block.dwell is not none or block.peck is not none or block.repeats is not none
+  block.dwell_time is not none or block.peck is not none or block.repeats is not none
 }
 
 // `modes` is what's in force for the line's move.
@@ -295,8 +295,8 @@ fn check_cycle(block: Block, before: Settings, modes: Settings) {
   if (has_height or has_cycle_word(block)) and not block.names_hole() { fail Mistake.no_hole }
   if (block.repeats else 1) > 1 and modes.distance is :absolute { fail Mistake.absolute_repeat }
   if not (cycle.bottom < cycle.r <= cycle.start) { fail Mistake.heights_out_of_order }
-  if (cycle.dwell is not none) != cycle.kind.dwells
-      or (cycle.peck is not none) != cycle.kind.pecks {
+  if (cycle.dwell is not none) != cycle.kind.needs_p
+      or (cycle.peck is not none) != cycle.kind.needs_q {
     fail Mistake.wrong_cycle_word
   }
 
