@@ -4,6 +4,7 @@ import server/config
 import server/listener
 import ./job { JobId }
 import ./name { Name }
+import ./offer { Offer }
 import ./program { Draft, Flaw, Height, Program }
 import ./protocol { LineNumber, Request }
 import ./rejection { Rejection }
@@ -82,7 +83,7 @@ fn respond(
       replies.queue(database.state(), machine)
     }
     :status(id) => replies.status(database.state(), id)
-    :offer(id, latest_line) => offer(id, latest_line)
+    :offer(id, latest_line) => replies.offer(find_offer(id, latest_line))
     :approve(id, run, line) => {
       approve(id, run, line)
       Log.line("{operator} approved restarting job {id} at line {line}, after run {run}")
@@ -98,16 +99,17 @@ fn respond(
 
 // ## Restarts
 
+// A search for a restart point reads the program from its top, so it runs on another core while the
+// mills are fed.
+
 // An operator asks for an earlier line if the tool broke some time before the mill stopped.
-fn offer(id: JobId, latest_line: LineNumber?) -> Text {
+fn find_offer(id: JobId, latest_line: LineNumber?) -> Offer {
   state = database.state()
   job = state.job(id)
   unconfirmed = job.first_unconfirmed_line()
   program = state.program(job.program)
-  found = find_restart(program, min(latest_line else unconfirmed, unconfirmed))
-
-  // This reads the lines that are gone back over, which may be nearly all of them.
-  cores.compute(() => replies.offer(job, found)) else fail Rejection.busy
+  latest = min(latest_line else unconfirmed, unconfirmed)
+  cores.compute(() => Offer(job, program, latest)) else fail Rejection.busy
 }
 
 fn approve(id: JobId, run: Int, line: LineNumber) {
@@ -120,14 +122,10 @@ fn approve(id: JobId, run: Int, line: LineNumber) {
   saved = database.state()
   job = saved.job(id)
   if line > job.first_unconfirmed_line() { fail Rejection.skips }
-  found = find_restart(saved.program(job.program), line)
+  program = saved.program(job.program)
+  found = cores.compute(() => Restart(program, line)) else fail Rejection.busy
   if found.point.line != line { fail Rejection.not_raised }
   change(state => state.approve(id, run, found))
-}
-
-// This reads the program from its top, so it runs on another core while the mills are fed.
-fn find_restart(program: Program, latest: Int) -> Restart {
-  cores.compute(() => Restart(program, latest)) else fail Rejection.busy
 }
 
 // ## Uploads

@@ -1,8 +1,9 @@
 // The replies to an operator's questions.
 import ./job { Job, JobId, Status }
 import ./name { Name }
+import ./offer { Offer }
 import ./preamble
-import ./restart { has_m0, Restart }
+import ./restart { has_m0 }
 import ./state { State }
 
 pub fn programs(state: State) -> Text {
@@ -18,19 +19,19 @@ pub fn queue(state: State, machine: Name) -> Text {
 
 pub fn status(state: State, id: JobId) -> Text { "OK {describe(id, state.job(id))}" }
 
-pub fn offer(job: Job, found: Restart) -> Text {
+pub fn offer(offered: Offer) -> Text {
   // It never goes back in silence before an M0 that the mill has passed, or may be paused at.
   claim before listing(_, heading) {
-    every line in found.point.line + 1..job.progress.executed + 2 {
-      if has_m0(found.program, line) { heading.contains(" before_m0=") }
+    every line in offered.restart.point.line + 1..offered.job.progress.executed + 2 {
+      if has_m0(offered.restart.program, line) { heading.contains(" before_m0=") }
     }
   }
 
-  stop = found.first_m0(job.progress.executed + 1)
+  point = offered.restart.point
   listing(
-    preamble.lines(found.point),
-    " run={job.runs} line={found.point.line} executed={job.progress.executed}"
-      + if stop is some(line) { " before_m0={line}" } else { "" },
+    preamble.lines(point),
+    " run={offered.job.runs} line={point.line} executed={offered.job.progress.executed}"
+      + if offered.before_m0 is some(line) { " before_m0={line}" } else { "" },
   )
 }
 
