@@ -1,5 +1,5 @@
 // A cutting program, and how one is put together from an upload.
-import ./gcode { Length, Units, UnknownCode, Unreadable }
+import ./gcode { Block, Length, SourceLine, Units, UnknownCode, Unreadable }
 import ./settings { Settings }
 
 const max_lines = 1_000_000
@@ -40,12 +40,24 @@ pub data Program { clearance: Height, lines: Frozen<List<Text>> }
 // Why a program is refused.
 pub data Flaw { line: Int, explanation: Text }
 
+// The size of some lines, without their ends.
+data ByteCount { uploaded: Int = 0, sent: Int = 0 }
+
+fn ByteCount.with_line(self, source: [u8], sent: Str) -> ByteCount {
+  ByteCount { uploaded: @uploaded + source.size, sent: @sent + sent.size }
+}
+
+fn is_too_big(line_count: Int, bytes: ByteCount) -> Bool {
+  line_count > max_lines
+    or min(bytes.uploaded, bytes.sent) > max_bytes
+    or bytes.sent > max_sent_bytes
+}
+
 // The lines of an upload that have arrived so far.
 pub type Draft {
   lines: List<Text> = [],
   lines_after_end: Int = 0,  // These are dropped, but a flaw's line number counts them.
-  uploaded_bytes: Int = 0,
-  sent_bytes: Int = 0,
+  bytes: ByteCount = ByteCount {},
   settings: Settings = Settings {},
   has_begun: Bool = false,  // whether any line has had a word
   has_ended: Bool = false,
@@ -65,51 +77,54 @@ pub fn Draft.add(edit self, source: [u8]) {
   }
 
   // Within a million lines, a program is only too big if it's sent as over 60 MiB, or has over 48
-  // both as it's uploaded and as it's sent.
+  // both as it's uploaded and as it's sent. These are README.md's figures, written out so that a
+  // slip in one of the constants above breaks the claim, and doesn't change it too.
   claim if fails Flaw(flaw) and flaw.explanation == too_big and old @lines.size < 1_000_000 {
     gcode.parse(source) returns block
-      and old @sent_bytes + block.text().size
-        > if old @uploaded_bytes + source.size > 48 << 20 { 48 << 20 } else { 60 << 20 }
+      and old @bytes.sent + block.text().size
+        > if old @bytes.uploaded + source.size > 48 << 20 { 48 << 20 } else { 60 << 20 }
   }
 
-  parsed = gcode.parse_source(source) catch e {
+  parsed = @parse(source)
+  block = parsed.block
+  if @has_ended { return @drop_after_end(block) }
+  @check_not_joined(parsed)
+  @settings.check(block) catch mistake { fail @flaw(mistake.explanation) }
+
+  line = block.text()
+  bytes = @bytes.with_line(source, line)
+  if is_too_big(@lines.size + 1, bytes) { fail @flaw(too_big) }
+
+  @lines.push(line)
+  @bytes = bytes
+  @settings = @settings.after(block)
+  @has_begun = @has_begun or parsed.has_word
+  @has_ended = block.ending is not none
+}
+
+fn Draft.parse(self, source: [u8]) -> SourceLine {
+  gcode.parse_source(source) catch e {
     match e {
       Unreadable(reason) => fail @flaw(reason.explanation)
       UnknownCode(code) => fail @flaw(code.explanation())
     }
   }
+}
 
-  block = parsed.block
-  line = block.text()
-
-  // A mill stops at the end, so it would never confirm a line after that, even an empty one.
-  if @has_ended {
-    if not line.is_empty() {
-      fail Flaw { line: @lines.size, explanation: "ends the program, but more code follows" }
-    }
-
-    @lines_after_end += 1
-    return
+// A mill stops at the end, so it would never confirm a line after that, even an empty one.
+fn Draft.drop_after_end(edit self, block: Block) {
+  if not block.text().is_empty() {
+    fail Flaw { line: @lines.size, explanation: "ends the program, but more code follows" }
   }
 
-  // A file that was cut short mustn't be finished by the one after it.
-  if @has_begun and parsed.is_boundary {
+  @lines_after_end += 1
+}
+
+// A file that was cut short mustn't be finished by the one after it.
+fn Draft.check_not_joined(self, line: SourceLine) {
+  if @has_begun and line.is_boundary {
     fail @flaw("has a % or an O number before M2 or M30, so the program may have been cut short")
   }
-
-  @settings.check(block) catch mistake { fail @flaw(mistake.explanation) }
-  uploaded = @uploaded_bytes + source.size
-  sent = @sent_bytes + line.size
-  if @lines.size >= max_lines or min(uploaded, sent) > max_bytes or sent > max_sent_bytes {
-    fail @flaw(too_big)
-  }
-
-  @uploaded_bytes = uploaded
-  @sent_bytes = sent
-  @lines.push(line)
-  @settings = @settings.after(block)
-  @has_begun = @has_begun or parsed.has_word
-  @has_ended = block.ending is not none
 }
 
 // Returns a flaw in the line that comes next.
