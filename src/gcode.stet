@@ -199,9 +199,15 @@ pub fn parse_source(line: [u8]) -> SourceLine {
   }
 
   check_block_end(rest)
-  if has_program_number and block.is_dwell { fail Unreadable.numbered_dwell }
-  if has_program_number and block.stop is not none { fail Unreadable.numbered_stop }
+  if has_program_number { check_beside_o_number(block) }
   SourceLine { block, has_word, is_boundary: has_program_number }
+}
+
+// A stop or a dwell stands alone on its line. `check_stop` and `check_dwell` in settings.stet
+// refuse every other word, but they can't see an O number, since a Block doesn't keep it.
+fn check_beside_o_number(block: Block) {
+  if block.is_dwell { fail Unreadable.numbered_dwell }
+  if block.stop is not none { fail Unreadable.numbered_stop }
 }
 
 // A semicolon ends a block, and a line is sent as one block, so a word after it would be lost.

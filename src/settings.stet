@@ -254,10 +254,13 @@ pub fn Settings.check(self, block: Block) {
   }
 }
 
+// A stop stands alone on its line. A Block doesn't keep an O number, so `check_beside_o_number` in
+// gcode.stet refuses that one word.
 fn check_stop(block: Block) {
   if block != (Block { label: block.label, stop: block.stop }) { fail Mistake.crowded_stop }
 }
 
+// A dwell stands alone with its time, and `check_beside_o_number` does the same for it.
 fn check_dwell(block: Block) {
   bare = Block { label: block.label, is_dwell: true }
   is_clear = match block.x {
