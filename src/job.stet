@@ -54,7 +54,6 @@ pub fn Job.begin(edit self) -> Point {
 
   // Every line that's skipped was confirmed as executed.
   claim result.line - 1 <= old @progress.executed
-  claim if old @status is :approved(point) { result == point } else { result.line == 1 }
   claim result == start_of(old self)
 
   point = if @status is :approved(approved) { approved } else { restart.beginning }
