@@ -37,34 +37,32 @@ pub State is store.Tables
 pub State is saved_state.Stored {
   // This runs after every change, and nothing is saved if a rule is broken.
   fn rules(before: State, after: State, edit tx: saved_state.Tx) {
-    waits = after.jobs.all_changes(before.jobs, (_, was, now) => waits_for_approval(was, now))
-    kept_waits = tx.keeps_rule("a job only runs again once it's approved", waits)
-    proved require kept_waits
+    jobs = ChangedJobs { before, after }
 
-    skips_nothing = after.jobs.all_changes(before.jobs, (_, was, now) => skips_no_line(was, now))
-    kept_skips_nothing = tx.keeps_rule("a job only gets further while it runs", skips_nothing)
-    proved require kept_skips_nothing
+    // `keeps_rule` checks a rule on every save, and `proved require` has it proved. Each rule needs
+    // its own pair. With one in a helper, `stet prove` can't say which rule is broken, and
+    // `stet review` doesn't stop the removal of one.
+    waits = tx.keeps_rule("a job only runs again once it's approved", jobs.all(waits_for_approval))
+    proved require waits
 
-    in_order = after.jobs.all_changes(before.jobs, (_, was, now) => moves_in_order(was, now))
-    kept_in_order = tx.keeps_rule("a job takes its steps in order", in_order)
-    proved require kept_in_order
+    skips_nothing = tx.keeps_rule("a job only gets further while it runs", jobs.all(skips_no_line))
+    proved require skips_nothing
+
+    in_order = tx.keeps_rule("a job takes its steps in order", jobs.all(moves_in_order))
+    proved require in_order
 
     begins_right =
-      after.jobs.all_changes(before.jobs, (_, was, now) => begins_as_approved(was, now))
-    kept_begins_right = tx.keeps_rule("a run begins at the line that was approved", begins_right)
-    proved require kept_begins_right
+      tx.keeps_rule("a run begins at the line that was approved", jobs.all(begins_as_approved))
+    proved require begins_right
 
-    same_work = after.jobs.all_changes(before.jobs, (_, was, now) => is_same_work(was, now))
-    kept_same_work = tx.keeps_rule("a job keeps its machine and its program", same_work)
-    proved require kept_same_work
+    same_work = tx.keeps_rule("a job keeps its machine and its program", jobs.all(is_same_work))
+    proved require same_work
 
-    programs_stay = after.programs.all_changes(before.programs, (name, was, _) => {
-      was is none or after.jobs.count_by(it => it.program, name) == 0
-    })
-
-    kept_programs_stay =
-      tx.keeps_rule("the program of an unfinished job never changes", programs_stay)
-    proved require kept_programs_stay
+    programs_stay = tx.keeps_rule(
+      "the program of an unfinished job never changes",
+      spares_needed_programs(before, after),
+    )
+    proved require programs_stay
 
     if not tx.skips_proof {
       proved require if before.is_valid() { after.is_valid() }
@@ -88,6 +86,14 @@ spec fn fits(job: Job, program: Program) -> Bool {
 }
 
 pub proof fn new_state_is_valid() { claim State {}.is_valid() }
+
+// The jobs that differ between two states.
+data ChangedJobs { before: read State, after: read State }
+
+// `allows` gets each job as it was and as it is. It's none before it's added, or once it's gone.
+fn ChangedJobs.all(self, allows: pure fn(Job?, Job?) -> Bool) -> Bool {
+  @after.jobs.all_changes(@before.jobs, (_, was, now) => allows(was, now))
+}
 
 fn waits_for_approval(was: Job?, now: Job?) -> Bool {
   new_job = now else return false
@@ -135,6 +141,12 @@ fn is_same_work(was: Job?, now: Job?) -> Bool {
     and new_job.machine == old_job.machine
     and new_job.program == old_job.program
     and new_job.line_count == old_job.line_count
+}
+
+fn spares_needed_programs(before: State, after: State) -> Bool {
+  after.programs.all_changes(before.programs, (name, was, _) => {
+    was is none or after.jobs.count_by(it => it.program, name) == 0
+  })
 }
 
 pub const database = saved_state.Database<State>.new()
