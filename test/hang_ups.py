@@ -6,14 +6,9 @@ import signal
 import time
 from concurrent.futures import ThreadPoolExecutor
 
-from shop import LONG, MILLS, Client, ReportingMill, start_server, token
+from shop import LONG, MILLS, Operator, ReportingMill, Server
 
 SIOCOUTQNSD = 0x894B  # asks Linux how many bytes it hasn't sent yet
-
-
-def queue(name):
-    ann = Client(f"OPERATOR {token('ann')}")
-    return ann, int(ann.ask(f"QUEUE long {name}").removeprefix("OK "))
 
 
 def expect_interrupted(ann, job, executed):
@@ -24,7 +19,8 @@ def expect_interrupted(ann, job, executed):
 
 
 def hang_up_slowly(name, says_stop):
-    ann, job = queue(name)
+    ann = Operator()
+    job = ann.queue("long", name)
     mill = ReportingMill(name, 524_288, job)
     while mill.count < 1042:
         mill.read_at_9600_baud()
@@ -38,7 +34,8 @@ def hang_up_slowly(name, says_stop):
 
 
 def hang_up_at_once(name, says_stop):
-    ann, job = queue(name)
+    ann = Operator()
+    job = ann.queue("long", name)
     mill = ReportingMill(name, 4096, job)
     arriving = itertools.chain.from_iterable(iter(lambda: mill.take(96), None))
     for count in itertools.islice(arriving, 506):
@@ -54,31 +51,34 @@ def hang_up_at_once(name, says_stop):
     assert ann.ask(f"CANCEL {job}") == "OK"
 
 
-def end_unseen(size, shuts_down):
-    """The spool is frozen, so it finds the reports and the end waiting together. Returns the job."""
-    _, job = queue(MILLS[0])
+def end_unseen(server, size, shuts_down):
+    """The spool is frozen, so it finds the reports and the end waiting together."""
+    job = Operator().queue("long", MILLS[0])
     mill = ReportingMill(MILLS[0], size, job)
     while mill.count < 100:
         mill.take(96)
     time.sleep(0.2)
-    server.send_signal(signal.SIGSTOP)
+    server.process.send_signal(signal.SIGSTOP)
     time.sleep(0.1)
     reports = [f"RECEIVED {n}\nEXECUTED {n}" + f"\nSPACE {size}" * 10 for n in range(1, 101)]
     mill.send("\n".join(reports))
     time.sleep(0.1)
     if shuts_down:
-        server.terminate()
+        server.process.terminate()
     else:
         mill.hang_up()
-    server.send_signal(signal.SIGCONT)
+    server.process.send_signal(signal.SIGCONT)
     if shuts_down:
-        assert server.wait(10) == 0
-    return job
+        server.expect_clean_exit()
+        server.start()
+
+    ann = Operator()
+    expect_interrupted(ann, job, 94)
+    assert ann.ask(f"CANCEL {job}") == "OK"
 
 
-server = start_server()
-try:
-    assert Client(f"OPERATOR {token('ann')}").upload("long", LONG) == "OK 100003"
+with Server() as spool:
+    assert Operator().upload("long", LONG) == "OK 100003"
     with ThreadPoolExecutor() as pool:
         slow = pool.map(hang_up_slowly, MILLS[1:3], [True, False])
         for says_stop in [True, False] * 100:
@@ -86,12 +86,4 @@ try:
         list(slow)
 
     for size, shuts_down in itertools.product([4096, 4_194_304], [False, True]):
-        job = end_unseen(size, shuts_down)
-        if shuts_down:
-            server = start_server()
-        ann = Client(f"OPERATOR {token('ann')}")
-        expect_interrupted(ann, job, 94)
-        assert ann.ask(f"CANCEL {job}") == "OK"
-finally:
-    server.kill()
-    server.wait()
+        end_unseen(spool, size, shuts_down)

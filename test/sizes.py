@@ -1,6 +1,6 @@
 #!/usr/bin/env python3
-"""Uploads files at the size limit, and checks that they're sent whole after the server is killed."""
-from shop import Client, start_server, token
+"""Uploads files at the limits on size and just over. Those that fit are sent whole after a kill."""
+from shop import Mill, Operator, Server
 
 MAX_BYTES = 48 << 20
 OPENING = ["G21 T1 M6", "G0 X0. Y0. Z5. F200. S900 M3"]
@@ -28,40 +28,35 @@ def padded(lines, size):
     return [line + " " * (each + (at < rest)) for at, line in enumerate(lines[:10_000])] + lines[10_000:]
 
 
-def expect_kept(job, name, source, sent):
-    global server
-    ann = Client(f"OPERATOR {token('ann')}")
-    reply = ann.upload(name, source)
+def expect_kept(server, name, source, sent):
+    reply = Operator().upload(name, source)
     assert reply == f"OK {len(source)}", reply
-    server.kill()
-    server.wait()
-    server = start_server()
+    server.kill_and_start()
 
-    ann = Client(f"OPERATOR {token('ann')}")
-    assert ann.ask(f"QUEUE {name} mill0") == f"OK {job}"
-    mill = Client(f"MACHINE {token('mill0')} {1 << 30}")
-    count = len(sent) + 6
-    assert mill.ask(f"READY {job}") == f"JOB {job} {name} from=1 preamble=6 lines={count}"
-    assert list(mill.read_run(1, count))[6:] == sent
-    assert mill.ask(f"RECEIVED {count}\nEXECUTED {count}") == f"DONE {job}"
+    job = Operator().queue(name, "mill0")
+    mill = Mill("mill0", 1 << 30)
+    mill.send(f"READY {job}")
+    mill.expect_run(job, name, sent)
+    mill.finish(job)
 
 
-server = start_server()
-try:
+with Server() as spool:
     # This has 44.8 MiB, and more than 48 MiB as it's sent.
     written = compact("N{}G1X-{}.1234Y-1234.5678Z-10.0625F1200")
-    expect_kept(1, "compact", written, compact("N{} G1 X-{}.1234 Y-1234.5678 Z-10.0625 F1200."))
+    expect_kept(spool, "compact", written, compact("N{} G1 X-{}.1234 Y-1234.5678 Z-10.0625 F1200."))
 
     written, sent = largest(0)
-    expect_kept(2, "largest", written, sent)
+    expect_kept(spool, "largest", written, sent)
 
-    ann = Client(f"OPERATOR {token('ann')}")
+    ann = Operator()
     for over in [padded(written, MAX_BYTES + 1), largest(1)[0]]:
         reply = ann.upload("over", over)
         assert reply == "ERR gcode line 1000000 makes the program too big", reply
 
+    reply = ann.upload("over", [""] + compact("N{} G1 X-{}.1234 Y-1234.5678 Z-10.0625"))
+    assert reply == "ERR gcode line 1000001 makes the program too big", reply
+    wide = OPENING + ["N999999999 G1 X-9999.9999 Y-9999.9999 Z-9999.9999 F99999.9999"] * 900_000
+    assert ann.upload("wide", wide).endswith(" makes the program too big")
+
     # Comments aren't sent, so they don't make a file too big.
     assert ann.upload("remarks", OPENING + [f"X1 ({'a' * 1000})"] * 60_000 + ["M30"]) == "OK 60003"
-finally:
-    server.kill()
-    server.wait()

@@ -35,6 +35,7 @@ test "a finished job stays as it was, though its program's name is used again" {
     expect send("after", "STATUS 1")
       == "OK 1 done machine=mill program=slot lines=6 runs=1 received=6 executed=6"
     expect send("after", "STATUS 2").starts_with("OK 2 queued machine=mill program=slot lines=1 ")
+    expect send("after", "QUEUE slot mill") == "OK 3"
     connect_mill("again")
     expect send("again", "READY 1") == "DONE 1"
   })
