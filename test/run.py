@@ -1,9 +1,10 @@
 #!/usr/bin/env python3
-"""Runs the built server: with bad settings, several mills, and programs of a million lines."""
+"""Runs the built server: with bad settings, twice at once, with several mills, and with
+programs of a million lines."""
 import time
 from concurrent.futures import ThreadPoolExecutor
 
-from shop import FIRST_PREAMBLE, MILLS, Mill, Operator, Server, launch, token
+from shop import FIRST_PREAMBLE, MILLS, PORT, Mill, Operator, Server, launch, token
 
 MAX_LINES = 1_000_000
 
@@ -57,6 +58,21 @@ def exit_code_with(**options):
 def refuse_bad_settings():
     assert exit_code_with(MACHINES=f"mill:{token('ann')}") == 2
     assert exit_code_with(MACHINES=f"old mill:{token('mill')}") == 2
+
+
+def refuse_second_server(server):
+    """It exits with 3, and leaves the first one's running job alone."""
+    slot = ["G21 T1 M6", "G0 X0. Y0. Z5. S900 M3", "G1 Z-1. F100.", "X40.", "G0 Z5.", "M30"]
+    ann = Operator()
+    assert ann.upload("slot", slot) == "OK 6"
+    job = ann.queue("slot", "mill0")
+    mill = Mill("mill0", 256)
+    mill.send(f"READY {job}")
+    mill.expect_run(job, "slot", slot)
+
+    assert exit_code_with(data=server.data, port=PORT + 1) == 3
+    assert ann.ask(f"STATUS {job}").startswith(f"OK {job} running ")
+    mill.finish(job)
 
 
 def cut_with_small_buffer(name, job, lines):
@@ -150,6 +166,7 @@ def restart_among_stops(server):
 
 refuse_bad_settings()
 with Server() as spool:
+    refuse_second_server(spool)
     restart_among_cuts(spool)
     feed_several_mills()
     restart_among_holes(spool)
