@@ -9,7 +9,8 @@
    drills no hole, and has no M0 or M1.
 5. A mill is never sent more than its buffer holds.
 6. A run has its program's lines from the restart line on, in order, with none lost or repeated. So
-   it has each of their M0s and M1s in its place, and drills exactly their holes, as the program has them.
+   it has each of their M0s and M1s in its place, and drills exactly their holes, as the program
+   has them.
 7. A program, a job or an approval that was answered with OK survives a crash, a power cut or an
    upgrade, with the same restart lines.
 8. No word outside parentheses is dropped from an accepted program, apart from its O number.

@@ -1,18 +1,30 @@
 # Machining Program Spool
 
-A TCP server that queues G-code programs and feeds them, a line at a time, to mills whose memory
-can't hold them. If a job is interrupted, it finds the last point at which the tool was raised, and
-offers a preamble that restores the settings there. The job goes on once an operator approves.
+The spool is a TCP server for a machine shop whose older mills can't hold a whole cutting program.
+An operator uploads a program in G-code and queues it as a job for a mill. The spool then feeds it to
+that mill a line at a time, as the mill reports room in its buffer.
 
-## Running it
+If a job is interrupted, the spool goes back to the last line that began with the tool raised. It
+offers a *preamble*, which is a few lines that restore the units, the tool, the feed and the position
+there. The job only goes on once an operator has approved that restart.
+
+## Starting the spool
 
     stet build
     export OPERATORS=ann:change-this-operator-token MACHINES=mill:change-this-machine-token
     tmp/main --listen 127.0.0.1:9000 --data data
 
 Each variable is a list of `name:token`, with commas between. Use random tokens. Nothing is
-encrypted, so keep it on the shop's own network. To try it, open two connections, as with
-`nc 127.0.0.1 9000`, and type the lines marked `>`:
+encrypted, so keep the spool on the shop's own network. It saves its programs and jobs in the folder
+that `--data` names.
+
+## Running a job
+
+You can play both the operator and the mill. Start with an empty data folder, and open a connection
+for each, as with `nc 127.0.0.1 9000`. Type what follows each `>`. The other lines are the spool's.
+
+The operator uploads a program that cuts a slot, and queues it. `5mm` is the program's *clearance*,
+which is the height from which the tool counts as raised.
 
     operator> OPERATOR change-this-operator-token
               OK ann
@@ -27,6 +39,11 @@ encrypted, so keep it on the shop's own network. To try it, open two connections
               OK 6
     operator> QUEUE slot mill
               OK 1
+
+The mill says that its buffer has 80 bytes, asks what's next, and says that it's ready for job 1.
+That begins a *run*. Even a first run has a preamble, which clears what an earlier job left. The spool
+sends the lines that fit, and sends more when the mill has made room.
+
         mill> MACHINE change-this-machine-token 80
               OK mill
         mill> NEXT
@@ -34,18 +51,36 @@ encrypted, so keep it on the shop's own network. To try it, open two connections
         mill> READY 1
               JOB 1 slot from=1 preamble=6 lines=12
               LINE 1 G17 G40 G80 G94
-              ...
+              LINE 2 G91 G28 Z0.
+              LINE 3 M5
+              LINE 4 G98 M9
+              LINE 5 G0 G49 G54 G90
+              LINE 6 F0. S0
               LINE 7 G21 T1 M6
         mill> RECEIVED 7
         mill> EXECUTED 7
         mill> SPACE 80
               LINE 8 G0 X0. Y0. Z5. S900 M3
-              ...
+              LINE 9 G1 Z-1. F100.
+              LINE 10 X40.
+              LINE 11 G0 Z5.
               LINE 12 M30
         mill> RECEIVED 12
+
+If the mill now said `EXECUTED 12`, it would be told `DONE 1`, and the job would be finished.
+
+## Restarting a job
+
+Suppose instead that the mill stops with the tool down in the part. It has finished nine lines, which
+are the preamble and the program's first three. The spool closes its connection.
+
         mill> EXECUTED 9
         mill> STOP
               STOPPED
+
+The operator asks for an offer. It goes back to line 3, since that's the last line that began with
+the tool raised, and it shows the preamble. The approval names the job, the run and that line.
+
     operator> OFFER 1
               OK 10 run=1 line=3 executed=3
               G17 G40 G80 G94
@@ -60,46 +95,44 @@ encrypted, so keep it on the shop's own network. To try it, open two connections
               G0 G90 F0.
     operator> APPROVE 1 1 3
               OK
+    operator> STATUS 1
+              OK 1 approved machine=mill program=slot lines=6 runs=1 received=6 executed=3 line=3
 
-When the mill connects again and says `READY 1`, it gets that preamble, and then lines 3 to 6.
-Until then, `STATUS 1` shows the approved line, and `HOLD 1` takes the approval back. The mill's later
-jobs wait until this one is finished or canceled.
+Until the restart begins, `HOLD 1` takes the approval back. The mill's later jobs wait until this one
+is finished or canceled.
 
-**Move an undercutting tool, such as a T-slot cutter, clear of the part before you approve a
-restart.** Every preamble goes straight up from where the mill stopped.
+Open a new connection for the mill. It gets that preamble, and then the program's lines 3 to 6.
 
-**The clearance has to be above the part and its clamps.** The spool takes any height on trust, even
-zero or less, and a preamble makes a rapid move down to the restart's height.
+        mill> MACHINE change-this-machine-token 80
+              OK mill
+        mill> READY 1
+              JOB 1 slot from=3 preamble=10 lines=14
+              LINE 1 G17 G40 G80 G94
+              LINE 2 G91 G28 Z0.
+              LINE 3 M5
+              LINE 4 G98 M9
+              LINE 5 G0 G21 G49 G54 G90
+              LINE 6 T1 M6
+              LINE 7 S900 T1 M3
+        mill> RECEIVED 7
+        mill> EXECUTED 7
+        mill> SPACE 80
+              LINE 8 G0 X0. Y0.
+              LINE 9 G0 G49 Z5. M9
+              LINE 10 G0 G90 F0.
+              LINE 11 G1 Z-1. F100.
+              LINE 12 X40.
+              LINE 13 G0 Z5.
+              LINE 14 M30
+        mill> RECEIVED 14
+        mill> EXECUTED 14
+              DONE 1
 
-**A HOLD doesn't stop an APPROVE that's still unanswered.** Both can get OK, and the mill is then fed.
-Wait for the APPROVE's reply before you send HOLD, or check STATUS again afterwards.
+## What an operator has to watch for
 
-**A cut after M0 needs its own M3 or M4.** M0 stops the spindle, and the spool doesn't refuse a program
-that then feeds the stopped tool into the part, just as it doesn't after M1 or M5. Mind this when you
-add an M0 to a working file.
+### Before you use a mill
 
-**If an offer has `before_m0=N`, check the part before you approve.** The restart goes back
-before the M0 at line N, which the mill has passed or may be paused at. The spool can't know what was
-done there. If the part was turned over, or it or its clamps were moved, at that stop or a later one,
-put them back as they were at the offered line, or cancel the job. Otherwise the earlier cuts are made
-in the wrong place. An M1 brings no warning.
-
-**Lost confirmations can hide that warning,** since it goes by the offer's `executed`. That can be too
-low after a crash, a full disk or a replaced connection, or if the mill stopped before it reported. It
-also starts again from the restart line in each run. So compare it with how far the part really got.
-
-A job can restart between two holes, wherever the tool is at the cycle's starting height and the
-clearance or above. **G98 gives the closest restarts,** since each hole ends at that height. Under
-G99 with a lower R, a restart goes back to before that stretch of holes, and drills them again.
-
-**Put M5 and M9 before an M1, or give the spindle and the coolant again after it.** The spool can't
-see the optional-stop switch, so it doesn't know whether an M1 turned them off. Until the program has
-set whichever was on, a restart goes back to the M1 or earlier, and cuts that stretch again.
-
-Data that an earlier version saved still opens. To go back to a version without M0 and M1, you need a
-copy of the data from before the upgrade.
-
-### What to check on each mill
+The spool hasn't been tried on a real mill. Check that each of yours works as it assumes:
 
 - It takes the Fanuc-style codes that are listed under "The G-code".
 - `X10.` means ten units. The spool sends `X10` that way, so a program that was written in a mill's
@@ -121,10 +154,54 @@ copy of the data from before the upgrade.
 
 Run each mill's first restart with no part on the table.
 
+### When you write and upload a program
+
+**The clearance has to be above the part and its clamps.** The spool takes any height on trust, even
+zero or less, and a preamble makes a rapid move down to the restart's height.
+
+**A cut after M0 needs its own M3 or M4.** M0 stops the spindle, and the spool doesn't refuse a program
+that then feeds the stopped tool into the part, just as it doesn't after M1 or M5. Mind this when you
+add an M0 to a working file.
+
+**Put M5 and M9 before an M1, or give the spindle and the coolant again after it.** The spool can't
+see the optional-stop switch, so it doesn't know whether an M1 turned them off. Until the program has
+set whichever was on, a restart goes back to the M1 or earlier, and cuts that stretch again.
+
+**G98 gives the closest restarts between holes,** since each hole then ends at the cycle's starting
+height. A job can restart between two holes wherever the tool is at that height, and at the clearance
+or above. Under G99 with a lower R, a restart goes back to before that stretch of holes, and drills
+them again.
+
+### Before you approve a restart
+
+**Move an undercutting tool, such as a T-slot cutter, clear of the part.** Every preamble goes
+straight up from where the mill stopped.
+
+**If the offer has `before_m0=N`, check the part.** The restart goes back before the M0 at line N,
+which the mill has passed or may be paused at. The spool can't know what was done there. If the part
+was turned over, or it or its clamps were moved, at that stop or a later one, put them back as they
+were at the offered line, or cancel the job. Otherwise the earlier cuts are made in the wrong place.
+An M1 brings no warning.
+
+**Lost confirmations can hide that warning,** since it goes by the offer's `executed`. That can be too
+low after a crash, a full disk or a replaced connection, or if the mill stopped before it reported. It
+also starts again from the restart line in each run. So compare it with how far the part really got.
+
+### When you take an approval back
+
+**A HOLD doesn't stop an APPROVE that's still unanswered.** Both can get OK, and the mill is then fed.
+Wait for the APPROVE's reply before you send HOLD, or check STATUS again afterwards.
+
+### When you upgrade the spool
+
+Data that an earlier version saved still opens. To go back to a version without M0 and M1, you need a
+copy of the data from before the upgrade.
+
 ## The protocol
 
-Every message is a line of words. A refusal is `ERR word explanation`. After `ERR down` or no reply,
-a change may or may not have been saved, so look before you send it again.
+Every message is a line of words, which a caller ends with LF or CR LF. A refusal is
+`ERR word explanation`. After `ERR down` or no reply, a change may or may not have been saved, so look
+before you send it again.
 
 **An operator** begins with `OPERATOR token`. A listing is `OK n` and then n lines.
 
@@ -230,7 +307,8 @@ confirmations are saved, so a slow or busy disk can pause it for seconds.
 
 ## What's proved
 
-A restart point is a line that a job can begin again at, with the settings in force just before it.
+`stet prove` proves each of these, within the bounds that follow the list. A *restart point* is a line
+that a job can begin again at, with the settings in force just before it.
 
 - **A mill gets the job that it named.** A run only begins for the job in the latest READY that the
   spool has read on that connection, and each READY begins one run at most.
@@ -260,31 +338,28 @@ A restart point is a line that a job can begin again at, with the settings in fo
   place and a feed rate, and leaves the tool above its bottom and no higher than the starting height.
 - **A stop stands alone.** That check passes M0 or M1 whenever the line has no other word but N, and
   never otherwise. Such a line drills nothing.
-- **An offer warns of an M0.** Its first line has `before_m0=` whenever there's an M0 after the offered
-  line, and no later than the first line that isn't recorded as executed. The search finds the first
-  such M0, and nothing else. That OFFER searches the job's own program, and shows the number that was
-  found, is only tested.
+- **An offer warns of an M0.** Its first line has `before_m0=` whenever the program that was searched
+  has an M0 after the offered line, and no later than the first line that isn't recorded as executed.
+  The search finds the first such M0, and nothing else.
 - **Lines go out in order,** numbered, and once each in a run, however little of them the connection
   takes at a time. Nothing else that a mill is sent during a run or a wait begins with LINE.
 - **The buffer is never exceeded.** The lines that were sent and aren't confirmed as executed always
   fit the size in the mill's greeting. During a run, no more lines are written while a report that the
   spool has read is waiting to be acted on.
 - **OK follows a save.** An upload, a deletion, a job, a cancellation or an approval is only answered
-  with OK once a change has been saved. That UPLOAD, DELETE, QUEUE and CANCEL save just what was asked
-  for is only tested.
+  with OK once a change has been saved.
 
 ### Where the proofs stop
 
-- They take the spool's own reading of G-code as given, and assume that the store works and that a
-  connection delivers what it's given.
+- The proofs take the spool's own reading of G-code as given, and assume that the store works and
+  that a connection delivers what it's given.
 - They only know the settings that are listed under "The G-code". A preamble doesn't undo anything
   else that was set at the mill, such as a G92 shift or a G68 rotation. They know nothing of the part
   or its clamps, so the clearance has to be right.
 - They say what may be sent or saved, and not that a job begins, goes on or ends.
-- The rules about holes and stops are proved of the check of one line. That an upload puts every line
-  through it, and refuses a second stop or an O number on a stop's line, is only tested.
-- That restart points fit their jobs is proved from an empty spool on, a change at a time. Data that's
-  already on disk isn't checked again at startup.
+- The rules about holes and stops are proved of the check of one line, and not of a whole upload.
+- The proof that restart points fit their jobs begins with an empty spool, and follows each change.
+  Data that's already on disk isn't checked again at startup.
 
 ### Checked at run time
 
@@ -292,35 +367,65 @@ The rules about a preamble rest on a check: each of its lines is read back as it
 one differs, nothing is offered or begun. The rules in `State.rules` about how a job or a program may
 change are proved, and are also checked on every save.
 
-### Only tested
+## What's only tested
 
-- What each G-code does, against a separate model of a mill, which has to cut the same part, and
-  drill the same holes, after any interruption.
-- That an offer goes back no further than it has to, and that an M1 only rules out a restart where
-  the switch would make a difference. The search is proved to find the latest line that the spool's
-  rules allow, but not which line OFFER searches back from, or that those rules aren't too strict.
-- That data from the versions before cycles and before stops opens, and restarts its jobs from the
-  approved lines, and that a job of two joined files that was saved earlier still runs.
-- That a program is saved and written out as it was meant, with the clearance that its UPLOAD gave
-  and every word outside its parentheses but its O number, and which programs are refused. That
-  includes joined files and the limits on size.
-- That a queued or approved job begins when its turn has come and its mill is ready, unless a line
-  doesn't fit the buffer or the run can't be saved. That's proved of the step that saves the run, but
-  not of the steps before it.
-- That the spool sends more whenever a report makes room. Once it's sending, it's proved to go on
-  until nothing more fits, the connection is full or a report arrives.
-- That a slow mill is fed to the end, and that its reports count however its connection ends. It's
-  proved that a failed write doesn't end a run, but not that the reports are then read.
-- That an offer shows the point and the preamble that its approval then sends.
-- That every report is acted on, including the space that a mill reports while it waits, and that one
-  that arrives while a run's start is being saved is read before the first line.
-- Whose turn it is, what a mill is told in reply to NEXT or to a READY that begins no run, and that
-  it goes on waiting if a HOLD gets there first.
-- What STATUS and JOBS show, and which refusal a HOLD gets.
-- That a job is held however its connection ends, and that a replaced connection stops being fed.
-- The order of a queue, the limits, and which mill a token belongs to.
-- Surviving crashes, power cuts and bad disks.
+The tests check the rest on examples and on generated inputs, and no proof covers it.
 
-Whole jobs are also played against the server, with generated reports, interruptions and buffer
-sizes, and so are generated turns of a mill and the office. `slow/slow_mill.py` feeds mills at the pace
-of a serial link for three minutes, and is run by hand. It hasn't been tried on a real mill.
+### Programs
+
+- Each G-code does what the spool takes it to do. A separate model of a mill has to cut the same part,
+  and drill the same holes, after any interruption.
+- A program is saved and written out as it was meant. It has the clearance that its UPLOAD gave, and
+  every word outside its parentheses but its O number.
+- An upload puts every line through the check of holes and stops, and refuses a second stop or an O
+  number on a stop's line.
+- The right programs are refused, including joined files and those over the limits on size.
+
+### Queues and requests
+
+- UPLOAD, DELETE, QUEUE and CANCEL save just what was asked for.
+- Each queue keeps its order, the limits on programs and jobs apply, and a token signs in the mill
+  that it belongs to.
+- STATUS and JOBS show a job as it is, and a HOLD that's refused is told the right reason.
+- A mill gets the right reply to NEXT, and to a READY that begins no run. It goes on waiting if a HOLD
+  gets there first.
+- A queued or approved job begins when its turn has come and its mill is ready, unless a line doesn't
+  fit the buffer or the run can't be saved. The proof covers the step that saves the run, but not the
+  steps before it.
+
+### Feeding
+
+- The spool sends more whenever a report makes room. The proof only shows that once it's sending, it
+  goes on until nothing more fits, the connection is full or a report arrives.
+- Every report is acted on, including the space that a mill reports while it waits. One that arrives
+  while a run's start is being saved is read before the first line is sent.
+- A slow mill is fed to the end, and its reports count however its connection ends. The proof shows
+  that a failed write doesn't end a run, but not that the reports are then read.
+- A running job is interrupted however its connection ends, and a replaced connection stops being fed.
+
+### Restarts
+
+- An offer goes back no further than it has to, and an M1 only rules out a restart where the switch
+  would make a difference. The search is proved to find the latest line that the spool's rules allow.
+  No proof says which line OFFER searches back from, or that those rules aren't too strict.
+- OFFER searches the job's own program for an M0, and shows the number that it found.
+- An offer shows the point and the preamble that its approval then sends.
+
+### Saved data
+
+- What got an OK survives crashes, power cuts and bad disks, and a second server refuses data that's
+  in use.
+- Data from the versions before cycles and before stops opens, and its jobs restart from the approved
+  lines. A job of two joined files that was saved earlier still runs.
+
+## Running the checks
+
+    stet prove --thorough
+    stet test --thorough --scripts
+
+A module's own tests are beside it in src/. Those in src/scenes/ run the whole server on a simulated
+network, disk and clock, with a file for each subject. They also play whole jobs with generated
+reports, interruptions and buffer sizes, and generated turns of a mill and the office.
+
+The scripts in test/ run the built server, and one of them plays the example above. `slow/slow_mill.py`
+feeds mills at the pace of a serial link for three minutes, so it's run by hand.

@@ -30,8 +30,8 @@ def launch(data="data", port=PORT, **settings):
 class Server:
     """Runs for as long as its `with` block does."""
 
-    def __init__(self, data="data"):
-        self.data = data
+    def __init__(self, data="data", **settings):
+        self.data, self.settings = data, settings
 
     def __enter__(self):
         self.start()
@@ -41,7 +41,7 @@ class Server:
         self.kill()
 
     def start(self):
-        self.process = launch(self.data)
+        self.process = launch(self.data, **self.settings)
         assert self.process.stdout.readline().startswith(b"listening")
 
     def kill(self):
